@@ -1,0 +1,160 @@
+// What the coordinator knows about one producer, and the rules for that producer's requests.
+import bytes { Bytes }
+import ./ids { Count, Name, Ordinal, Outcome, TransactionId }
+
+pub table Refusal   | code: Str           | explanation: Str {
+  unknown_partition | "unknown-partition" | "no partition has that name"
+  unknown_producer  | "unknown-producer"  | "no producer was registered with that name and epoch"
+  fenced            | "fenced"            | "the producer has been replaced"
+  stale             | "stale"             | "the producer is already past that transaction number"
+  still_open        | "still-open"        | "the producer's previous transaction is undecided"
+  already_committed | "already-committed" | "the transaction has been committed"
+  already_aborted   | "already-aborted"   | "the transaction has been aborted"
+  gap               | "gap"               | "an earlier message of the transaction is missing"
+  wrong_count       | "wrong-count"       | "the transaction holds a different number of messages"
+}
+
+pub data Transaction {
+  number: Ordinal,
+  messages: Count = 0,
+  partitions: Set<Name> = Set(),
+  outcome: Outcome? = none,
+}
+
+// A commit says how many messages the producer meant to send, so that it can't commit fewer.
+pub type Verdict = commit(messages: Count) | abort
+
+// A request that repeats one that has already worked changes nothing.
+pub type Effect = applied | repeated
+
+// A producer has one transaction at a time, so only the latest one of its epoch is kept.
+pub type Producer {
+  pub readonly epoch: Ordinal,
+  pub readonly last_committed: Count,  // The number is 0 until the first commit.
+  pub readonly latest: Transaction?,
+}
+  // A replacement that resumes after `last_committed` neither repeats nor skips a commit.
+  claim if @latest is some(latest) {
+    if latest.outcome == :committed {
+      latest.number == @last_committed
+    } else {
+      latest.number > @last_committed
+    }
+  }
+
+  // A decision is final, and a transaction's id is never used for another.
+  claim every method { follows(old self, self) }
+
+pub Producer is Bytes
+
+spec fn follows(before: Producer, after: Producer) -> Bool {
+  if after.epoch < before.epoch or after.last_committed < before.last_committed { return false }
+  if after.epoch > before.epoch { return after.last_committed == before.last_committed }
+
+  earlier = before.latest else return true
+  later = after.latest else return false
+  if earlier.outcome is none { return later.number == earlier.number }
+  later.number > earlier.number or identical(later, earlier)
+}
+
+// How many messages have been accepted for this transaction.
+spec fn accepted(producer: Producer, id: TransactionId) -> Int {
+  if producer.latest is some(latest) and latest.number == id.number { latest.messages } else { 0 }
+}
+
+// Whether the id is of the producer's open transaction, or of one that it may start now.
+spec fn is_writable(producer: Producer, id: TransactionId) -> Bool {
+  if id.epoch != producer.epoch or id.number <= producer.last_committed { return false }
+  latest = producer.latest else return true
+  if latest.outcome is none { id.number == latest.number } else { id.number > latest.number }
+}
+
+pub fn Producer.new() -> Producer { Producer { epoch: 1, last_committed: 0, latest: none } }
+
+// Starts a new epoch. Returns the transaction that the old one left open, which is now aborted.
+pub fn Producer.replace(edit self) -> Transaction? {
+  claim @epoch > old @epoch and @latest is none
+  claim match old @latest {
+    some(latest) if latest.outcome is none => identical(result, some(latest))
+    else => result is none
+  }
+
+  @epoch += 1
+  latest = try @latest.take()
+  if latest.outcome is none { latest } else { none }
+}
+
+// Accepts the transaction's message number `position`, counting from 1 across its partitions.
+pub fn Producer.send(edit self, id: TransactionId, position: Ordinal, partition: Name) -> Effect {
+  claim if id.epoch < old @epoch { fails Refusal.fenced }
+  claim (succeeds and result == :applied)
+    == (is_writable(old self, id) and position == accepted(old self, id) + 1)
+  claim if succeeds and result == :applied {
+    accepted(self, id) == position
+      and is_writable(self, id)
+      and @latest is some(latest)
+      and latest.partitions.has(partition)
+  } else {
+    identical(self, old self)
+  }
+
+  claim if succeeds and result == :repeated { position <= accepted(self, id) }
+
+  (messages, outcome) = @progress(id)
+  if outcome == :aborted { fail Refusal.already_aborted }
+  if position <= messages { return :repeated }
+  if outcome == :committed { fail Refusal.already_committed }
+  if position - 1 > messages { fail Refusal.gap }
+
+  if @latest?.number != id.number { @latest = Transaction { number: id.number } }
+  edit transaction = @latest else panic("the transaction has just been started")
+  transaction.messages = position
+  if not transaction.partitions.has(partition) { _ = transaction.partitions.add(partition) }
+  :applied
+}
+
+pub fn Verdict.outcome(self) -> Outcome {
+  claim (result == :aborted) == (self is :abort)
+
+  if self is :abort { :aborted } else { :committed }
+}
+
+pub fn Producer.decide(edit self, id: TransactionId, verdict: Verdict) -> Effect {
+  claim if id.epoch < old @epoch { fails Refusal.fenced }
+  claim (succeeds and result == :applied)
+    == (is_writable(old self, id) and (verdict is not :commit(n) or n == accepted(old self, id)))
+  claim if fails or result == :repeated { identical(self, old self) }
+  claim if succeeds {
+    @latest is some(latest) and latest.number == id.number and latest.outcome == verdict.outcome()
+  }
+
+  // Nobody is told that a batch is committed while part of it is missing.
+  claim if succeeds and verdict is :commit(expected) { accepted(self, id) == expected }
+
+  (messages, outcome) = @progress(id)
+  if outcome == :aborted and verdict is :commit(_) { fail Refusal.already_aborted }
+  if outcome == :committed and verdict is :abort { fail Refusal.already_committed }
+  if verdict is :commit(expected) and expected != messages { fail Refusal.wrong_count }
+  if outcome is not none { return :repeated }
+
+  if @latest?.number != id.number { @latest = Transaction { number: id.number } }
+  edit transaction = @latest else panic("the transaction has just been started")
+  transaction.outcome = verdict.outcome()
+  if verdict is :commit(_) { @last_committed = id.number }
+  :applied
+}
+
+// Returns the transaction's count of messages and its outcome, or fails unless it's the latest one
+// or may start now.
+fn Producer.progress(self, id: TransactionId) -> (Count, Outcome?) {
+  if id.epoch < @epoch { fail Refusal.fenced }
+  if id.epoch > @epoch { fail Refusal.unknown_producer }
+  if @latest is some(latest) {
+    if id.number == latest.number { return (latest.messages, latest.outcome) }
+    if id.number < latest.number { fail Refusal.stale }
+    if latest.outcome is none { fail Refusal.still_open }
+  }
+
+  if id.number <= @last_committed { fail Refusal.stale }
+  (0, none)
+}
