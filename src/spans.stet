@@ -1,0 +1,124 @@
+// Which of a partition's messages a reader may have. Producers' messages are interleaved, so a span
+// only speaks for the messages of its own transaction.
+import bytes { Bytes }
+import ./ids { Offset, Outcome, TransactionId }
+
+// From a transaction's first message in a partition to its last. It may cross segments.
+pub data Span { transaction: TransactionId, first: Offset, last: Offset }
+
+// A partition's transactions as of some record. Sealing a segment saves this at its end.
+pub type Index {
+  pub readonly next_offset: Offset,
+  pub readonly open: Map<TransactionId, Span>,
+
+  // These are the spans whose abort markers are in the current segment.
+  pub readonly aborted: List<Span>,
+}
+  claim every id, span in @open {
+    span.transaction == id and span.first <= span.last < @next_offset
+  }
+
+pub Index is Bytes
+
+// Whether a message at this offset would be in the open span of its transaction.
+spec fn is_undecided(index: Index, id: TransactionId, offset: Int) -> Bool {
+  index.open.get(id) is some(span) and span.first <= offset <= span.last
+}
+
+pub fn Index.new() -> Index { Index { next_offset: 0, open: Map(), aborted: [] } }
+
+// Returns the message's offset.
+pub fn Index.add_message(edit self, id: TransactionId) -> Offset {
+  claim result == old @next_offset and @next_offset == result + 1
+  claim is_undecided(self, id, result)
+  claim every other: TransactionId, offset: Int {
+    if is_undecided(old self, other, offset) { is_undecided(self, other, offset) }
+  }
+
+  claim @aborted == old @aborted
+
+  offset = @next_offset
+  @next_offset += 1
+  if edit @open.get(id) is some(span) {
+    span.last = offset
+  } else {
+    @open[id] = Span { transaction: id, first: offset, last: offset }
+  }
+
+  offset
+}
+
+// Returns false if the transaction isn't open here.
+pub fn Index.add_marker(edit self, id: TransactionId, outcome: Outcome) -> Bool {
+  claim result == (old @open).has(id) and not @open.has(id)
+  claim @next_offset == old @next_offset
+  claim every other: TransactionId { other == id or @open.get(other) == (old @open).get(other) }
+  claim @aborted
+    == if result and outcome == :aborted { old @aborted + [(old @open)[id]] } else { old @aborted }
+
+  span = @open.swap_remove(id) else return false
+  if outcome == :aborted { @aborted.push(span) }
+  true
+}
+
+// The aborted spans stay behind in the sealed segment, and the open ones carry over.
+pub fn Index.start_segment(edit self) {
+  claim identical(@open, old @open) and @next_offset == old @next_offset and @aborted.is_empty()
+
+  @aborted.clear()
+}
+
+// Returns the offset of the first undecided message, or the partition's end if there's none.
+pub fn Index.stable_offset(self) -> Offset {
+  claim every id: TransactionId, offset: Int {
+    if is_undecided(self, id, offset) { result <= offset }
+  }
+
+  claim result <= @next_offset
+  claim result == @next_offset or any _, span in @open { span.first == result }
+
+  var stable = @next_offset
+  for _, span in @open { stable = min(stable, span.first) }
+  stable
+}
+
+pub type Fate = deliver | skip | wait
+
+// What a reader has learned from the indexes of consecutive segments, starting with the one that
+// it began in.
+pub type Filter {
+  pub readonly stable_offset: Offset,
+  pub readonly aborted: Map<TransactionId, Offset>,  // Each has the offset of its last message.
+}
+
+pub fn Filter.new() -> Filter { Filter { stable_offset: 0, aborted: Map() } }
+
+pub fn Filter.fate(self, id: TransactionId, offset: Offset) -> Fate {
+  claim (result == :wait) == (offset >= @stable_offset)
+  claim (result == :deliver) == (offset < @stable_offset and not @aborted.has(id))
+
+  if offset >= @stable_offset { :wait } else if @aborted.has(id) { :skip } else { :deliver }
+}
+
+pub fn Filter.learn(edit self, index: Index) {
+  // A reader waits at every message from an undecided transaction's first onward.
+  claim every _, span in index.open { @stable_offset <= span.first }
+  claim @stable_offset == index.stable_offset()
+
+  // It skips the transactions that were aborted, and no others.
+  claim every id: TransactionId {
+    @aborted.has(id)
+      == ((old @aborted).has(id) or index.aborted.any(span => span.transaction == id))
+  }
+
+  for span in index.aborted { @aborted[span.transaction] = span.last }
+  @stable_offset = index.stable_offset()
+}
+
+// Drops the spans that the reader has left behind, so that a long read doesn't pile them up.
+pub fn Filter.forget_before(edit self, offset: Offset) {
+  claim every id, last in old @aborted { @aborted.has(id) == (last >= offset) }
+  claim @stable_offset == old @stable_offset
+
+  @aborted.retain((_, last) => last >= offset)
+}
