@@ -1,0 +1,109 @@
+// The coordinator's state: the producers, where each partition ends, and the decisions whose
+// markers are still to be delivered. It uses no files, and hands its changes over as entries.
+import bytes { Bytes }
+import ./ids { Count, Name, Ordinal, Outcome, TransactionId }
+import ./producers { Effect, Producer, Refusal, Verdict }
+
+// A partition's active segment, and how many of its bytes count. Every earlier segment is sealed.
+// Whatever lies past the end is left over from a turn that didn't finish.
+pub data End { segment: Count = 0, size: Size = 0 }
+
+pub data Decision { transaction: TransactionId, outcome: Outcome, partitions: Set<Name> }
+
+// A record in the coordinator's log. The maps hold only what has changed, and the list is whole.
+pub data Entry { producers: Map<Name, Producer>, ends: Map<Name, End>, undelivered: List<Decision> }
+
+pub Entry is Bytes { is_saved = true }
+
+pub type Coordinator {
+  pub readonly producers: Map<Name, Producer> = Map(),
+  pub readonly ends: Map<Name, End> = Map(),
+  pub readonly undelivered: List<Decision> = [],
+  changed_producers: Set<Name> = Set(),
+  changed_ends: Set<Name> = Set(),
+}
+
+spec fn is_replaced(coordinator: Coordinator, id: TransactionId) -> Bool {
+  coordinator.producers.get(id.producer) is some(producer) and id.epoch < producer.epoch
+}
+
+pub fn Coordinator.new() -> Coordinator { Coordinator {} }
+
+// Does nothing if the partition exists.
+pub fn Coordinator.create(edit self, partition: Name) {
+  if not @ends.has(partition) { @set_end(partition, End {}) }
+}
+
+pub fn Coordinator.set_end(edit self, partition: Name, end: End) {
+  @ends[partition] = end
+  _ = @changed_ends.add(partition)
+}
+
+// Gives the name to a new producer, and aborts what the one before it left open.
+pub fn Coordinator.register(edit self, name: Name) -> Producer {
+  claim every id: TransactionId {
+    if id.producer == name and (old @producers).get(name) is some(was) and id.epoch <= was.epoch {
+      is_replaced(self, id)
+    }
+  }
+
+  _ = @changed_producers.add(name)
+  edit producer = @producers.get(name) else {
+    @producers[name] = Producer.new()
+    return Producer.new()
+  }
+
+  epoch = producer.epoch
+  if producer.replace() is some(abandoned) {
+    transaction = TransactionId { producer: name, epoch, number: abandoned.number }
+    @undelivered.push(Decision { transaction, outcome: :aborted, partitions: abandoned.partitions })
+  }
+
+  copy producer
+}
+
+// If this returns `:applied`, the caller has to append the message.
+pub fn Coordinator.send(edit self, id: TransactionId, position: Ordinal, to: Name) -> Effect {
+  claim if is_replaced(old self, id) { fails Refusal.fenced }
+
+  edit producer = @producers.get(id.producer) else fail Refusal.unknown_producer
+  if id.epoch >= producer.epoch and not @ends.has(to) { fail Refusal.unknown_partition }
+
+  effect = producer.send(id, position, to)
+  _ = @changed_producers.add(id.producer)
+  effect
+}
+
+pub fn Coordinator.decide(edit self, id: TransactionId, verdict: Verdict) {
+  claim if is_replaced(old self, id) { fails Refusal.fenced }
+  claim if fails { identical(@undelivered, old @undelivered) }
+
+  edit producer = @producers.get(id.producer) else fail Refusal.unknown_producer
+  if producer.decide(id, verdict) == :repeated { return }
+
+  partitions = producer.latest?.partitions else panic("a decided transaction is the latest")
+  @undelivered.push(Decision { transaction: id, outcome: verdict.outcome(), partitions })
+  _ = @changed_producers.add(id.producer)
+}
+
+pub fn Coordinator.mark_delivered(edit self) { @undelivered.clear() }
+
+// Returns what has changed since the last call.
+pub fn Coordinator.take_changes(edit self) -> Entry {
+  producers = Map.of(@changed_producers.keys(), name => (name, @producers[name]))
+  ends = Map.of(@changed_ends.keys(), name => (name, @ends[name]))
+  @changed_producers.clear()
+  @changed_ends.clear()
+  Entry { producers, ends, undelivered: @undelivered }
+}
+
+// Returns one entry that stands for all of them so far.
+pub fn Coordinator.snapshot(self) -> Entry {
+  Entry { producers: @producers, ends: @ends, undelivered: @undelivered }
+}
+
+pub fn Coordinator.replay(edit self, entry: Entry) {
+  for name, producer in entry.producers { @producers[name] = producer }
+  for name, end in entry.ends { @ends[name] = end }
+  @undelivered = entry.undelivered
+}
