@@ -1,4 +1,5 @@
 // The names and numbers that the coordinator, the partitions and their users share.
+import bytes { Bytes }
 
 // A partition's name is part of its files' names, so it has to be short enough for a file system,
 // and mustn't depend on case.
@@ -21,6 +22,8 @@ pub type Ordinal = Int where it >= 1
 // The coordinator gives a producer a new epoch each time that it registers, and the producer
 // numbers its own transactions.
 pub data TransactionId { producer: Name, epoch: Ordinal, number: Ordinal }
+
+pub TransactionId is Bytes
 
 pub TransactionId is Shown {
   fn text(self) -> Text { "{@producer}/{@epoch}/{@number}" }

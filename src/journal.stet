@@ -1,0 +1,99 @@
+// The coordinator's log. Its frames are a header, a snapshot, and then the entries since.
+//
+// A process only appends to a copy of the log that it saved itself. Another process may have died
+// with its last entry torn, or readable but never synced, and nothing can be built on either.
+import bytes { Bytes }
+import io
+import ./coordinator { Coordinator, Entry }
+import ./damage { Damaged }
+import ./frames
+import ./ids { Ordinal }
+
+pub const file_name = "coordinator.log"
+const header_salt: frames.Salt = 0
+
+// `copy_id` is new each time that the file is replaced.
+data Header { copy_id: Int, segment_bytes: Ordinal }
+
+Header is Bytes { is_saved = true }
+
+fn Header.salt(self) -> frames.Salt { u32.wrap(@copy_id) }
+
+fn Header.frame(self) -> List<u8> {
+  var out = List<u8>()
+  frames.append(edit out, header_salt, bytes.encode(self))
+  out
+}
+
+pub type Journal { header: Header, snapshot_end: Size, size: Size, is_own: Bool }
+
+pub fn Journal.segment_bytes(self) -> Ordinal { @header.segment_bytes }
+
+// Replaces the log, in one step, by one that holds just this state.
+pub fn save(folder: io.Folder, segment_bytes: Ordinal, state: Coordinator) -> Journal {
+  claim if succeeds { io.Folder.save(durable: true) returned _ }
+
+  header = Header { copy_id: Random.below(Int.max_value()), segment_bytes }
+  var file = header.frame()
+  frames.append(edit file, header.salt(), bytes.encode(state.snapshot()))
+  folder.save(file_name, file)
+  Journal { header, snapshot_end: file.size, size: file.size, is_own: true }
+}
+
+pub fn load(folder: io.Folder) -> (Journal, Coordinator) {
+  file = folder.read(file_name)
+  first = frames.read_at(file, 0, header_salt) else fail damaged("its header can't be read")
+  header = bytes.try_decode<Header>(first.payload) else fail damaged("its format is unknown")
+  snapshot =
+    frames.read_at(file, first.end, header.salt()) else fail damaged("its snapshot can't be read")
+
+  var state = Coordinator.new(), at = first.end
+  while frames.read_at(file, at, header.salt()) is some(frame) {
+    state.replay(bytes.try_decode<Entry>(frame.payload) else fail damaged("its format is unknown"))
+    at = frame.end
+  }
+
+  // Each entry is synced before the next is written, so a crash can only tear the last one.
+  for later in at + 1..file.size {
+    if frames.read_at(file, later, header.salt()) is not none {
+      fail damaged("the entry at byte {at} can't be read")
+    }
+  }
+
+  (Journal { header, snapshot_end: snapshot.end, size: file.size, is_own: false }, state)
+}
+
+fn damaged(problem: Str) -> Damaged { Damaged { file: file_name, problem } }
+
+// Whether this process wrote the whole log, and nobody has replaced it since.
+pub fn Journal.is_still_own(self, folder: io.Folder) -> Bool {
+  if not @is_own { return false }
+  file = folder.open(file_name)
+  header = @header.frame()
+  file.size() == @size and file.read_exact(0, header.size) == header
+}
+
+pub fn Journal.has_entries(self) -> Bool { @size > @snapshot_end }
+
+// Makes the coordinator's state durable. After a failure, both have to be loaded again.
+pub fn Journal.record(edit self, folder: io.Folder, edit state: Coordinator) {
+  claim if succeeds {
+    io.File.sync returned _ or io.Folder.save(durable: true) returned _
+  }
+
+  changes = state.take_changes()
+
+  // Waiting until the entries outweigh the snapshot keeps the cost of new snapshots in proportion.
+  is_long = @size - @snapshot_end > max(@snapshot_end, @segment_bytes())
+  if is_long or not @is_own {
+    self = save(folder, @segment_bytes(), state)
+    return
+  }
+
+  var frame = List<u8>()
+  frames.append(edit frame, @header.salt(), bytes.encode(changes))
+  file = folder.open_to_write(file_name, create: false)
+  file.write_at(@size, frame)
+  file.sync()
+  @size += frame.size
+}

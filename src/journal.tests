@@ -1,0 +1,65 @@
+import system { FakeDisk }
+
+with Fs, Disk, FileInfo, FileControl = FakeDisk.new()
+
+const path = "store/coordinator.log"
+
+// Records one new partition in each entry, and returns the log's size after each.
+fn write_log(folder: io.Folder, entries: Int, segment_bytes: Ordinal = 4096) -> List<Size> {
+  var state = Coordinator.new()
+  var log = save(folder, segment_bytes, state), sizes = List<Size>()
+  for n in 0..entries {
+    state.create("p{n}")
+    log.record(folder, edit state)
+    sizes.push(log.size)
+  }
+
+  sizes
+}
+
+test "what was recorded is loaded after a power cut, with or without new snapshots" {
+  _ = write_log(io.Folder.open_or_create("store"), 20, each(1, 4096))
+  Disk.restart(each(0..4))
+  expect load(io.Folder.open_to_edit("store")).1.ends.size == 20
+}
+
+test "the log doesn't grow while the state stays the same size" {
+  folder = io.Folder.open_or_create("store")
+  var state = Coordinator.new()
+  var log = save(folder, 100, state)
+  for _ in 0..200 {
+    _ = state.register("shop")
+    log.record(folder, edit state)
+    expect Fs.files[path].size < 400
+  }
+}
+
+test "a torn last entry is dropped, and nothing is added behind it" {
+  folder = io.Folder.open_or_create("store")
+  sizes = write_log(folder, 2)
+  kept = each(sizes[0]..sizes[1])
+  Fs.files[path].truncate(kept)
+
+  var (log, state) = load(folder)
+  state.create("next")
+  log.record(folder, edit state)
+  expect load(folder).1.ends.keys() == ["p0", "next"]
+}
+
+test "a changed byte before the last entry is damage" {
+  folder = io.Folder.open_or_create("store")
+  sizes = write_log(folder, 2)
+  at = each(0..sizes[0])
+  Fs.files[path][at] ^= 0x10
+  expect load(folder) fails Damaged { .. }
+}
+
+test "a process notices that another has taken over the log" {
+  folder = io.Folder.open_or_create("store")
+  mine = save(folder, 4096, Coordinator.new())
+  var (theirs, state) = load(folder)
+  expect mine.is_still_own(folder) and not theirs.is_still_own(folder)
+
+  theirs.record(folder, edit state)
+  expect theirs.is_still_own(folder) and not mine.is_still_own(folder)
+}
