@@ -1,0 +1,131 @@
+// A partition's files. A segment has a frame for each message or marker. A sealed one then has a
+// frame for its index, which lists the aborted spans, and 8 bytes that say where that frame starts.
+//
+// No byte before a partition's recorded end ever changes, so reading needs no lock.
+import bytes { Bytes }
+import crc
+import io
+import ./coordinator { End }
+import ./damage { Damaged }
+import ./frames
+import ./ids { Count, Name, Outcome, TransactionId }
+import ./spans { Index }
+
+const trailer_bytes = 8
+
+pub type Record = message(TransactionId, [u8]) | marker(TransactionId, Outcome)
+
+Record is Bytes { is_saved = true }
+
+data Seal { index: Index }
+
+Seal is Bytes { is_saved = true }
+
+pub type Segment { pub readonly file_name: Text, salt: frames.Salt }
+
+pub fn Segment.new(partition: Name, number: Count) -> Segment {
+  file_name = "{partition}.{number.zero_pad(8)}.segment"
+  Segment { salt: crc.crc32c(0, file_name), file_name }
+}
+
+pub fn Segment.damaged(self, problem: Str) -> Damaged { Damaged { file: @file_name, problem } }
+
+pub fn Segment.append_record(self, edit out: List<u8>, record: Record) {
+  frames.append(edit out, @salt, bytes.encode(record))
+}
+
+// `at` is the position in the file that the seal will have.
+pub fn Segment.append_seal(self, edit out: List<u8>, at: Size, index: Index) {
+  frames.append(edit out, @salt, bytes.encode(Seal { index }))
+  out.put_le64(u64(at))
+}
+
+// Returns the index, and the number of bytes that the records before it take.
+fn Segment.read_seal(self, file: io.File) -> (Index, Size) {
+  unreadable = @damaged("its seal can't be read")
+  end = Size.of(file.size() - trailer_bytes) else fail unreadable
+  trailer = file.read_exact(end, trailer_bytes) else fail unreadable
+  start = Size.of(trailer.load_le64(0)) else fail unreadable
+  if start >= end { fail unreadable }
+
+  framed = file.read_exact(start, end - start) else fail unreadable
+  frame = frames.read_at(framed, 0, @salt) else fail unreadable
+  seal = bytes.try_decode<Seal>(frame.payload) else fail unreadable
+  (seal.index, start)
+}
+
+fn Segment.open(self, folder: io.Folder) -> io.File {
+  folder.open(@file_name) catch io.Error { reason: :missing, .. } { fail @damaged("it's missing") }
+}
+
+// A segment's records, still in their frames.
+pub type Contents { pub readonly segment: Segment, framed: List<u8> }
+
+pub fn Contents.records(self) -> List<Record> {
+  var records = List<Record>(), at: Size = 0
+  while at < @framed.size {
+    frame = frames.read_at(@framed, at, @segment.salt)
+      else fail @segment.damaged("the record at byte {at} can't be read")
+    record =
+      bytes.try_decode<Record>(frame.payload) else fail @segment.damaged("its format is unknown")
+    records.push(record)
+    at = frame.end
+  }
+
+  records
+}
+
+// A partition, as far as the coordinator has recorded it.
+pub data Partition { name: Name, end: End }
+
+pub fn Partition.is_sealed(self, number: Count) -> Bool { number < @end.segment }
+
+pub fn Partition.contents(self, folder: io.Folder, number: Count) -> Contents {
+  require number <= @end.segment
+
+  segment = Segment(@name, number)
+
+  // The active segment gets its file along with its first record.
+  if not @is_sealed(number) and @end.size == 0 { return Contents { segment, framed: [] } }
+
+  file = segment.open(folder)
+  size = if @is_sealed(number) { segment.read_seal(file).1 } else { @end.size }
+  framed = file.read_exact(0, size) else fail segment.damaged("it has been cut short")
+  Contents { segment, framed }
+}
+
+// Returns the index as of the segment's start.
+pub fn Partition.index_before(self, folder: io.Folder, number: Count) -> Index {
+  require number <= @end.segment
+
+  if number == 0 { return Index.new() }
+  var index = @sealed_index(folder, number - 1)
+  index.start_segment()
+  index
+}
+
+// Returns the index as of the segment's end. Only the active segment's records have to be read.
+pub fn Partition.index_after(self, folder: io.Folder, number: Count) -> Index {
+  if @is_sealed(number) { @sealed_index(folder, number) } else { @rebuild_index(folder, number) }
+}
+
+fn Partition.sealed_index(self, folder: io.Folder, number: Count) -> Index {
+  segment = Segment(@name, number)
+  segment.read_seal(segment.open(folder)).0
+}
+
+// Works out the index as of the segment's end from its records.
+pub fn Partition.rebuild_index(self, folder: io.Folder, number: Count) -> Index {
+  var index = @index_before(folder, number)
+  contents = @contents(folder, number)
+  for record in contents.records() {
+    match record {
+      :message(id, _) => _ = index.add_message(id)
+      :marker(id, outcome) => if not index.add_marker(id, outcome) {
+        fail contents.segment.damaged("it has a marker for {id}, which isn't open")
+      }
+    }
+  }
+
+  index
+}
