@@ -1,0 +1,183 @@
+// A store is a folder with the coordinator's log and the partitions' segments. Processes share it
+// by taking turns under a lock. A turn handles any number of requests, and then:
+//
+// 1. appends the new messages to their partitions, and syncs them;
+// 2. logs the decisions and the partitions' new ends. From here on, the turn has happened;
+// 3. appends the markers, and syncs them;
+// 4. logs that the markers are delivered, with the ends again.
+//
+// After a crash before 2 the turn's bytes lie past the recorded ends, and don't count. After a
+// crash later on, the next process does 3 and 4.
+import file_trees
+import io
+import ./coordinator { Coordinator }
+import ./damage { Damaged }
+import ./ids { Count, Name, Offset, Ordinal, Outcome, TransactionId }
+import ./journal { Journal }
+import ./producers { Refusal, Verdict }
+import ./segments { Partition }
+import ./tail { Tail }
+
+pub data Message { transaction: TransactionId, position: Ordinal, partition: Name, text: [u8] }
+
+pub type Request = create(Name) | register(Name) | send(Message) | decide(TransactionId, Verdict)
+
+pub type Reply =
+  | created
+  | registered(epoch: Ordinal, last_committed: Count)
+  | stored(Offset)
+  | duplicate
+  | decided(Outcome)
+  | refused(Refusal)
+
+// Makes an empty store. The folder has to be empty too, so that nothing is written over.
+pub fn create(folder: io.Folder, segment_bytes: Ordinal) {
+  _lock = folder.lock()
+  if not folder.list_names().all(name => file_trees.is_unfinished(name)) {
+    fail folder.error("", :not_empty)
+  }
+
+  _ = journal.save(folder, segment_bytes, Coordinator.new())
+}
+
+// Delivers any markers that a crash left owing, and returns the state that readers should go by.
+pub fn recover(folder: io.Folder) -> Coordinator {
+  claim if succeeds { result.undelivered.is_empty() }
+
+  _lock = folder.lock()
+  var session = Session.load(folder)
+  if not session.coordinator.undelivered.is_empty() {
+    session.finish_turn(folder)
+    session.fold_log(folder)
+  }
+
+  take session.coordinator
+}
+
+// One process's way to change a store. It keeps the state in memory from one turn to the next,
+// unless the turn fails or another process takes one in between.
+pub type Writer { session: Session? = none }
+
+pub fn Writer.new() -> Writer { Writer {} }
+
+// Handles the requests in one turn, and returns a reply for each. If it fails, they have either
+// all been handled or none has.
+pub fn Writer.apply(edit self, folder: io.Folder, requests: [Request]) -> List<Reply> {
+  claim if succeeds {
+    result.size == requests.size and Session.finish_turn returned _
+  }
+
+  _lock = folder.lock()
+  var session = @take_session(folder) else Session.load(folder)
+  var replies = List<Reply>()
+  for request in requests {
+    replies.push(session.handle(folder, request) catch Refusal(reason) { :refused(reason) })
+  }
+
+  session.finish_turn(folder)
+  @session = session
+  replies
+}
+
+// Nothing is lost without this call, but see `fold_log`.
+pub fn Writer.close(edit self, folder: io.Folder) {
+  _lock = folder.lock()
+  if @take_session(folder) is some(session) { session.fold_log(folder) }
+}
+
+fn Writer.take_session(edit self, folder: io.Folder) -> Session? {
+  session = try @session.take()
+  if session.journal.is_still_own(folder) { session } else { none }
+}
+
+// A partition's tail is only loaded once something is appended to it.
+type Session { journal: Journal, coordinator: Coordinator, tails: Map<Name, Tail> = Map() }
+
+fn Session.load(folder: io.Folder) -> Session {
+  (log, state) = journal.load(folder)
+  Session { journal: log, coordinator: state }
+}
+
+fn Session.load_tail(edit self, folder: io.Folder, name: Name) {
+  if @tails.has(name) { return }
+  partition = Partition { name, end: @coordinator.ends[name] }
+  @tails[name] = Tail.load(folder, partition, @journal.segment_bytes())
+}
+
+fn Session.handle(edit self, folder: io.Folder, request: Request) -> Reply {
+  // A message is only appended if the coordinator has just accepted it as new.
+  claim before Tail.append_message(_, id, _) { Coordinator.send(id: id) returned :applied }
+
+  match request {
+    :create(partition) => {
+      @coordinator.create(partition)
+      :created
+    }
+    :register(name) => {
+      producer = @coordinator.register(name)
+      :registered(producer.epoch, producer.last_committed)
+    }
+    :send(message) => {
+      effect = @coordinator.send(message.transaction, message.position, message.partition)
+      if effect == :repeated { return :duplicate }
+
+      @load_tail(folder, message.partition)
+      :stored(@tails[message.partition].append_message(message.transaction, message.text))
+    }
+    :decide(id, verdict) => {
+      @coordinator.decide(id, verdict)
+      :decided(verdict.outcome())
+    }
+  }
+}
+
+// The second entry is logged even if there were no markers. Damage to the log's last entry looks
+// just like a crash, so that entry mustn't be the only record of anything that got a reply.
+fn Session.finish_turn(edit self, folder: io.Folder) {
+  // Every marker repeats a decision that is already in the log.
+  claim before Tail.append_marker(_, id, outcome) {
+    Journal.record returned _ and any decision in old @coordinator.undelivered {
+      decision.transaction == id and decision.outcome == outcome
+    }
+  }
+
+  claim if succeeds {
+    @coordinator.undelivered.is_empty() and Journal.record.calls.size == 2
+  }
+
+  @persist(folder)
+  for decision in copy @coordinator.undelivered {
+    for name in decision.partitions {
+      @load_tail(folder, name)
+      if not @tails[name].append_marker(decision.transaction, decision.outcome) {
+        fail Damaged { file: name, problem: "it has no messages of {decision.transaction}" }
+      }
+    }
+  }
+
+  @coordinator.mark_delivered()
+  @persist(folder)
+}
+
+fn Session.persist(edit self, folder: io.Folder) {
+  // The log never speaks of bytes that aren't on the disk yet.
+  claim before Tail.flush(_, _) { Journal.record never called }
+  claim before Journal.record(_, _, _) { Tail.flush never failed }
+
+  for name, edit tail in @tails {
+    if tail.has_waiting() {
+      tail.flush(folder)
+      @coordinator.set_end(name, tail.end)
+    }
+  }
+
+  @journal.record(folder, edit @coordinator)
+}
+
+// Leaves the log as just a snapshot. No crash can tear one, so from then on any harm to the file's
+// end is reported, and isn't taken for an unfinished turn.
+fn Session.fold_log(self, folder: io.Folder) {
+  if @journal.has_entries() {
+    _ = journal.save(folder, @journal.segment_bytes(), @coordinator)
+  }
+}

@@ -1,0 +1,88 @@
+import system { FakeDisk }
+
+with Fs, Disk, FileInfo, FileControl = FakeDisk.new()
+
+const first = TransactionId { producer: "shop", epoch: 1, number: 1 }
+
+fn send(position: Ordinal, partition: Name) -> Request {
+  :send(Message { transaction: first, position, partition, text: "hello".bytes })
+}
+
+// Leaves a transaction open in two partitions.
+fn start(edit writer: Writer, segment_bytes: Ordinal = 4096) -> io.Folder {
+  folder = io.Folder.open_or_create("store")
+  create(folder, segment_bytes)
+  requests: List<Request> = [
+    :create("a"),
+    :create("b"),
+    :register("shop"),
+    send(1, "a"),
+    send(2, "b"),
+  ]
+  expect writer.apply(folder, requests)
+    == [:created, :created, :registered(1, 0), :stored(0), :stored(0)]
+  folder
+}
+
+fn stable_offsets(folder: io.Folder) -> List<Int> {
+  var offsets = List<Int>()
+  for name, end in recover(folder).ends {
+    offsets.push(Partition { name, end }.index_after(folder, end.segment).stable_offset())
+  }
+
+  offsets
+}
+
+test "a transaction stays open across a restart, and a resent message isn't stored again" {
+  var writer = Writer.new()
+  folder = start(edit writer)
+  expect stable_offsets(folder) == [0, 0]
+
+  writer = Writer.new()
+  expect writer.apply(folder, [send(2, "b"), send(3, "b"), :decide(first, :commit(3))])
+    == [:duplicate, :stored(1), :decided(:committed)]
+  expect stable_offsets(folder) == [1, 2]
+}
+
+test "a writer sees that another has replaced its producer" {
+  var zombie = Writer.new(), replacement = Writer.new()
+  folder = start(edit zombie)
+  expect replacement.apply(folder, [:register("shop")]) == [:registered(2, 0)]
+  expect zombie.apply(folder, [send(3, "a"), :decide(first, :commit(2))])
+    == [:refused(:fenced), :refused(:fenced)]
+  expect stable_offsets(folder) == [1, 1]
+}
+
+test "recovery delivers the markers of a logged decision" {
+  var writer = Writer.new()
+  folder = start(edit writer, each(1, 4096))
+  Fs.denied = ["store/b.00000000.segment", "store/b.00000001.segment"]
+  expect writer.apply(folder, [:decide(first, :commit(2))]) fails io.Error { .. }
+  expect journal.load(folder).1.undelivered.size == 1
+
+  Fs.denied = []
+  expect stable_offsets(folder) == [1, 1]
+}
+
+test "a writer forgets a turn that failed" {
+  var writer = Writer.new()
+  folder = start(edit writer)
+  Fs.failing_syncs = 1
+  expect writer.apply(folder, [send(3, "a")]) fails io.Error { .. }
+  expect writer.apply(folder, [send(3, "a")]) == [:stored(1)]
+}
+
+test "once the writer has closed, a log that loses its end is damaged" {
+  var writer = Writer.new()
+  folder = start(edit writer)
+  writer.close(folder)
+  size = Fs.files["store/coordinator.log"].size
+  kept = each(0..size)
+  Fs.files["store/coordinator.log"].truncate(kept)
+  expect recover(folder) fails Damaged { .. }
+}
+
+test "a store isn't made over other files" {
+  Fs.files["store/a.00000000.segment"] = [1]
+  expect create(io.Folder.open_to_edit("store"), 4096) fails io.Error { reason: :not_empty, .. }
+}
