@@ -1,0 +1,170 @@
+// Compares the whole engine with a model that has no segments, markers or spans.
+import system { FakeDisk }
+import ./ids { Name, Ordinal, TransactionId }
+import ./store { Message, Reply, Request, Writer }
+
+with Fs, Disk, FileInfo, FileControl = FakeDisk.new()
+
+type Who = ann | bob | cat
+type Place = orders | stock
+type Action = send(Place) | resend | commit | abort | replace | late_send | late_commit
+
+// What comes after a step. With `same_turn`, it's handled along with the next.
+type Then = same_turn | next_turn | other_process | power_cut
+data Step { who: Who, action: Action, then: Then }
+
+table Segments | bytes: Int {
+  one_record   | 1
+  few_records  | 150
+  all_records  | 1_000_000
+}
+
+data Appended { id: TransactionId, place: Place, text: Text }
+data Client { id: TransactionId, sent: Int = 0, last_committed: Int = 0 }
+
+type Model {
+  appended: List<Appended> = [],
+  committed: List<TransactionId> = [],
+  aborted: List<TransactionId> = [],
+}
+
+fn Model.readable(self, place: Place) -> List<(Int, Text)> {
+  var found = List<(Int, Text)>()
+  for offset, message in @appended.filter(each => each.place == place) {
+    if @aborted.has(message.id) { continue }
+    if not @committed.has(message.id) { break }
+    found.push((offset, message.text))
+  }
+
+  found
+}
+
+const texts = ["zero", "", "two\nlines", "three"]
+
+fn message(take id: TransactionId, position: Ordinal, place: Place) -> Request {
+  :send(Message {
+    transaction: id,
+    position,
+    partition: place.name,
+    text: texts[position % 4].bytes,
+  })
+}
+
+// Returns the client's request, and the reply that it should get.
+fn Model.act(edit self, edit client: Client, action: Action) -> (Request, Reply)? {
+  id = copy client.id
+  match action {
+    :send(place) => {
+      offset = @appended.count(each => each.place == place)
+      client.sent += 1
+      @appended.push(Appended { id, place, text: texts[client.sent % 4] })
+      (message(id, client.sent, place), :stored(offset))
+    }
+    :resend => if client.sent > 0 { (message(id, client.sent, :orders), :duplicate) } else { none }
+    :commit => {
+      sent = client.sent
+      @committed.push(id)
+      client = Client {
+        id: TransactionId { ..id, number: id.number + 1 },
+        last_committed: id.number,
+      }
+
+      (:decide(id, :commit(sent)), :decided(:committed))
+    }
+    :abort => {
+      @aborted.push(id)
+      client = Client { ..client, id: TransactionId { ..id, number: id.number + 1 }, sent: 0 }
+      (:decide(id, :abort), :decided(:aborted))
+    }
+    :replace => {
+      @aborted.push(id)
+      client.id = TransactionId { ..id, epoch: id.epoch + 1, number: client.last_committed + 1 }
+      client.sent = 0
+      (:register(id.producer), :registered(id.epoch + 1, client.last_committed))
+    }
+    :late_send => (message(try previous(id), client.sent + 1, :orders), :refused(:fenced))
+    :late_commit => (:decide(try previous(id), :commit(client.sent)), :refused(:fenced))
+  }
+}
+
+fn previous(id: TransactionId) -> TransactionId? {
+  TransactionId { ..id, epoch: try Ordinal.of(id.epoch - 1) }
+}
+
+fn open_folder() -> io.Folder { io.Folder.open_or_create("store") }
+
+fn read_all(place: Place, range: Range = Range {}) -> List<(Int, Text)> {
+  folder = open_folder()
+  partition = Partition { name: place.name, end: store.recover(folder).ends[place.name] }
+  var found = List<(Int, Text)>()
+  read(folder, partition, range, (offset, text) => found.push((offset, text.utf8_lossy())))
+  found
+}
+
+// Returns the model of what the store now holds.
+fn run_steps(segments: Segments, steps: [Step]) -> Model {
+  store.create(open_folder(), segments.bytes)
+  var writer = Writer.new(), other = Writer.new(), model = Model {}
+  _ = writer.apply(open_folder(), Place.all.map(place => Request.create(place.name)))
+  _ = writer.apply(open_folder(), Who.all.map(who => Request.register(who.name)))
+  var clients = Who.all.map(who => {
+    Client { id: TransactionId { producer: who.name, epoch: 1, number: 1 } }
+  })
+
+  var requests = List<Request>(), replies = List<Reply>()
+  for at, step in steps {
+    if model.act(edit clients[Int(step.who)], step.action) is some((request, reply)) {
+      requests.push(request)
+      replies.push(reply)
+    }
+
+    if step.then == :same_turn and at < steps.size - 1 { continue }
+    expect writer.apply(open_folder(), requests) == replies
+    requests.clear()
+    replies.clear()
+
+    if step.then == :other_process { swap(edit writer, edit other) }
+    if step.then == :power_cut {
+      (writer, other) = (Writer.new(), Writer.new())
+      Disk.restart(at)
+    }
+
+    for place in Place.all { expect read_all(place) == model.readable(place) }
+  }
+
+  model
+}
+
+fn check_ranges(model: Model) {
+  whole = model.readable(:orders)
+  for from in 0..=model.appended.size + 1 {
+    rest = whole.filter(((offset, _)) => offset >= from)
+    expect read_all(:orders, Range { from }) == rest
+    expect read_all(:orders, Range { from, limit: from % 3 }) == rest.first_items(from % 3)
+  }
+}
+
+type Steps = List<Step> where it.size <= 30
+
+test "replies and reads agree with the model" (segments: Segments, steps: Steps) {
+  set_time_limit(120s)
+  check_ranges(run_steps(segments, steps))
+}
+
+test "a transaction that is decided many segments later holds up all that follows it" {
+  step = Step { who: :bob, action: :send(:orders), then: :next_turn }
+  var steps: List<Step> = [Step { ..step, who: :ann }]
+  for round in 0..8 {
+    steps.extend([
+      step,
+      step,
+      Step { ..step, action: if round % 3 == 0 { :abort } else { :commit } },
+    ])
+  }
+
+  last: Action = each(:commit, :abort, :replace, :send(:stock))
+  steps.push(Step { ..step, who: :ann, action: last })
+  model = run_steps(each(Segments.all), steps)
+  expect model.readable(:orders).is_empty() == (last is :send(_))
+  check_ranges(model)
+}
