@@ -3,6 +3,7 @@ import cli
 import io
 import ./damage { Damaged }
 import ./ids { Count, Name, Offset, Ordinal }
+import ./inspect
 import ./reader
 import ./script
 import ./segments { Partition }
@@ -10,9 +11,12 @@ import ./store
 
 // A partitioned message log, whose writes to several partitions commit or abort together.
 type Command =
-  | init(store: cli.File, InitOptions)                   // make an empty store
-  | run(store: cli.File)                                 // handle the requests on standard input
+  | init(store: cli.File, InitOptions)  // make an empty store
+  | run(store: cli.File)  // handle the requests on standard input
   | read(store: cli.File, partition: Name, ReadOptions)  // print committed messages
+  | status(store: cli.File)  // show partitions, producers and undecided transactions
+  | dump(store: cli.File, partition: Name)  // list a partition's records and seals
+  | check(store: cli.File)  // look for damage and disagreement
 
 data InitOptions {
   segment_bytes: Ordinal = 1_048_576,  // seal a segment once its records take this much
@@ -58,6 +62,20 @@ fn perform(command: Command) -> u8 {
     }
     :run(path) => if script.run(open(path)) > 0 { return exit_refused }
     :read(path, name, options) => print_messages(open(path), name, options)
+    :status(path) => {
+      folder = open(path)
+      io.write_stdout(inspect.status(folder, store.recover(folder)))
+    }
+    :dump(path, name) => {
+      folder = open(path)
+      partition = find_partition(folder, name)
+      io.with_stdout(print => inspect.dump(folder, partition, print))
+    }
+    :check(path) => {
+      folder = open(path)
+      inspect.check(folder, store.recover(folder))
+      io.write_stdout("ok\n")
+    }
   }
 
   0

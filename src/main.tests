@@ -96,3 +96,30 @@ test "each kind of failure has its exit code" with scenarios {
     }
   })
 }
+
+test "status, dump and check show what the store holds" with scenarios {
+  with_store(80, () => {
+    _ = run(["send shop/1/1 1 orders a", "send bank/1/4 1 orders b", "abort shop/1/1"])
+    expect output("status log").lines() == [
+      "partition orders stable 1 end 2",
+      "  undecided bank/1/4 1-1",
+      "partition stock stable 0 end 0",
+      "producer shop epoch 1 last-committed 0",
+      "producer bank epoch 1 last-committed 0",
+      "  undecided bank/1/4 messages 1",
+    ]
+
+    _ = run(["commit bank/1/4 1"])
+    expect output("dump log orders").lines() == [
+      "segment 0",
+      "  message 0 shop/1/1 1 bytes",
+      "  message 1 bank/1/4 1 bytes",
+      "  marker shop/1/1 aborted",
+      "  sealed",
+      "    aborted shop/1/1 0-0",
+      "segment 1",
+      "  marker bank/1/4 committed",
+    ]
+    expect output("check log") == "ok\n"
+  })
+}
