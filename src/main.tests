@@ -1,6 +1,8 @@
 // These tests run the real main on a simulated machine.
+import tasks
 import server/scenarios {
-  CommandResult, HostProcess, becomes_true, read_file_bytes, run_command, start_command, write_file,
+  check_all_or_nothing, check_concurrent, power_loss, CommandResult, HostProcess, becomes_true,
+  read_file_bytes, run_command, start_command, write_file,
 }
 
 // Runs the requests, none of which may be refused, and returns the replies.
@@ -121,5 +123,135 @@ test "status, dump and check show what the store holds" with scenarios {
       "  marker bank/1/4 committed",
     ]
     expect output("check log") == "ok\n"
+  })
+}
+
+const reads: List<Text> = ["read log orders", "read log stock", "status log", "check log"]
+
+// The shop's transaction is open in both partitions, and holds up one of the bank's.
+fn with_open_transaction(segment_bytes: Int, scene: fn()) {
+  with_store(segment_bytes, () => {
+    _ = run([
+      "send shop/1/1 1 orders a",
+      "send shop/1/1 2 stock b",
+      "send bank/1/1 1 orders c",
+      "commit bank/1/1 1",
+    ])
+    scene()
+  })
+}
+
+table Ending | requests: Str {
+  commit     | "send shop/1/1 3 orders d\ncommit shop/1/1 3\n"
+  abort      | "abort shop/1/1\n"
+}
+
+test "whatever fails, even during recovery, a decision reaches both partitions or neither"
+    with scenarios {
+  set_time_limit(300s)
+  ending = each(Ending.all)
+  with_open_transaction(each(1, 4096), () => {
+    check_all_or_nothing("run log", input: ending.requests, reads: reads)
+  })
+}
+
+test "whatever fails, a reply stays true, and a retry stores nothing twice" with scenarios {
+  set_time_limit(300s)
+  requests = ["send shop/1/1 3 orders d", "send shop/1/1 4 stock e", "commit shop/1/1 4"]
+  with_open_transaction(each(1, 4096), () => {
+    first_try = simulate(() => run_command("run log", input: requests.join("\n") + "\n"))
+    seen = output("read log orders")
+    expect seen == "" or seen == "0 a\n1 c\n2 d\n"
+    if first_try.stdout.contains("committed") { expect seen != "" }
+
+    // What a reader has seen isn't taken back.
+    power_loss()
+    if seen != "" { expect output("read log stock") == "0 b\n1 e\n" }
+
+    expect run(requests).last() == "committed"
+    power_loss()
+    expect output("read log orders") == "0 a\n1 c\n2 d\n"
+    expect output("read log stock") == "0 b\n1 e\n" and output("check log") == "ok\n"
+  })
+}
+
+test "whatever fails, a replacement learns where to resume, and the old producer stays out"
+    with scenarios {
+  set_time_limit(300s)
+  with_open_transaction(each(1, 4096), () => {
+    results = simulate(() => tasks.map_index(2, racer => {
+      run_command(
+        "run log",
+        input: if racer == 0 { "commit shop/1/1 2\n" } else { "register shop\n" },
+      )
+    }))
+
+    power_loss()
+    if results[1].stdout.contains("registered") {
+      expect run_command("run log", input: "abort shop/1/1\n").stdout.starts_with("refused fenced")
+    }
+
+    has_committed = run(["register shop"])[0].ends_with("last-committed 1")
+    if results[0].stdout == "committed\n" { expect has_committed }
+    if results[1].stdout.ends_with("last-committed 0\n") { expect not has_committed }
+    expect output("read log orders") == if has_committed { "0 a\n1 c\n" } else { "1 c\n" }
+    expect output("read log stock") == if has_committed { "0 b\n" } else { "" }
+    expect output("check log") == "ok\n"
+  })
+}
+
+test "whatever fails, init makes a whole store or none" with scenarios {
+  scenarios.run(main, autostart: false, () => {
+    first_try = simulate(() => run_command("init log"))
+    power_loss()
+    if run_command("check log").exit_code != 0 {
+      expect first_try.exit_code != 0 and output("init log") == ""
+    }
+
+    expect run(["create orders"]) == ["created"]
+  })
+}
+
+table Racer | arguments: Str    | input: Str {
+  commit    | "run log"         | "commit shop/1/1 2\n"
+  replace   | "run log"         | "register shop\n"
+  send      | "run log"         | "send bank/1/2 1 orders d\ncommit bank/1/2 1\n"
+  read      | "read log orders" | ""
+}
+
+test "two commands at once act as if one ran after the other" (first: Racer, second: Racer)
+    with scenarios {
+  set_time_limit(300s)
+  with_open_transaction(80, () => {
+    check_concurrent(
+      first.arguments,
+      second.arguments,
+      reads: reads,
+      first_input: first.input,
+      second_input: second.input,
+    )
+  })
+}
+
+test "a changed byte in any file is reported, and is never read as messages" with scenarios {
+  set_time_limit(300s)
+  with_open_transaction(80, () => {
+    _ = run(["abort shop/1/1", "send bank/1/2 1 orders d", "commit bank/1/2 1"])
+    for name in ["coordinator.log", "orders.00000000.segment", "orders.00000001.segment"] {
+      path = "log/{name}"
+      good = read_file_bytes(path) else panic("{path} is missing")
+      for at in 0..good.size {
+        var bad = copy good
+        bad[at] ^= 4
+        write_file(path, bad)
+        result = run_command("read log orders")
+        expect result.exit_code == 4 and "1 c\n2 d\n".starts_with(result.stdout)
+        expect run_command("check log").exit_code == 4
+      }
+
+      write_file(path, good)
+    }
+
+    expect output("read log orders") == "1 c\n2 d\n"
   })
 }
