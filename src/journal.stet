@@ -12,12 +12,10 @@ import ./ids { Ordinal }
 pub const file_name = "coordinator.log"
 const header_salt: frames.Salt = 0
 
-// `copy_id` is new each time that the file is replaced.
-data Header { copy_id: Int, segment_bytes: Ordinal }
+// `generation` goes up each time that the file is replaced. The other frames use `salt`.
+data Header { generation: Ordinal, salt: frames.Salt, segment_bytes: Ordinal }
 
 Header is Bytes { is_saved = true }
-
-fn Header.salt(self) -> frames.Salt { u32.wrap(@copy_id) }
 
 fn Header.frame(self) -> List<u8> {
   var out = List<u8>()
@@ -29,13 +27,26 @@ pub type Journal { header: Header, snapshot_end: Size, size: Size, is_own: Bool 
 
 pub fn Journal.segment_bytes(self) -> Ordinal { @header.segment_bytes }
 
+pub fn create(folder: io.Folder, segment_bytes: Ordinal) -> Journal {
+  save(folder, 1, segment_bytes, Coordinator.new())
+}
+
 // Replaces the log, in one step, by one that holds just this state.
-pub fn save(folder: io.Folder, segment_bytes: Ordinal, state: Coordinator) -> Journal {
+pub fn Journal.rewrite(self, folder: io.Folder, state: Coordinator) -> Journal {
+  save(folder, @header.generation + 1, @segment_bytes(), state)
+}
+
+fn save(
+  folder: io.Folder,
+  generation: Ordinal,
+  segment_bytes: Ordinal,
+  state: Coordinator,
+) -> Journal {
   claim if succeeds { io.Folder.save(durable: true) returned _ }
 
-  header = Header { copy_id: Random.below(Int.max_value()), segment_bytes }
+  header = Header { generation, salt: u32(Random.below(1 << 32)), segment_bytes }
   var file = header.frame()
-  frames.append(edit file, header.salt(), bytes.encode(state.snapshot()))
+  frames.append(edit file, header.salt, bytes.encode(state.snapshot()))
   folder.save(file_name, file)
   Journal { header, snapshot_end: file.size, size: file.size, is_own: true }
 }
@@ -45,17 +56,17 @@ pub fn load(folder: io.Folder) -> (Journal, Coordinator) {
   first = frames.read_at(file, 0, header_salt) else fail damaged("its header can't be read")
   header = bytes.try_decode<Header>(first.payload) else fail damaged("its format is unknown")
   snapshot =
-    frames.read_at(file, first.end, header.salt()) else fail damaged("its snapshot can't be read")
+    frames.read_at(file, first.end, header.salt) else fail damaged("its snapshot can't be read")
 
   var state = Coordinator.new(), at = first.end
-  while frames.read_at(file, at, header.salt()) is some(frame) {
+  while frames.read_at(file, at, header.salt) is some(frame) {
     state.replay(bytes.try_decode<Entry>(frame.payload) else fail damaged("its format is unknown"))
     at = frame.end
   }
 
   // Each entry is synced before the next is written, so a crash can only tear the last one.
   for later in at + 1..file.size {
-    if frames.read_at(file, later, header.salt()) is not none {
+    if frames.read_at(file, later, header.salt) is not none {
       fail damaged("the entry at byte {at} can't be read")
     }
   }
@@ -86,12 +97,12 @@ pub fn Journal.record(edit self, folder: io.Folder, edit state: Coordinator) {
   // Waiting until the entries outweigh the snapshot keeps the cost of new snapshots in proportion.
   is_long = @size - @snapshot_end > max(@snapshot_end, @segment_bytes())
   if is_long or not @is_own {
-    self = save(folder, @segment_bytes(), state)
+    self = @rewrite(folder, state)
     return
   }
 
   var frame = List<u8>()
-  frames.append(edit frame, @header.salt(), bytes.encode(changes))
+  frames.append(edit frame, @header.salt, bytes.encode(changes))
   file = folder.open_to_write(file_name, create: false)
   file.write_at(@size, frame)
   file.sync()

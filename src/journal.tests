@@ -7,7 +7,7 @@ const path = "store/coordinator.log"
 // Records one new partition in each entry, and returns the log's size after each.
 fn write_log(folder: io.Folder, entries: Int, segment_bytes: Ordinal = 4096) -> List<Size> {
   var state = Coordinator.new()
-  var log = save(folder, segment_bytes, state), sizes = List<Size>()
+  var log = create(folder, segment_bytes), sizes = List<Size>()
   for n in 0..entries {
     state.create("p{n}")
     log.record(folder, edit state)
@@ -26,7 +26,7 @@ test "what was recorded is loaded after a power cut, with or without new snapsho
 test "the log doesn't grow while the state stays the same size" {
   folder = io.Folder.open_or_create("store")
   var state = Coordinator.new()
-  var log = save(folder, 100, state)
+  var log = create(folder, 100)
   for _ in 0..200 {
     _ = state.register("shop")
     log.record(folder, edit state)
@@ -54,12 +54,14 @@ test "a changed byte before the last entry is damage" {
   expect load(folder) fails Damaged { .. }
 }
 
-test "a process notices that another has taken over the log" {
+test "a process notices that another has taken over the log, even with the same salt and size" {
   folder = io.Folder.open_or_create("store")
-  mine = save(folder, 4096, Coordinator.new())
+  for _ in 0..2 { Random.below.answer_next(9) }
+  mine = create(folder, 4096)
   var (theirs, state) = load(folder)
   expect mine.is_still_own(folder) and not theirs.is_still_own(folder)
 
   theirs.record(folder, edit state)
+  expect theirs.header.salt == mine.header.salt and theirs.size == mine.size
   expect theirs.is_still_own(folder) and not mine.is_still_own(folder)
 }

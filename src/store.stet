@@ -37,7 +37,7 @@ pub fn create(folder: io.Folder, segment_bytes: Ordinal) {
     fail folder.error("", :not_empty)
   }
 
-  _ = journal.save(folder, segment_bytes, Coordinator.new())
+  _ = journal.create(folder, segment_bytes)
 }
 
 // Delivers any markers that a crash left owing, and returns the state that readers should go by.
@@ -177,7 +177,5 @@ fn Session.persist(edit self, folder: io.Folder) {
 // Leaves the log as just a snapshot. No crash can tear one, so from then on any harm to the file's
 // end is reported, and isn't taken for an unfinished turn.
 fn Session.fold_log(self, folder: io.Folder) {
-  if @journal.has_entries() {
-    _ = journal.save(folder, @journal.segment_bytes(), @coordinator)
-  }
+  if @journal.has_entries() { _ = @journal.rewrite(folder, @coordinator) }
 }
