@@ -13,8 +13,9 @@ test "check passes only if the partitions have the same outcome" (a: Outcome?, b
   folder = io.Folder.open_or_create("store")
   var state = Coordinator.new()
   for (name, outcome) in [("a", a), ("b", b)] {
-    var tail = Tail.load(folder, Partition { name, end: End {} }, 1)
+    var tail = Tail.load(folder, Partition { name, end: End {} })
     _ = tail.append_message(id, "hello")
+    tail.seal(folder)
     if outcome is some(decided) { _ = tail.append_marker(id, decided) }
     tail.flush(folder)
     state.set_end(name, tail.end)

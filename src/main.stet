@@ -19,7 +19,7 @@ type Command =
   | check(store: cli.File)  // look for damage and disagreement
 
 data InitOptions {
-  segment_bytes: Ordinal = 1_048_576,  // seal a segment once its records take this much
+  segment_bytes: Ordinal = 1_048_576,  // seal a segment once it has grown past this
 }
 
 data ReadOptions {

@@ -14,7 +14,7 @@ type Then = same_turn | next_turn | other_process | power_cut
 data Step { who: Who, action: Action, then: Then }
 
 table Segments | bytes: Int {
-  one_record   | 1
+  one_turn     | 1
   few_records  | 150
   all_records  | 1_000_000
 }

@@ -3,7 +3,7 @@
 //
 // 1. appends the new messages to their partitions, and syncs them;
 // 2. logs the decisions and the partitions' new ends. From here on, the turn has happened;
-// 3. appends the markers, and syncs them;
+// 3. appends the markers, seals the segments that are full, and syncs them;
 // 4. logs that the markers are delivered, with the ends again.
 //
 // After a crash before 2 the turn's bytes lie past the recorded ends, and don't count. After a
@@ -101,7 +101,7 @@ fn Session.load(folder: io.Folder) -> Session {
 fn Session.load_tail(edit self, folder: io.Folder, name: Name) {
   if @tails.has(name) { return }
   partition = Partition { name, end: @coordinator.ends[name] }
-  @tails[name] = Tail.load(folder, partition, @journal.segment_bytes())
+  @tails[name] = Tail.load(folder, partition)
 }
 
 fn Session.handle(edit self, folder: io.Folder, request: Request) -> Reply {
@@ -145,7 +145,7 @@ fn Session.finish_turn(edit self, folder: io.Folder) {
     @coordinator.undelivered.is_empty() and Journal.record.calls.size == 2
   }
 
-  @persist(folder)
+  @persist(folder, may_seal: false)
   for decision in copy @coordinator.undelivered {
     for name in decision.partitions {
       @load_tail(folder, name)
@@ -156,19 +156,22 @@ fn Session.finish_turn(edit self, folder: io.Folder) {
   }
 
   @coordinator.mark_delivered()
-  @persist(folder)
+  @persist(folder, may_seal: true)
 }
 
-fn Session.persist(edit self, folder: io.Folder) {
+// A seal lists the open transactions, so it waits for the turn's markers. Before them, it would
+// have to list every transaction of the turn.
+fn Session.persist(edit self, folder: io.Folder, may_seal: Bool) {
   // The log never speaks of bytes that aren't on the disk yet.
   claim before Tail.flush(_, _) { Journal.record never called }
   claim before Journal.record(_, _, _) { Tail.flush never failed }
 
   for name, edit tail in @tails {
-    if tail.has_waiting() {
-      tail.flush(folder)
-      @coordinator.set_end(name, tail.end)
-    }
+    must_seal = may_seal and tail.size() >= @journal.segment_bytes()
+    if not must_seal and not tail.has_waiting() { continue }
+
+    if must_seal { tail.seal(folder) } else { tail.flush(folder) }
+    @coordinator.set_end(name, tail.end)
   }
 
   @journal.record(folder, edit @coordinator)

@@ -86,3 +86,17 @@ test "a store isn't made over other files" {
   Fs.files["store/a.00000000.segment"] = [1]
   expect create(io.Folder.open_to_edit("store"), 4096) fails io.Error { reason: :not_empty, .. }
 }
+
+test "a seal doesn't list the transactions that its own turn decided as open" {
+  var writer = Writer.new(), requests: List<Request> = [:decide(first, :abort)]
+  folder = start(edit writer, 200)
+  for number in 2..50 {
+    id = TransactionId { ..first, number }
+    requests.push(:send(Message { transaction: id, position: 1, partition: "a", text: [] }))
+    requests.push(:decide(id, :commit(1)))
+  }
+
+  _ = writer.apply(folder, requests)
+  partition = Partition { name: "a", end: recover(folder).ends["a"] }
+  expect partition.is_sealed(0) and partition.index_after(folder, 0).open.is_empty()
+}

@@ -1,70 +1,71 @@
-// Appends to a partition, and seals each segment as it fills. Records wait in memory until `flush`.
+// Appends to a partition's active segment. Records wait in memory until `flush` or `seal`.
 import io
 import ./coordinator { End }
-import ./ids { Name, Offset, Ordinal, Outcome, TransactionId }
-import ./segments { Partition, Record, Segment }
+import ./ids { Name, Offset, Outcome, TransactionId }
+import ./segments { Partition, Segment }
 import ./spans { Index }
-
-// Bytes that are to go in a segment's file, starting at `at`.
-data Write { segment: Segment, at: Size, bytes: List<u8> = [] }
 
 pub type Tail {
   name: Name,
-  segment_bytes: Ordinal,
+  segment: Segment,
   pub readonly index: Index,
-  pub readonly end: End,  // This includes the records that are waiting.
-  waiting: List<Write> = [],
+  pub readonly end: End,  // The waiting records go here.
+  waiting: List<u8> = [],
 }
 
-pub fn Tail.load(folder: io.Folder, partition: Partition, segment_bytes: Ordinal) -> Tail {
-  index = partition.index_after(folder, partition.end.segment)
-  Tail { name: partition.name, segment_bytes, index, end: partition.end }
+pub fn Tail.load(folder: io.Folder, partition: Partition) -> Tail {
+  Partition { name, end } = partition
+  Tail {
+    name,
+    segment: Segment(name, end.segment),
+    index: partition.index_after(folder, end.segment),
+    end,
+  }
 }
 
 pub fn Tail.append_message(edit self, id: TransactionId, text: [u8]) -> Offset {
-  offset = @index.add_message(id)
-  @append(:message(id, text))
-  offset
+  @segment.append_record(edit @waiting, :message(id, text))
+  @index.add_message(id)
 }
 
 // Returns false if the transaction isn't open here.
 pub fn Tail.append_marker(edit self, id: TransactionId, outcome: Outcome) -> Bool {
   if not @index.add_marker(id, outcome) { return false }
-  @append(:marker(id, outcome))
+  @segment.append_record(edit @waiting, :marker(id, outcome))
   true
-}
-
-fn Tail.append(edit self, record: Record) {
-  if @waiting.is_empty() or @end.size == 0 {
-    @waiting.push(Write { segment: Segment(@name, @end.segment), at: @end.size })
-  }
-
-  edit write = @waiting[@waiting.size - 1]
-  write.segment.append_record(edit write.bytes, record)
-  @end.size = write.at + write.bytes.size
-  if @end.size >= @segment_bytes {
-    write.segment.append_seal(edit write.bytes, @end.size, @index)
-    @index.start_segment()
-    @end = End { segment: @end.segment + 1 }
-  }
 }
 
 pub fn Tail.has_waiting(self) -> Bool { not @waiting.is_empty() }
 
+// The size of the segment's records, including those that are waiting.
+pub fn Tail.size(self) -> Size { @end.size + @waiting.size }
+
 // Makes the waiting records durable. They only count once the coordinator has recorded `end`.
 pub fn Tail.flush(edit self, folder: io.Folder) {
-  claim if succeeds {
-    io.File.sync.calls.size == old @waiting.size and io.File.sync never failed
-  }
+  claim if succeeds { io.File.sync returned _ and not @has_waiting() }
+  claim before io.File.sync(_) { io.File.write_at returned _ }
 
-  for write in @waiting {
-    file = folder.open_to_write(write.segment.file_name, create: write.at == 0)
-    size = file.size()
-    if size < write.at { fail write.segment.damaged("it has been cut short") }
-    if size > write.at { file.resize(write.at) }  // A turn that didn't finish left these.
-    file.write_at(write.at, write.bytes)
-    file.sync()
-  }
+  // What has been recorded is never cut or written over.
+  claim before io.File.resize(_, size) { size == old @end.size }
+  claim before io.File.write_at(_, at, _) { at == old @end.size }
 
-  @waiting.clear()
+  file = folder.open_to_write(@segment.file_name, create: @end.size == 0)
+  found = file.size()
+  if found < @end.size { fail @segment.damaged("it has been cut short") }
+  if found > @end.size { file.resize(@end.size) }  // A turn that didn't finish left these.
+  file.write_at(@end.size, @waiting)
+  file.sync()
+  @end.size = @size()
+  @waiting = []
+}
+
+// Flushes the segment with its index at its end, and moves on to the next.
+pub fn Tail.seal(edit self, folder: io.Folder) {
+  at = @size()
+  @segment.append_seal(edit @waiting, at, @index)
+  @flush(folder)
+
+  @index.start_segment()
+  @end = End { segment: @end.segment + 1 }
+  @segment = Segment(@name, @end.segment)
 }

@@ -9,26 +9,32 @@ const bank = TransactionId { producer: "bank", epoch: 1, number: 1 }
 
 fn orders(end: End) -> Partition { Partition { name: "orders", end } }
 
-// Returns where the partition ends.
-fn write_sample(folder: io.Folder, segment_bytes: Ordinal) -> End {
-  var tail = Tail.load(folder, orders(End {}), segment_bytes)
-  expect [shop, bank, shop].map(id => tail.append_message(id, "hello")) == [0, 1, 2]
-  tail.flush(folder)
+// Appends four records, seals the segment after those in `seal_after`, and returns the end.
+fn write_sample(folder: io.Folder, seal_after: [Int]) -> End {
+  var tail = Tail.load(folder, orders(End {}))
+  for offset, id in [shop, bank, shop] {
+    expect tail.append_message(id, "hello") == offset
+    if seal_after.has(offset) { tail.seal(folder) }
+  }
+
   expect tail.append_marker(shop, :aborted) and not tail.append_marker(shop, :aborted)
-  tail.flush(folder)
+  if seal_after.has(3) { tail.seal(folder) } else { tail.flush(folder) }
   tail.end
 }
 
+const every_record = [0, 1, 2, 3]
+
 test "a partition is found as it was left, wherever its segments were sealed" {
-  end = write_sample(io.Folder.open_or_create("store"), each(1, 60, 100, 4096))
+  seal_after = every_record.filter(_ => each(true, false))
+  end = write_sample(io.Folder.open_or_create("store"), seal_after)
   Disk.restart(each(0..3))
-  tail = Tail.load(io.Folder.open_to_edit("store"), orders(end), 4096)
+  tail = Tail.load(io.Folder.open_to_edit("store"), orders(end))
   expect tail.index.next_offset == 3 and tail.index.open.keys() == [bank]
 }
 
 test "the segment that has the abort marker lists the whole span" {
   folder = io.Folder.open_or_create("store")
-  partition = orders(write_sample(folder, 1))
+  partition = orders(write_sample(folder, every_record))
   expect partition.end == End { segment: 4 }
   expect partition.index_after(folder, 2).aborted.is_empty()
   expect partition.index_after(folder, 3).aborted == [Span { transaction: shop, first: 0, last: 2 }]
@@ -36,19 +42,18 @@ test "the segment that has the abort marker lists the whole span" {
 
 test "records past the recorded end are ignored, and then written over" {
   folder = io.Folder.open_or_create("store")
-  segment_bytes = each(1, 4096)
-  _ = write_sample(folder, segment_bytes)
+  _ = write_sample(folder, every_record.first_items(each(0, 4)))
 
-  var tail = Tail.load(folder, orders(End {}), segment_bytes)
+  var tail = Tail.load(folder, orders(End {}))
   expect tail.append_message(bank, "x") == 0
-  tail.flush(folder)
+  if each(true, false) { tail.seal(folder) } else { tail.flush(folder) }
   contents = orders(tail.end).contents(folder, 0)
   expect contents.records() == [:message(bank, "x".bytes)]
 }
 
 test "a sealed segment that is changed or cut anywhere is damaged" {
   folder = io.Folder.open_or_create("store")
-  partition = orders(write_sample(folder, 1))
+  partition = orders(write_sample(folder, every_record))
   path = "store/orders.00000000.segment"
   size = Fs.files[path].size
   at = each(0..size)
