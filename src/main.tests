@@ -2,7 +2,7 @@
 import tasks
 import server/scenarios {
   check_all_or_nothing, check_concurrent, power_loss, CommandResult, HostProcess, becomes_true,
-  read_file_bytes, run_command, start_command, write_file,
+  read_file_bytes, run_command, start_command, wait, write_file,
 }
 
 // Runs the requests, none of which may be refused, and returns the replies.
@@ -253,5 +253,20 @@ test "a changed byte in any file is reported, and is never read as messages" wit
     }
 
     expect output("read log orders") == "1 c\n2 d\n"
+  })
+}
+
+test "a backlog is answered though the input stays open, and a split line is kept whole"
+    with scenarios {
+  with_store(4096, () => {
+    text = "x".repeat(40_000)
+    producer = start_command("run log")
+    ask(producer, "send shop/1/1 1 orders {text}", "stored 0")
+
+    producer.type_text("send shop/1/1 2 orders {text}")
+    wait(1s)
+    ask(producer, "end", "stored 1")
+    ask(producer, "commit shop/1/1 2", "committed")
+    expect output("read log orders") == "0 {text}\n1 {text}end\n"
   })
 }

@@ -1,10 +1,16 @@
 // Answers the requests on standard input. All the lines that have arrived share a turn and its
 // syncs, so a producer that doesn't wait for each reply goes much faster.
 import io
+import tasks
 import ./protocol
 import ./store { Writer }
 
-const file_batch_bytes = 4 << 20
+const batch_bytes = 4 << 20
+
+// A pipe holds far less than a batch. If this much has piled up in it, its producer isn't waiting
+// for replies, so it's worth a short wait for more.
+const backlog_bytes = 32 << 10
+const backlog_wait = 10ms
 
 // Returns the number of lines that were refused.
 pub fn run(folder: io.Folder) -> Int {
@@ -29,10 +35,17 @@ pub fn run(folder: io.Folder) -> Int {
 // Waits until a whole line is buffered, and returns the size of all the whole lines. Returns none
 // if the input ends first.
 fn await_lines(edit input: io.Reader) -> Size? {
-  // A file never keeps us waiting, so it can be read well ahead.
-  step = if input.size() is none { 1 } else { file_batch_bytes }
   var searched = 0
-  while input.fill(searched + step) > searched {
+  while input.fill(searched + 1) > searched {
+    if input.buffered().size >= backlog_bytes {
+      _ = tasks.limit_waits(backlog_wait, () => input.fill(batch_bytes)) catch io.Error {
+        reason: :busy | :canceled,
+        ..,
+      } {
+        0
+      }
+    }
+
     if input.buffered()[searched..].find_last('\n') is some(at) { return searched + at + 1 }
     searched = input.buffered().size
   }
