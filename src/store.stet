@@ -145,10 +145,16 @@ fn Session.finish_turn(edit self, folder: io.Folder) {
     @coordinator.undelivered.is_empty() and Journal.record.calls.size == 2
   }
 
+  // Finding damage now just fails this turn. Once the decision is logged, it would stop every
+  // command until the file was repaired.
+  decisions = copy @coordinator.undelivered
+  for decision in decisions {
+    for name in decision.partitions { @load_tail(folder, name) }
+  }
+
   @persist(folder, may_seal: false)
-  for decision in copy @coordinator.undelivered {
+  for decision in decisions {
     for name in decision.partitions {
-      @load_tail(folder, name)
       if not @tails[name].append_marker(decision.transaction, decision.outcome) {
         fail Damaged { file: name, problem: "it has no messages of {decision.transaction}" }
       }

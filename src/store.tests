@@ -100,3 +100,13 @@ test "a seal doesn't list the transactions that its own turn decided as open" {
   partition = Partition { name: "a", end: recover(folder).ends["a"] }
   expect partition.is_sealed(0) and partition.index_after(folder, 0).open.is_empty()
 }
+
+test "deciding a transaction in a damaged partition doesn't stop the other partitions" {
+  var writer = Writer.new()
+  folder = start(edit writer)
+  Fs.files["store/b.00000000.segment"][20] ^= 1
+
+  writer = Writer.new()
+  expect writer.apply(folder, [:decide(first, :commit(2))]) fails Damaged { .. }
+  expect writer.apply(folder, [send(3, "a")]) == [:stored(1)]
+}
