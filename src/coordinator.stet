@@ -2,7 +2,7 @@
 // markers are still to be delivered. It uses no files, and hands its changes over as entries.
 import bytes { Bytes }
 import ./ids { Count, Name, Ordinal, Outcome, TransactionId }
-import ./producers { Effect, Producer, Refusal, Verdict }
+import ./producers { Effect, Producer, Refusal, Transaction, Verdict }
 
 // A partition's active segment, and how many of its bytes count. Every earlier segment is sealed.
 // Whatever lies past the end is left over from a turn that didn't finish.
@@ -27,6 +27,23 @@ spec fn is_replaced(coordinator: Coordinator, id: TransactionId) -> Bool {
   coordinator.producers.get(id.producer) is some(producer) and id.epoch < producer.epoch
 }
 
+spec fn open_transaction(coordinator: Coordinator, name: Name) -> Transaction? {
+  producer = coordinator.producers.get(name) else return none
+  if producer.latest is some(latest) and latest.outcome is none { latest } else { none }
+}
+
+spec fn is_owed(
+  coordinator: Coordinator,
+  id: TransactionId,
+  outcome: Outcome,
+  decided: Transaction,
+) -> Bool {
+  coordinator.undelivered.last() is some(decision)
+    and decision.transaction == id
+    and decision.outcome == outcome
+    and identical(decision.partitions, decided.partitions)
+}
+
 pub fn Coordinator.new() -> Coordinator { Coordinator {} }
 
 // Does nothing if the partition exists.
@@ -45,6 +62,16 @@ pub fn Coordinator.register(edit self, name: Name) -> Producer {
     if id.producer == name and (old @producers).get(name) is some(was) and id.epoch <= was.epoch {
       is_replaced(self, id)
     }
+  }
+
+  claim if open_transaction(old self, name) is some(abandoned) {
+    epoch = (old @producers)[name].epoch
+    is_owed(
+      self,
+      TransactionId { producer: name, epoch, number: abandoned.number },
+      :aborted,
+      abandoned,
+    )
   }
 
   _ = @changed_producers.add(name)
@@ -78,6 +105,11 @@ pub fn Coordinator.decide(edit self, id: TransactionId, verdict: Verdict) {
   claim if is_replaced(old self, id) { fails Refusal.fenced }
   claim if fails { identical(@undelivered, old @undelivered) }
 
+  // Every partition that the transaction wrote to is owed a marker, with the same outcome.
+  claim if succeeds and open_transaction(old self, id.producer) is some(decided) {
+    is_owed(self, id, verdict.outcome(), decided)
+  }
+
   edit producer = @producers.get(id.producer) else fail Refusal.unknown_producer
   if producer.decide(id, verdict) == :repeated { return }
 
@@ -90,6 +122,8 @@ pub fn Coordinator.mark_delivered(edit self) { @undelivered.clear() }
 
 // Returns what has changed since the last call.
 pub fn Coordinator.take_changes(edit self) -> Entry {
+  claim identical(result.undelivered, old @undelivered)
+
   producers = Map.of(@changed_producers.keys(), name => (name, @producers[name]))
   ends = Map.of(@changed_ends.keys(), name => (name, @ends[name]))
   @changed_producers.clear()
@@ -99,6 +133,8 @@ pub fn Coordinator.take_changes(edit self) -> Entry {
 
 // Returns one entry that stands for all of them so far.
 pub fn Coordinator.snapshot(self) -> Entry {
+  claim identical(result.undelivered, @undelivered)
+
   Entry { producers: @producers, ends: @ends, undelivered: @undelivered }
 }
 
