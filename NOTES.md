@@ -20,3 +20,20 @@
 6. What I was told stays true: a reply is only given once it would survive a power cut, and a
    decision never changes.
 7. Damaged files are reported. They never turn into wrong or missing messages.
+
+## Other rules
+- A name is 1 to 200 of a-z, 0-9, `-` and `_`, since a partition's name goes into file names.
+- A message is the rest of its line, byte for byte, and may be empty. It can't hold a newline.
+- A blank line gets no reply. A last line with no newline is refused, since it may have been cut off.
+- `run` carries on after a refusal.
+- Aborted messages keep their offsets, so a reader sees gaps. Markers have no offsets.
+- `--from` doesn't get a reader past an undecided message that comes before that offset.
+- A duplicate is recognized by its ID and N alone. Its text and partition aren't compared.
+- Only a producer's latest transaction is remembered. A request for an earlier one is `stale`.
+- A new epoch may reuse any number above `last-committed`, which is 0 before the first commit.
+- A transaction with no messages can be committed or aborted, and that uses up its number.
+- A segment is sealed at the end of a turn, so it can exceed its size by what that turn wrote. It's
+  read into memory whole.
+- A damaged segment stops only the reads and turns that need it. Nothing repairs it.
+- Every command delivers owed markers first, so if the disk filled just after a decision, even
+  `read` fails until there's room.
