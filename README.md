@@ -68,7 +68,7 @@ took 8 s to write, and reading ran at 2 million a second. A producer that waited
 
 ## What's proved, and what's tested
 
-Proved, about the state in memory:
+Proved, about the state in memory (saving and loading it are only tested):
 - A replaced producer's sends, commits and aborts are refused.
 - A transaction's messages are accepted once each and in order, and a commit only when none is
   missing. A request that keeps to the rules is accepted by its producer's state.

@@ -171,8 +171,13 @@ fn Session.persist(edit self, folder: io.Folder, may_seal: Bool) {
   // The log never speaks of bytes that aren't on the disk yet.
   claim before Tail.flush(_, _) { Journal.record never called }
   claim before Journal.record(_, _, _) { Tail.flush never failed }
+  claim if succeeds {
+    every _, tail in @tails { not tail.has_waiting() }
+  }
 
   for name, edit tail in @tails {
+    invariant every other, done in @tails { _rest.has(other) or not done.has_waiting() }
+
     must_seal = may_seal and tail.size() >= @journal.segment_bytes()
     if not must_seal and not tail.has_waiting() { continue }
 

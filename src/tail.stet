@@ -61,6 +61,8 @@ pub fn Tail.flush(edit self, folder: io.Folder) {
 
 // Flushes the segment with its index at its end, and moves on to the next.
 pub fn Tail.seal(edit self, folder: io.Folder) {
+  claim if succeeds { not @has_waiting() }
+
   at = @size()
   @segment.append_seal(edit @waiting, at, @index)
   @flush(folder)
