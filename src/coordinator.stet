@@ -46,6 +46,11 @@ spec fn is_owed(
 
 pub fn Coordinator.new() -> Coordinator { Coordinator {} }
 
+// This is true of every transaction that has been decided, and of none that still can be.
+pub fn Coordinator.is_past(self, id: TransactionId) -> Bool {
+  @producers.get(id.producer) is some(producer) and producer.is_past(id)
+}
+
 // Does nothing if the partition exists.
 pub fn Coordinator.create(edit self, partition: Name) {
   if not @ends.has(partition) { @set_end(partition, End {}) }

@@ -74,7 +74,7 @@ pub fn load(folder: io.Folder) -> (Journal, Coordinator) {
   (Journal { header, snapshot_end: snapshot.end, size: file.size, is_own: false }, state)
 }
 
-fn damaged(problem: Str) -> Damaged { Damaged { file: file_name, problem } }
+pub fn damaged(problem: Str) -> Damaged { Damaged { file: file_name, problem } }
 
 // Whether this process wrote the whole log, and nobody has replaced it since.
 pub fn Journal.is_still_own(self, folder: io.Folder) -> Bool {

@@ -270,3 +270,31 @@ test "a backlog is answered though the input stays open, and a split line is kep
     expect output("read log orders") == "0 {text}\n1 {text}end\n"
   })
 }
+
+fn log_bytes() -> List<u8> {
+  read_file_bytes("log/coordinator.log") else panic("there's no log")
+}
+
+test "a log that has lost an acknowledged commit is reported by every command" with scenarios {
+  with_store(each(1, 4096), () => {
+    writer = start_command("run log")
+    ask(writer, "send shop/1/1 1 orders a", "stored 0")
+    ask(writer, "send shop/1/1 2 stock b", "stored 0")
+    before_commit = log_bytes()
+    ask(writer, "commit shop/1/1 2", "committed")
+    writer.signal(:kill)
+
+    whole = log_bytes()
+    write_file("log/coordinator.log", before_commit)
+    for command in reads + ["dump log orders", "run log"] {
+      expect run_command(command, input: "register shop\n") == CommandResult {
+        exit_code: 4,
+        stderr: "batchlog: \"coordinator.log\" is damaged: it has lost the decision on shop/1/1\n",
+      }
+    }
+
+    // None of them has harmed the segments.
+    write_file("log/coordinator.log", whole)
+    expect output("read log orders") == "0 a\n" and output("read log stock") == "0 b\n"
+  })
+}

@@ -71,6 +71,13 @@ spec fn is_writable(producer: Producer, id: TransactionId) -> Bool {
 
 pub fn Producer.new() -> Producer { Producer { epoch: 1, last_committed: 0, latest: none } }
 
+// Whether it's too late for the transaction to get a decision, if it hasn't got one.
+pub fn Producer.is_past(self, id: TransactionId) -> Bool {
+  if id.epoch != @epoch { return id.epoch < @epoch }
+  latest = @latest else return false
+  id.number < latest.number or (id.number == latest.number and latest.outcome is not none)
+}
+
 // Starts a new epoch. Returns the transaction that the old one left open, which is now aborted.
 pub fn Producer.replace(edit self) -> Transaction? {
   claim @epoch > old @epoch and @latest is none

@@ -94,6 +94,28 @@ pub fn Partition.contents(self, folder: io.Folder, number: Count) -> Contents {
   Contents { segment, framed }
 }
 
+// Returns the transactions that have a marker past the recorded end, which may be in later
+// segments. Unlike the rest of a partition, those bytes can change, so the caller needs the lock.
+pub fn Partition.unrecorded_markers(self, folder: io.Folder) -> List<TransactionId> {
+  var found = List<TransactionId>(), end = @end
+  loop {
+    segment = Segment(@name, end.segment)
+    stat = folder.stat(segment.file_name) else return found
+    if stat.kind != :file or stat.size <= end.size { return found }
+
+    // The records stop at a seal or a torn write. Searching on from there could take a message's
+    // text for a frame.
+    rest = segment.open(folder).read_exact(end.size, stat.size - end.size) else return found
+    var at: Size = 0
+    while frames.read_at(rest, at, segment.salt) is some(frame) {
+      if bytes.try_decode<Record>(frame.payload) is some(:marker(id, _)) { found.push(id) }
+      at = frame.end
+    }
+
+    end = End { segment: end.segment + 1 }
+  }
+}
+
 // Returns the index as of the segment's start.
 pub fn Partition.index_before(self, folder: io.Folder, number: Count) -> Index {
   require number <= @end.segment

@@ -7,7 +7,7 @@
 // 4. logs that the markers are delivered, with the ends again.
 //
 // After a crash before 2 the turn's bytes lie past the recorded ends, and don't count. After a
-// crash later on, the next process does 3 and 4.
+// crash later on, the next process does 3 and 4. No crash leaves a marker without its decision.
 import file_trees
 import io
 import ./coordinator { Coordinator }
@@ -95,7 +95,16 @@ type Session { journal: Journal, coordinator: Coordinator, tails: Map<Name, Tail
 
 fn Session.load(folder: io.Folder) -> Session {
   (log, state) = journal.load(folder)
+  for name, end in state.ends { check_leftovers(folder, state, Partition { name, end }) }
   Session { journal: log, coordinator: state }
+}
+
+// A marker is only written once its decision is in the log. So if the log hasn't heard of one, it
+// has lost entries, and what lies past the partition's end isn't just an unfinished turn.
+fn check_leftovers(folder: io.Folder, state: Coordinator, partition: Partition) {
+  for id in partition.unrecorded_markers(folder) {
+    if not state.is_past(id) { fail journal.damaged("it has lost the decision on {id}") }
+  }
 }
 
 fn Session.load_tail(edit self, folder: io.Folder, name: Name) {

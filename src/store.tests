@@ -1,4 +1,5 @@
 import system { FakeDisk }
+import ./segments { Segment }
 
 with Fs, Disk, FileInfo, FileControl = FakeDisk.new()
 
@@ -109,4 +110,56 @@ test "deciding a transaction in a damaged partition doesn't stop the other parti
   writer = Writer.new()
   expect writer.apply(folder, [:decide(first, :commit(2))]) fails Damaged { .. }
   expect writer.apply(folder, [send(3, "a")]) == [:stored(1)]
+}
+
+const log_path = "store/coordinator.log"
+
+test "a log that is cut anywhere still has the commit, or else is damaged" {
+  var writer = Writer.new()
+  folder = start(edit writer, each(1, 60, 4096))
+  _ = writer.apply(folder, [send(3, "a")])
+  _ = writer.apply(folder, [:decide(first, :commit(3))])
+
+  files = copy Fs.files
+  var damaged = 0
+  for kept in 0..=files[log_path].size {
+    Fs.files = copy files
+    Fs.files[log_path].truncate(kept)
+    offsets = stable_offsets(folder) catch Damaged { .. } {
+      damaged += 1
+      continue
+    }
+
+    expect offsets == [2, 1]
+  }
+
+  expect 0 < damaged <= files[log_path].size
+}
+
+test "a running writer finds a lost decision some segments on, and writes over nothing" {
+  var writer = Writer.new()
+  folder = start(edit writer, 1)
+  older = copy Fs.files[log_path]
+  for position in 3..6 { _ = writer.apply(folder, [send(position, "a")]) }
+  _ = writer.apply(folder, [:decide(first, if each(true, false) { :abort } else { :commit(5) })])
+
+  Fs.files[log_path] = older
+  files = copy Fs.files
+  expect writer.apply(folder, [send(3, "a")]) fails Damaged { file: "coordinator.log", .. }
+  expect Fs.files == files
+}
+
+test "an unfinished message that looks like a marker isn't taken for one" {
+  var writer = Writer.new(), text = List<u8>()
+  folder = start(edit writer)
+  Segment("a", 0).append_record(edit text, :marker(first, :committed))
+  text.extend("end")
+
+  older = copy Fs.files[log_path]
+  _ = writer.apply(folder, [
+    :send(Message { transaction: first, position: 3, partition: "a", text }),
+  ])
+  Fs.files[log_path] = older
+  if each(true, false) { _ = Fs.files["store/a.00000000.segment"].pop() }
+  expect stable_offsets(folder) == [0, 0]
 }
