@@ -23,7 +23,8 @@ fn Header.frame(self) -> List<u8> {
   out
 }
 
-pub type Journal { header: Header, snapshot_end: Size, size: Size, is_own: Bool }
+// `partitions` is how many there are. All of them are in the snapshot of a process's own log.
+pub type Journal { header: Header, snapshot_end: Size, size: Size, partitions: Size, is_own: Bool }
 
 pub fn Journal.segment_bytes(self) -> Ordinal { @header.segment_bytes }
 
@@ -48,7 +49,13 @@ fn save(
   var file = header.frame()
   frames.append(edit file, header.salt, bytes.encode(state.snapshot()))
   folder.save(file_name, file)
-  Journal { header, snapshot_end: file.size, size: file.size, is_own: true }
+  Journal {
+    header,
+    snapshot_end: file.size,
+    size: file.size,
+    partitions: state.ends.size,
+    is_own: true,
+  }
 }
 
 pub fn load(folder: io.Folder) -> (Journal, Coordinator) {
@@ -71,7 +78,11 @@ pub fn load(folder: io.Folder) -> (Journal, Coordinator) {
     }
   }
 
-  (Journal { header, snapshot_end: snapshot.end, size: file.size, is_own: false }, state)
+  partitions = state.ends.size
+  (
+    Journal { header, snapshot_end: snapshot.end, size: file.size, partitions, is_own: false },
+    state,
+  )
 }
 
 pub fn damaged(problem: Str) -> Damaged { Damaged { file: file_name, problem } }
@@ -96,7 +107,9 @@ pub fn Journal.record(edit self, folder: io.Folder, edit state: Coordinator) {
 
   // Waiting until the entries outweigh the snapshot keeps the cost of new snapshots in proportion.
   is_long = @size - @snapshot_end > max(@snapshot_end, @segment_bytes())
-  if is_long or not @is_own {
+
+  // Lost entries are found by the markers in the known partitions, so no entry may add a partition.
+  if is_long or not @is_own or state.ends.size > @partitions {
     self = @rewrite(folder, state)
     return
   }

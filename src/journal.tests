@@ -4,12 +4,12 @@ with Fs, Disk, FileInfo, FileControl = FakeDisk.new()
 
 const path = "store/coordinator.log"
 
-// Records one new partition in each entry, and returns the log's size after each.
+// Records one new producer in each entry, and returns the log's size after each.
 fn write_log(folder: io.Folder, entries: Int, segment_bytes: Ordinal = 4096) -> List<Size> {
   var state = Coordinator.new()
   var log = create(folder, segment_bytes), sizes = List<Size>()
   for n in 0..entries {
-    state.create("p{n}")
+    _ = state.register("p{n}")
     log.record(folder, edit state)
     sizes.push(log.size)
   }
@@ -20,7 +20,7 @@ fn write_log(folder: io.Folder, entries: Int, segment_bytes: Ordinal = 4096) -> 
 test "what was recorded is loaded after a power cut, with or without new snapshots" {
   _ = write_log(io.Folder.open_or_create("store"), 20, each(1, 4096))
   Disk.restart(each(0..4))
-  expect load(io.Folder.open_to_edit("store")).1.ends.size == 20
+  expect load(io.Folder.open_to_edit("store")).1.producers.size == 20
 }
 
 test "the log doesn't grow while the state stays the same size" {
@@ -41,9 +41,9 @@ test "a torn last entry is dropped, and nothing is added behind it" {
   Fs.files[path].truncate(kept)
 
   var (log, state) = load(folder)
-  state.create("next")
+  _ = state.register("next")
   log.record(folder, edit state)
-  expect load(folder).1.ends.keys() == ["p0", "next"]
+  expect load(folder).1.producers.keys() == ["p0", "next"]
 }
 
 test "a changed byte before the last entry is damage" {

@@ -73,6 +73,7 @@ fn perform(command: Command) -> u8 {
     }
     :check(path) => {
       folder = open(path)
+      store.check_folder(folder)
       inspect.check(folder, store.recover(folder))
       io.write_stdout("ok\n")
     }

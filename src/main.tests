@@ -298,3 +298,12 @@ test "a log that has lost an acknowledged commit is reported by every command" w
     expect output("read log orders") == "0 a\n" and output("read log stock") == "0 b\n"
   })
 }
+
+test "check finds a partition that an older copy of the log doesn't know" with scenarios {
+  with_store(4096, () => {
+    older = log_bytes()
+    _ = run(["create refunds", "send shop/1/1 1 refunds a", "commit shop/1/1 1"])
+    write_file("log/coordinator.log", older)
+    expect run_command("check log").exit_code == 4
+  })
+}

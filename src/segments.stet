@@ -28,6 +28,12 @@ pub fn Segment.new(partition: Name, number: Count) -> Segment {
   Segment { salt: crc.crc32c(0, file_name), file_name }
 }
 
+// Returns none unless this is the file of some partition's first segment.
+pub fn partition_begun_by(file_name: Str) -> Name? {
+  name = try Name.of(file_name.cut('.').0)
+  if Segment(name, 0).file_name == file_name { name } else { none }
+}
+
 pub fn Segment.damaged(self, problem: Str) -> Damaged { Damaged { file: @file_name, problem } }
 
 pub fn Segment.append_record(self, edit out: List<u8>, record: Record) {

@@ -10,7 +10,7 @@
 // crash later on, the next process does 3 and 4. No crash leaves a marker without its decision.
 import file_trees
 import io
-import ./coordinator { Coordinator }
+import ./coordinator { Coordinator, End }
 import ./damage { Damaged }
 import ./ids { Count, Name, Offset, Ordinal, Outcome, TransactionId }
 import ./journal { Journal }
@@ -52,6 +52,18 @@ pub fn recover(folder: io.Folder) -> Coordinator {
   }
 
   take session.coordinator
+}
+
+// Fails if the log has lost a partition that has markers. A folder can have a great many segments,
+// so only `check` lists it.
+pub fn check_folder(folder: io.Folder) {
+  _lock = folder.lock()
+  session = Session.load(folder)
+  for file in folder.list_names() {
+    if segments.partition_begun_by(file) is some(name) {
+      check_if_unknown(folder, session.coordinator, name)
+    }
+  }
 }
 
 // One process's way to change a store. It keeps the state in memory from one turn to the next,
@@ -107,6 +119,13 @@ fn check_leftovers(folder: io.Folder, state: Coordinator, partition: Partition) 
   }
 }
 
+// An older copy of the log may have been put back, from before the partition was made.
+fn check_if_unknown(folder: io.Folder, state: Coordinator, name: Name) {
+  if not state.ends.has(name) {
+    check_leftovers(folder, state, Partition { name, end: End {} })
+  }
+}
+
 fn Session.load_tail(edit self, folder: io.Folder, name: Name) {
   if @tails.has(name) { return }
   partition = Partition { name, end: @coordinator.ends[name] }
@@ -119,6 +138,7 @@ fn Session.handle(edit self, folder: io.Folder, request: Request) -> Reply {
 
   match request {
     :create(partition) => {
+      check_if_unknown(folder, @coordinator, partition)
       @coordinator.create(partition)
       :created
     }

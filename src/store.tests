@@ -163,3 +163,49 @@ test "an unfinished message that looks like a marker isn't taken for one" {
   if each(true, false) { _ = Fs.files["store/a.00000000.segment"].pop() }
   expect stable_offsets(folder) == [0, 0]
 }
+
+test "a cut can't hide a commit by losing its partition too" {
+  var writer = Writer.new()
+  folder = start(edit writer)
+  _ = writer.apply(folder, [:decide(first, :abort)])
+  second = TransactionId { ..first, number: 2 }
+  message = Message { transaction: second, position: 1, partition: "c", text: [] }
+  _ = writer.apply(folder, [:create("c"), :send(message), :decide(second, :commit(1))])
+
+  kept = each(0..Fs.files[log_path].size)
+  Fs.files[log_path].truncate(kept)
+  offsets = stable_offsets(folder) catch Damaged { .. } { return }
+  expect offsets == [1, 1, 1]
+}
+
+test "a log from before a partition was made can't be used to write over it" {
+  folder = io.Folder.open_or_create("store")
+  create(folder, 4096)
+  older = copy Fs.files[log_path]
+  var writer = Writer.new()
+  requests: List<Request> = [
+    :create("a"),
+    :register("shop"),
+    send(1, "a"),
+    :decide(first, :commit(1)),
+  ]
+  _ = writer.apply(folder, requests)
+
+  Fs.files[log_path] = older
+  expect writer.apply(folder, requests) fails Damaged { file: "coordinator.log", .. }
+  expect check_folder(folder) fails Damaged { file: "coordinator.log", .. }
+}
+
+test "a partition that an unfinished turn began can be made again" {
+  folder = io.Folder.open_or_create("store")
+  create(folder, 4096)
+  older = copy Fs.files[log_path]
+  var writer = Writer.new()
+  requests: List<Request> = [:create("a"), :register("shop"), send(1, "a")]
+  replies = writer.apply(folder, requests)
+
+  Fs.files[log_path] = older
+  Fs.files["store/Notes on a.txt"] = [1]
+  check_folder(folder)
+  expect writer.apply(folder, requests) == replies
+}
