@@ -65,3 +65,35 @@ test "a process notices that another has taken over the log, even with the same 
   expect theirs.header.salt == mine.header.salt and theirs.size == mine.size
   expect theirs.is_still_own(folder) and not mine.is_still_own(folder)
 }
+
+test "an entry from an earlier copy of the log isn't replayed" {
+  folder = io.Folder.open_or_create("store")
+  var state = Coordinator.new()
+  var log = create(folder, 4096)
+  _ = state.register("shop")
+  log.record(folder, edit state)
+  entry = copy Fs.files[path][log.snapshot_end..]
+
+  _ = state.register("shop")
+  _ = log.rewrite(folder, state)
+  Fs.files[path].extend(entry)
+  expect load(folder).1.producers["shop"].epoch == 2
+}
+
+test "a whole frame that holds no entry is damage, and not a torn write" {
+  folder = io.Folder.open_or_create("store")
+  log = create(folder, 4096)
+  var file = copy Fs.files[path]
+  frames.append(edit file, log.header.salt, [0xff])
+  Fs.files[path] = file
+  expect load(folder) fails Damaged { problem: "its format is unknown", .. }
+}
+
+test "a process notices that its own log has been cut" {
+  folder = io.Folder.open_or_create("store")
+  var state = Coordinator.new()
+  var log = create(folder, 4096)
+  log.record(folder, edit state)
+  _ = Fs.files[path].pop()
+  expect not log.is_still_own(folder)
+}

@@ -2,7 +2,7 @@
 import tasks
 import server/scenarios {
   check_all_or_nothing, check_concurrent, power_loss, CommandResult, HostProcess, becomes_true,
-  read_file_bytes, run_command, start_command, wait, write_file,
+  main_host, read_file_bytes, run_command, start_command, wait, write_file,
 }
 
 // Runs the requests, none of which may be refused, and returns the replies.
@@ -41,6 +41,7 @@ test "readers wait for an undecided transaction, and skip an aborted one" with s
     _ = run(["send shop/1/3 1 orders order 3 placed", "commit shop/1/3 1"])
     expect output("read log orders") == "0 order 1 placed\n1 order 0 paid\n3 order 3 placed\n"
     expect output("read log orders --from 2 --limit 1") == "3 order 3 placed\n"
+    expect output("read log orders --limit 2") == "0 order 1 placed\n1 order 0 paid\n"
     expect output("read log stock") == "0 hold a pen\n"
   })
 }
@@ -305,5 +306,60 @@ test "check finds a partition that an older copy of the log doesn't know" with s
     _ = run(["create refunds", "send shop/1/1 1 refunds a", "commit shop/1/1 1"])
     write_file("log/coordinator.log", older)
     expect run_command("check log").exit_code == 4
+  })
+}
+
+// Each partition has two sealed segments and an active one. Their records are laid out alike, so
+// only the checksums can tell one file from another.
+fn with_similar_segments(scene: fn()) {
+  with_store(100, () => {
+    for number in 1..=5 {
+      _ = run([
+        "send shop/1/{number} 1 orders order {number}",
+        "send shop/1/{number} 2 stock stock {number}",
+        "commit shop/1/{number} 2",
+      ])
+    }
+
+    expect output("status log").starts_with("partition orders stable 5 end 5\n")
+    expect output("dump log orders").count("sealed") == 2
+    scene()
+  })
+}
+
+fn segment_path(partition: Str, number: Int) -> Text {
+  "log/{partition}.{number.zero_pad(8)}.segment"
+}
+
+fn expect_damaged_orders() {
+  result = run_command("read log orders")
+  expect result.exit_code == 4 and run_command("check log").exit_code == 4
+  expect "0 order 1\n1 order 2\n2 order 3\n3 order 4\n4 order 5\n".starts_with(result.stdout)
+  expect output("read log stock").lines().size == 5
+}
+
+test "one segment's file doesn't pass for another's" with scenarios {
+  with_similar_segments(() => {
+    from = segment_path(each("orders", "stock"), each(0..3))
+    to = segment_path("orders", each(0..3))
+    if from == to { return }
+    write_file(to, read_file_bytes(from) else panic("{from} is missing"))
+    expect_damaged_orders()
+  })
+}
+
+test "a segment that is missing or cut anywhere is reported" with scenarios {
+  set_time_limit(120s)
+  with_similar_segments(() => {
+    path = segment_path("orders", each(0..3))
+    good = read_file_bytes(path) else panic("{path} is missing")
+    for kept in 0..good.size {
+      write_file(path, good[..kept])
+      expect_damaged_orders()
+    }
+
+    main_host().edit_disk(disk => { _ = disk.files.swap_remove(path) })
+    expect read_file_bytes(path) is none
+    expect_damaged_orders()
   })
 }

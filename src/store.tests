@@ -62,7 +62,7 @@ test "recovery delivers the markers of a logged decision" {
   expect journal.load(folder).1.undelivered.size == 1
 
   Fs.denied = []
-  expect stable_offsets(folder) == [1, 1]
+  expect stable_offsets(folder) == [1, 1] and not journal.load(folder).0.has_entries()
 }
 
 test "a writer forgets a turn that failed" {
@@ -208,4 +208,13 @@ test "a partition that an unfinished turn began can be made again" {
   Fs.files["store/Notes on a.txt"] = [1]
   check_folder(folder)
   expect writer.apply(folder, requests) == replies
+}
+
+test "a decision isn't delivered to a partition that lacks its messages" {
+  var writer = Writer.new()
+  folder = start(edit writer)
+  var (log, state) = journal.load(folder)
+  state.set_end("b", End {})
+  log.record(folder, edit state)
+  expect writer.apply(folder, [:decide(first, :commit(2))]) fails Damaged { file: "b", .. }
 }

@@ -60,3 +60,19 @@ test "a sealed segment that is changed or cut anywhere is damaged" {
   if each(true, false) { Fs.files[path][at] ^= 1 } else { Fs.files[path].truncate(at) }
   expect partition.rebuild_index(folder, 0) fails Damaged { .. }
 }
+
+test "nothing is appended to a segment that was cut after it was loaded" {
+  folder = io.Folder.open_or_create("store")
+  var tail = Tail.load(folder, orders(write_sample(folder, [])))
+  _ = Fs.files["store/orders.00000000.segment"].pop()
+  _ = tail.append_message(bank, "x")
+  expect tail.flush(folder) fails Damaged { problem: "it has been cut short", .. }
+}
+
+test "a marker for a transaction that isn't open is damage" {
+  folder = io.Folder.open_or_create("store")
+  var file = List<u8>()
+  Segment("orders", 0).append_record(edit file, :marker(shop, :committed))
+  folder.save("orders.00000000.segment", file)
+  expect Tail.load(folder, orders(End { size: file.size })) fails Damaged { .. }
+}
