@@ -9,9 +9,8 @@ with Fs, Disk, FileInfo, FileControl = FakeDisk.new()
 
 const id = TransactionId { producer: "shop", epoch: 1, number: 1 }
 
-test "check passes only if the partitions have the same outcome" (a: Outcome?, b: Outcome?) {
-  folder = io.Folder.open_or_create("store")
-  var state = Coordinator.new()
+// Writes the transaction to two partitions, with these markers.
+fn write_partitions(folder: io.Folder, edit state: Coordinator, a: Outcome?, b: Outcome?) {
   for (name, outcome) in [("a", a), ("b", b)] {
     var tail = Tail.load(folder, Partition { name, end: End {} })
     _ = tail.append_message(id, "hello")
@@ -20,8 +19,38 @@ test "check passes only if the partitions have the same outcome" (a: Outcome?, b
     tail.flush(folder)
     state.set_end(name, tail.end)
   }
+}
 
+test "check passes only if the partitions have the same outcome" (a: Outcome?, b: Outcome?) {
+  folder = io.Folder.open_or_create("store")
+  var state = Coordinator.new()
+  write_partitions(folder, edit state, a, b)
   if a == b { check(folder, state) } else { expect check(folder, state) fails Damaged { .. } }
+}
+
+const states: List<Outcome?> = [none, :committed, :aborted]
+
+test "check passes only if the partitions have the coordinator's outcome" {
+  folder = io.Folder.open_or_create("store")
+  var state = Coordinator.new()
+  marked = each(states)
+  write_partitions(folder, edit state, marked, marked)
+
+  _ = state.register("shop")
+  for at, name in ["a", "b"] { _ = state.send(id, at + 1, name) }
+  decided = each(states)
+  if decided is some(outcome) {
+    state.decide(id, if outcome == :aborted { :abort } else { :commit(2) })
+  }
+
+  if marked == decided {
+    check(folder, state)
+  } else {
+    expect check(folder, state) fails Damaged {
+      problem: "it disagrees with the rest of the store about shop/1/1",
+      ..,
+    }
+  }
 }
 
 test "check finds a seal that leaves out a message" {

@@ -213,6 +213,21 @@ test "whatever fails, init makes a whole store or none" with scenarios {
   })
 }
 
+test "of two inits at once, only one makes the store" with scenarios {
+  scenarios.run(main, autostart: false, () => {
+    check_concurrent("init log", "init log --segment-bytes 1", reads: ["status log"])
+  })
+}
+
+// The turn's markers lie past the recorded ends for a moment, and its partition is unknown at
+// first.
+test "check doesn't take a turn in progress for a log that has lost its end" with scenarios {
+  with_store(4096, () => {
+    input = "create refunds\nsend shop/1/1 1 refunds a\ncommit shop/1/1 1\n"
+    check_concurrent("check log", "run log", reads: ["status log"], second_input: input)
+  })
+}
+
 table Racer | arguments: Str    | input: Str {
   commit    | "run log"         | "commit shop/1/1 2\n"
   replace   | "run log"         | "register shop\n"

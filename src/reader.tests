@@ -1,6 +1,7 @@
 // Compares the whole engine with a model that has no segments, markers or spans.
 import system { FakeDisk }
 import ./ids { Name, Ordinal, TransactionId }
+import ./inspect
 import ./store { Message, Reply, Request, Writer }
 
 with Fs, Disk, FileInfo, FileControl = FakeDisk.new()
@@ -132,6 +133,7 @@ fn run_steps(segments: Segments, steps: [Step]) -> Model {
     for place in Place.all { expect read_all(place) == model.readable(place) }
   }
 
+  inspect.check(open_folder(), store.recover(open_folder()))
   model
 }
 

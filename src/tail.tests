@@ -40,6 +40,13 @@ test "the segment that has the abort marker lists the whole span" {
   expect partition.index_after(folder, 3).aborted == [Span { transaction: shop, first: 0, last: 2 }]
 }
 
+test "a later segment doesn't list an aborted span again" {
+  folder = io.Folder.open_or_create("store")
+  var tail = Tail.load(folder, orders(write_sample(folder, [])))
+  tail.seal(folder)
+  expect tail.index.aborted.is_empty() and Tail.load(folder, orders(tail.end)).index == tail.index
+}
+
 test "records past the recorded end are ignored, and then written over" {
   folder = io.Folder.open_or_create("store")
   _ = write_sample(folder, every_record.first_items(each(0, 4)))
