@@ -2,7 +2,7 @@
 // markers are still to be delivered. It uses no files, and hands its changes over as entries.
 import bytes { Bytes }
 import ./ids { Count, Name, Ordinal, Outcome, TransactionId }
-import ./producers { Effect, Producer, Refusal, Transaction, Verdict }
+import ./producers { Effect, Producer, Refusal, Transaction, Verdict, follows }
 
 // A partition's active segment, and how many of its bytes count. Every earlier segment is sealed.
 // Whatever lies past the end is left over from a turn that didn't finish.
@@ -21,6 +21,46 @@ pub type Coordinator {
   pub readonly undelivered: List<Decision> = [],
   changed_producers: Set<Name> = Set(),
   changed_ends: Set<Name> = Set(),
+
+  // What the entries that have been taken or replayed add up to.
+  logged_producers: ProofOnly<Map<Name, Producer>> = proof_only(Map()),
+  logged_ends: ProofOnly<Map<Name, End>> = proof_only(Map()),
+}
+  // No change is left out of the next entry.
+  claim differs_only_at(@changed_producers, @logged_producers, @producers)
+  claim differs_only_at(@changed_ends, @logged_ends, @ends)
+
+  // No request drops a producer, or takes back its decision.
+  claim every method except [replay] {
+    every name, was in old @producers { @producers.get(name) is some(now) and follows(was, now) }
+  }
+
+spec fn differs_only_at<T>(names: Set<Name>, was: Map<Name, T>, now: Map<Name, T>) -> Bool {
+  every name: Name {
+    if names.has(name) { now.has(name) } else { identical(now.get(name), was.get(name)) }
+  }
+}
+
+// Whether `now` is `was` with the changes put in.
+spec fn is_updated<T>(was: Map<Name, T>, changes: Map<Name, T>, now: Map<Name, T>) -> Bool {
+  every name: Name {
+    identical(now.get(name), if changes.has(name) { changes.get(name) } else { was.get(name) })
+  }
+}
+
+spec fn is_same<T>(a: Map<Name, T>, b: Map<Name, T>) -> Bool {
+  every name: Name { identical(a.get(name), b.get(name)) }
+}
+
+spec fn has_same_state(a: Coordinator, b: Coordinator) -> Bool {
+  is_same(a.producers, b.producers)
+    and is_same(a.ends, b.ends)
+    and identical(a.undelivered, b.undelivered)
+}
+
+// Whether `loaded` has all that `live` has handed over, and nothing else.
+spec fn has_caught_up(loaded: Coordinator, live: Coordinator) -> Bool {
+  is_same(loaded.producers, live.logged_producers) and is_same(loaded.ends, live.logged_ends)
 }
 
 spec fn is_replaced(coordinator: Coordinator, id: TransactionId) -> Bool {
@@ -128,11 +168,16 @@ pub fn Coordinator.mark_delivered(edit self) { @undelivered.clear() }
 // Returns what has changed since the last call.
 pub fn Coordinator.take_changes(edit self) -> Entry {
   claim identical(result.undelivered, old @undelivered)
+  claim is_updated(old @logged_producers, result.producers, @producers)
+  claim is_updated(old @logged_ends, result.ends, @ends)
+  claim has_same_state(self, old self) and has_caught_up(self, self)
 
   producers = Map.of(@changed_producers.keys(), name => (name, @producers[name]))
   ends = Map.of(@changed_ends.keys(), name => (name, @ends[name]))
   @changed_producers.clear()
   @changed_ends.clear()
+  @logged_producers = proof_only(@producers)
+  @logged_ends = proof_only(@ends)
   Entry { producers, ends, undelivered: @undelivered }
 }
 
@@ -144,7 +189,32 @@ pub fn Coordinator.snapshot(self) -> Entry {
 }
 
 pub fn Coordinator.replay(edit self, entry: Entry) {
+  claim is_updated(old @producers, entry.producers, @producers)
+  claim is_updated(old @ends, entry.ends, @ends)
+  claim identical(@undelivered, entry.undelivered) and has_caught_up(self, self)
+
   for name, producer in entry.producers { @producers[name] = producer }
   for name, end in entry.ends { @ends[name] = end }
   @undelivered = entry.undelivered
+  @logged_producers = proof_only(@producers)
+  @logged_ends = proof_only(@ends)
+}
+
+// Replaying a snapshot restores every outcome, every end and every queued decision. This function
+// and the next are only here for their claims.
+pub fn snapshot_restores(live: Coordinator) -> ProofOnly<Bool> {
+  claim result
+
+  var loaded = Coordinator.new()
+  loaded.replay(live.snapshot())
+  proof_only(has_same_state(loaded, live))
+}
+
+// So does replaying each entry in turn, whatever requests came between them.
+pub fn entry_restores(edit live: Coordinator, edit loaded: Coordinator) -> ProofOnly<Bool> {
+  proved require has_caught_up(loaded, live)
+  claim result
+
+  loaded.replay(live.take_changes())
+  proof_only(has_same_state(loaded, live) and has_caught_up(loaded, live))
 }

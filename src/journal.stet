@@ -103,6 +103,11 @@ pub fn Journal.record(edit self, folder: io.Folder, edit state: Coordinator) {
     io.File.sync returned _ or io.Folder.save(durable: true) returned _
   }
 
+  // An entry goes after the last one, and no changes are taken and then dropped for others.
+  claim before io.File.write_at(_, at, _) { at == old @size }
+  claim before io.File.sync(_) { io.File.write_at returned _ }
+  claim Coordinator.take_changes.calls.size == 1
+
   changes = state.take_changes()
 
   // Waiting until the entries outweigh the snapshot keeps the cost of new snapshots in proportion.

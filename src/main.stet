@@ -1,13 +1,19 @@
 // The command `batchlog`. README.md describes it.
 import cli
 import io
+import ./coordinator { Coordinator }
 import ./damage { Damaged }
 import ./ids { Count, Name, Offset, Ordinal }
 import ./inspect
+import ./journal { Journal }
 import ./reader
 import ./script
 import ./segments { Partition }
 import ./store
+
+// Only the log may take the coordinator's changes, or set its state other than by a request.
+claim never uses Coordinator.take_changes except [Journal.record]
+claim never uses Coordinator.replay except [journal.load]
 
 // A partitioned message log, whose writes to several partitions commit or abort together.
 type Command =

@@ -47,7 +47,7 @@ pub type Producer {
 
 pub Producer is Bytes
 
-spec fn follows(before: Producer, after: Producer) -> Bool {
+pub spec fn follows(before: Producer, after: Producer) -> Bool {
   if after.epoch < before.epoch or after.last_committed < before.last_committed { return false }
   if after.epoch > before.epoch { return after.last_committed == before.last_committed }
 
