@@ -35,6 +35,11 @@ pub type Coordinator {
     every name, was in old @producers { @producers.get(name) is some(now) and follows(was, now) }
   }
 
+  // A queued decision stays as it is until it's marked as delivered.
+  claim every method except [replay, mark_delivered] {
+    every at, decision in old @undelivered { identical(@undelivered.get(at), some(decision)) }
+  }
+
 spec fn differs_only_at<T>(names: Set<Name>, was: Map<Name, T>, now: Map<Name, T>) -> Bool {
   every name: Name {
     if names.has(name) { now.has(name) } else { identical(now.get(name), was.get(name)) }
@@ -163,6 +168,7 @@ pub fn Coordinator.decide(edit self, id: TransactionId, verdict: Verdict) {
   _ = @changed_producers.add(id.producer)
 }
 
+// Only call this once every queued decision has all of its markers.
 pub fn Coordinator.mark_delivered(edit self) { @undelivered.clear() }
 
 // Returns what has changed since the last call.
@@ -170,7 +176,7 @@ pub fn Coordinator.take_changes(edit self) -> Entry {
   claim identical(result.undelivered, old @undelivered)
   claim is_updated(old @logged_producers, result.producers, @producers)
   claim is_updated(old @logged_ends, result.ends, @ends)
-  claim has_same_state(self, old self) and has_caught_up(self, self)
+  claim identical(@snapshot(), (old self).snapshot()) and has_caught_up(self, self)
 
   producers = Map.of(@changed_producers.keys(), name => (name, @producers[name]))
   ends = Map.of(@changed_ends.keys(), name => (name, @ends[name]))

@@ -107,6 +107,7 @@ pub fn Journal.record(edit self, folder: io.Folder, edit state: Coordinator) {
   claim before io.File.write_at(_, at, _) { at == old @size }
   claim before io.File.sync(_) { io.File.write_at returned _ }
   claim Coordinator.take_changes.calls.size == 1
+  claim identical(state.snapshot(), (old state).snapshot())
 
   changes = state.take_changes()
 

@@ -15,6 +15,9 @@ import ./store
 claim never uses Coordinator.take_changes except [Journal.record]
 claim never uses Coordinator.replay except [journal.load]
 
+// Decisions are only cleared where that's proved to come after their markers.
+claim never uses Coordinator.mark_delivered except [store.Session.finish_turn]
+
 // A partitioned message log, whose writes to several partitions commit or abort together.
 type Command =
   | init(store: cli.File, InitOptions)  // make an empty store

@@ -42,7 +42,8 @@ pub type Producer {
     }
   }
 
-  // A decision is final, and a transaction's id is never used for another.
+  // A decision is final, and a transaction's id is never used for another. An open transaction
+  // forgets none of its partitions.
   claim every method { follows(old self, self) }
 
 pub Producer is Bytes
@@ -53,7 +54,11 @@ pub spec fn follows(before: Producer, after: Producer) -> Bool {
 
   earlier = before.latest else return true
   later = after.latest else return false
-  if earlier.outcome is none { return later.number == earlier.number }
+  if earlier.outcome is none {
+    return later.number == earlier.number
+      and every name in earlier.partitions { later.partitions.has(name) }
+  }
+
   later.number > earlier.number or identical(later, earlier)
 }
 

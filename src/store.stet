@@ -10,7 +10,7 @@
 // crash later on, the next process does 3 and 4. No crash leaves a marker without its decision.
 import file_trees
 import io
-import ./coordinator { Coordinator, End }
+import ./coordinator { Coordinator, Decision, End }
 import ./damage { Damaged }
 import ./ids { Count, Name, Offset, Ordinal, Outcome, TransactionId }
 import ./journal { Journal }
@@ -104,6 +104,12 @@ fn Writer.take_session(edit self, folder: io.Folder) -> Session? {
 
 // A partition's tail is only loaded once something is appended to it.
 type Session { journal: Journal, coordinator: Coordinator, tails: Map<Name, Tail> = Map() }
+  // The ends that get logged take in all that has been flushed, and so every marker.
+  claim knows_ends(@coordinator, @tails)
+
+spec fn knows_ends(state: Coordinator, tails: Map<Name, Tail>) -> Bool {
+  every name, tail in tails { tail.name == name and state.ends.get(name) == tail.end }
+}
 
 fn Session.load(folder: io.Folder) -> Session {
   (log, state) = journal.load(folder)
@@ -127,6 +133,8 @@ fn check_if_unknown(folder: io.Folder, state: Coordinator, name: Name) {
 }
 
 fn Session.load_tail(edit self, folder: io.Folder, name: Name) {
+  claim identical(@coordinator, old @coordinator)
+
   if @tails.has(name) { return }
   partition = Partition { name, end: @coordinator.ends[name] }
   @tails[name] = Tail.load(folder, partition)
@@ -160,6 +168,16 @@ fn Session.handle(edit self, folder: io.Folder, request: Request) -> Reply {
   }
 }
 
+spec fn has_marker(partition: Name, decision: Decision) -> Bool {
+  any Tail.append_marker(tail, id, outcome) returned true {
+    tail.name == partition and id == decision.transaction and outcome == decision.outcome
+  }
+}
+
+spec fn has_all_markers(decision: Decision) -> Bool {
+  every name in decision.partitions { has_marker(name, decision) }
+}
+
 // The second entry is logged even if there were no markers. Damage to the log's last entry looks
 // just like a crash, so that entry mustn't be the only record of anything that got a reply.
 fn Session.finish_turn(edit self, folder: io.Folder) {
@@ -168,6 +186,11 @@ fn Session.finish_turn(edit self, folder: io.Folder) {
     Journal.record returned _ and any decision in old @coordinator.undelivered {
       decision.transaction == id and decision.outcome == outcome
     }
+  }
+
+  // A decision is only cleared once each of its partitions has its marker.
+  claim before Coordinator.mark_delivered(state) {
+    every decision in state.undelivered { has_all_markers(decision) }
   }
 
   claim if succeeds {
@@ -182,16 +205,28 @@ fn Session.finish_turn(edit self, folder: io.Folder) {
   }
 
   @persist(folder, may_seal: false)
-  for decision in decisions {
-    for name in decision.partitions {
-      if not @tails[name].append_marker(decision.transaction, decision.outcome) {
-        fail Damaged { file: name, problem: "it has no messages of {decision.transaction}" }
-      }
-    }
+  for at, decision in decisions {
+    invariant every done in decisions[..at] { has_all_markers(done) }
+    invariant identical(@coordinator.undelivered, decisions)
+
+    @append_markers(decision)
   }
 
   @coordinator.mark_delivered()
   @persist(folder, may_seal: true)
+}
+
+fn Session.append_markers(edit self, decision: Decision) {
+  claim if succeeds { has_all_markers(decision) }
+  claim identical(@coordinator, old @coordinator)
+
+  for name in decision.partitions {
+    invariant every done in decision.partitions { _rest.has(done) or has_marker(done, decision) }
+
+    if not @tails[name].append_marker(decision.transaction, decision.outcome) {
+      fail Damaged { file: name, problem: "it has no messages of {decision.transaction}" }
+    }
+  }
 }
 
 // A seal lists the open transactions, so it waits for the turn's markers. Before them, it would
@@ -203,6 +238,9 @@ fn Session.persist(edit self, folder: io.Folder, may_seal: Bool) {
   claim if succeeds {
     every _, tail in @tails { not tail.has_waiting() }
   }
+
+  claim identical(@coordinator.undelivered, old @coordinator.undelivered)
+  claim knows_ends(@coordinator, @tails)
 
   for name, edit tail in @tails {
     invariant every other, done in @tails { _rest.has(other) or not done.has_waiting() }

@@ -6,12 +6,13 @@ import ./segments { Partition, Segment }
 import ./spans { Index }
 
 pub type Tail {
-  name: Name,
+  pub readonly name: Name,
   segment: Segment,
   pub readonly index: Index,
   pub readonly end: End,  // The waiting records go here.
   waiting: List<u8> = [],
 }
+  claim every method { @name == old @name }
 
 pub fn Tail.load(folder: io.Folder, partition: Partition) -> Tail {
   Partition { name, end } = partition
@@ -30,6 +31,11 @@ pub fn Tail.append_message(edit self, id: TransactionId, text: [u8]) -> Offset {
 
 // Returns false if the transaction isn't open here.
 pub fn Tail.append_marker(edit self, id: TransactionId, outcome: Outcome) -> Bool {
+  claim result == (old @index).open.has(id)
+  claim if result {
+    @has_waiting() and Segment.append_record(record: :marker(id, outcome)) returned _
+  }
+
   if not @index.add_marker(id, outcome) { return false }
   @segment.append_record(edit @waiting, :marker(id, outcome))
   true
@@ -43,11 +49,12 @@ pub fn Tail.size(self) -> Size { @end.size + @waiting.size }
 // Makes the waiting records durable. They only count once the coordinator has recorded `end`.
 pub fn Tail.flush(edit self, folder: io.Folder) {
   claim if succeeds { io.File.sync returned _ and not @has_waiting() }
+  claim if succeeds { @end == End { ..old @end, size: (old self).size() } }
   claim before io.File.sync(_) { io.File.write_at returned _ }
 
   // What has been recorded is never cut or written over.
   claim before io.File.resize(_, size) { size == old @end.size }
-  claim before io.File.write_at(_, at, _) { at == old @end.size }
+  claim before io.File.write_at(_, at, written) { at == old @end.size and written == old @waiting }
 
   file = folder.open_to_write(@segment.file_name, create: @end.size == 0)
   found = file.size()
