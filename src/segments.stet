@@ -8,6 +8,7 @@ import io
 import ./coordinator { End }
 import ./damage { Damaged }
 import ./frames
+import ./history { History }
 import ./ids { Count, Name, Outcome, TransactionId }
 import ./spans { Index }
 
@@ -84,6 +85,24 @@ pub fn Contents.records(self) -> List<Record> {
 // A partition, as far as the coordinator has recorded it.
 pub data Partition { name: Name, end: End }
 
+// Whether every segment and seal that has been read so far agreed with this history. The claims
+// about reading assume this, and nothing else, of the files.
+pub spec fn Partition.holds(self, history: History) -> Bool {
+  has_records = every Partition.contents(partition, _, number) returned contents {
+    if partition == self and contents.records() returns records {
+      history.has_segment(number, records)
+    }
+  }
+
+  has_seals = every Partition.sealed_index(partition, _, number) returned index {
+    if partition == self {
+      index.sums_up(history, history.start(number), history.start(number + 1))
+    }
+  }
+
+  history.starts.size == @end.segment + 2 and has_records and has_seals
+}
+
 pub fn Partition.is_sealed(self, number: Count) -> Bool { number < @end.segment }
 
 pub fn Partition.contents(self, folder: io.Folder, number: Count) -> Contents {
@@ -125,6 +144,11 @@ pub fn Partition.unrecorded_markers(self, folder: io.Folder) -> List<Transaction
 // Returns the index as of the segment's start.
 pub fn Partition.index_before(self, folder: io.Folder, number: Count) -> Index {
   require number <= @end.segment
+  claim every history: History {
+    if succeeds and @holds(history) {
+      result.sums_up(history, history.start(number), history.start(number))
+    }
+  }
 
   if number == 0 { return Index.new() }
   var index = @sealed_index(folder, number - 1)
@@ -134,6 +158,12 @@ pub fn Partition.index_before(self, folder: io.Folder, number: Count) -> Index {
 
 // Returns the index as of the segment's end. Only the active segment's records have to be read.
 pub fn Partition.index_after(self, folder: io.Folder, number: Count) -> Index {
+  claim every history: History {
+    if succeeds and @holds(history) {
+      result.sums_up(history, history.start(number), history.start(number + 1))
+    }
+  }
+
   if @is_sealed(number) { @sealed_index(folder, number) } else { @rebuild_index(folder, number) }
 }
 
@@ -144,9 +174,25 @@ fn Partition.sealed_index(self, folder: io.Folder, number: Count) -> Index {
 
 // Works out the index as of the segment's end from its records.
 pub fn Partition.rebuild_index(self, folder: io.Folder, number: Count) -> Index {
+  claim every history: History {
+    if succeeds and @holds(history) {
+      result.sums_up(history, history.start(number), history.start(number + 1))
+    }
+  }
+
   var index = @index_before(folder, number)
   contents = @contents(folder, number)
-  for record in contents.records() {
+  for at, record in contents.records() {
+    invariant every history: History {
+      if @holds(history) {
+        index.sums_up(history, history.start(number), history.start(number) + at)
+      }
+    }
+
+    prove every history: History {
+      if @holds(history) { history.records.get(history.start(number) + at) == record }
+    }
+
     match record {
       :message(id, _) => _ = index.add_message(id)
       :marker(id, outcome) => if not index.add_marker(id, outcome) {

@@ -1,6 +1,7 @@
 // Which of a partition's messages a reader may have. Producers' messages are interleaved, so a span
 // only speaks for the messages of its own transaction.
 import bytes { Bytes }
+import ./history { History }
 import ./ids { Offset, Outcome, TransactionId }
 
 // From a transaction's first message in a partition to its last. It may cross segments.
@@ -25,7 +26,49 @@ spec fn is_undecided(index: Index, id: TransactionId, offset: Int) -> Bool {
   index.open.get(id) is some(span) and span.first <= offset <= span.last
 }
 
-pub fn Index.new() -> Index { Index { next_offset: 0, open: Map(), aborted: [] } }
+// Whether this is the right index just before record `end`, in a segment that began at `start`.
+pub spec fn Index.sums_up(self, history: History, start: Int, end: Int) -> Bool {
+  opaque
+  0 <= start <= end <= history.records.size
+    and @next_offset == history.offset(end)
+    and lists_open(@open, history, end)
+    and lists_aborted(@aborted, history, start, end)
+}
+
+// Each undecided message is in its transaction's span, and each span starts at such a message.
+spec fn lists_open(open: Map<TransactionId, Span>, history: History, end: Int) -> Bool {
+  has_all = every at, record in history.records {
+    if at < end and record is :message(id, _) and not history.is_decided(id, end) {
+      open.get(id) is some(span) and span.first <= history.offset(at) <= span.last
+    }
+  }
+
+  has_all and every id, span in open {
+    not history.is_decided(id, end) and any at, record in history.records {
+      at < end
+        and record is :message(sender, _)
+        and sender == id
+        and history.offset(at) == span.first
+    }
+  }
+}
+
+// Each abort marker has a span, and each span reaches an aborted transaction's last message.
+spec fn lists_aborted(aborted: [Span], history: History, start: Int, end: Int) -> Bool {
+  has_all = every at, record in history.records {
+    if start <= at < end and record is :marker(id, :aborted) {
+      any span in aborted { span.transaction == id }
+    }
+  }
+
+  has_all and every span in aborted { history.is_aborted_by(span.transaction, span.last) }
+}
+
+pub fn Index.new() -> Index {
+  claim every history: History { result.sums_up(history, 0, 0) }
+
+  Index { next_offset: 0, open: Map(), aborted: [] }
+}
 
 // Returns the message's offset.
 pub fn Index.add_message(edit self, id: TransactionId) -> Offset {
@@ -36,6 +79,13 @@ pub fn Index.add_message(edit self, id: TransactionId) -> Offset {
   }
 
   claim @aborted == old @aborted
+  claim every history: History, start: Int, at: Int {
+    if (old self).sums_up(history, start, at)
+        and history.records.get(at) is some(:message(sender, _))
+        and sender == id {
+      @sums_up(history, start, at + 1)
+    }
+  }
 
   offset = @next_offset
   @next_offset += 1
@@ -55,6 +105,13 @@ pub fn Index.add_marker(edit self, id: TransactionId, outcome: Outcome) -> Bool 
   claim every other: TransactionId { other == id or @open.get(other) == (old @open).get(other) }
   claim @aborted
     == if result and outcome == :aborted { old @aborted + [(old @open)[id]] } else { old @aborted }
+  claim every history: History, start: Int, at: Int {
+    if result
+        and (old self).sums_up(history, start, at)
+        and history.records.get(at) == :marker(id, outcome) {
+      @sums_up(history, start, at + 1)
+    }
+  }
 
   span = @open.swap_remove(id) else return false
   if outcome == :aborted { @aborted.push(span) }
@@ -64,6 +121,9 @@ pub fn Index.add_marker(edit self, id: TransactionId, outcome: Outcome) -> Bool 
 // The aborted spans stay behind in the sealed segment, and the open ones carry over.
 pub fn Index.start_segment(edit self) {
   claim identical(@open, old @open) and @next_offset == old @next_offset and @aborted.is_empty()
+  claim every history: History, start: Int, end: Int {
+    if (old self).sums_up(history, start, end) { @sums_up(history, end, end) }
+  }
 
   @aborted.clear()
 }
