@@ -62,6 +62,15 @@ pub spec fn History.is_decided(self, id: TransactionId, end: Int) -> Bool {
   @has_marker(id, :committed, end) or @has_marker(id, :aborted, end)
 }
 
+// Whether the record is a committed message, with no undecided message before it.
+pub spec fn History.is_readable(self, at: Int) -> Bool {
+  is_committed =
+    @records.get(at) is some(:message(id, _)) and @has_marker(id, :committed, @records.size)
+  is_committed and every earlier, record in @records {
+    if earlier < at and record is :message(id, _) { @is_decided(id, @records.size) }
+  }
+}
+
 // Whether the transaction was aborted, and has no message past the offset `last`.
 pub spec fn History.is_aborted_by(self, id: TransactionId, last: Int) -> Bool {
   @has_marker(id, :aborted, @records.size) and every at, record in @records {

@@ -151,11 +151,48 @@ pub type Filter {
   pub readonly aborted: Map<TransactionId, Offset>,  // Each has the offset of its last message.
 }
 
-pub fn Filter.new() -> Filter { Filter { stable_offset: 0, aborted: Map() } }
+// Whether the filter has all that the records before `end` say about the messages from `start` on.
+pub spec fn Filter.knows(self, history: History, start: Int, end: Int) -> Bool {
+  opaque
+  has_all = every at, record in history.records {
+    if record is :message(id, _) {
+      (history.offset(at) >= @stable_offset or history.is_decided(id, end))
+        and (at < start or @aborted.has(id) or not history.has_marker(id, :aborted, end))
+    }
+  }
+
+  has_all and every id, last in @aborted { history.is_aborted_by(id, last) }
+}
+
+// Whether the filter says to wait for no message that is readable.
+pub spec fn Filter.is_final(self, history: History) -> Bool {
+  opaque
+  every at in 0..history.records.size {
+    if history.is_readable(at) { history.offset(at) < @stable_offset }
+  }
+}
+
+pub fn Filter.new() -> Filter {
+  claim every history: History, at: Int { result.knows(history, at, at) }
+
+  Filter { stable_offset: 0, aborted: Map() }
+}
 
 pub fn Filter.fate(self, id: TransactionId, offset: Offset) -> Fate {
   claim (result == :wait) == (offset >= @stable_offset)
   claim (result == :deliver) == (offset < @stable_offset and not @aborted.has(id))
+
+  // Unless it says to wait, it delivers exactly the messages that are readable.
+  claim every history: History, start: Int, end: Int, at: Int {
+    if result != :wait
+        and @knows(history, start, end)
+        and start <= at
+        and history.offset(at) == offset
+        and history.records.get(at) is some(:message(sender, _))
+        and sender == id {
+      (result == :deliver) == history.is_readable(at)
+    }
+  }
 
   if offset >= @stable_offset { :wait } else if @aborted.has(id) { :skip } else { :deliver }
 }
@@ -171,7 +208,25 @@ pub fn Filter.learn(edit self, index: Index) {
       == ((old @aborted).has(id) or index.aborted.any(span => span.transaction == id))
   }
 
-  for span in index.aborted { @aborted[span.transaction] = span.last }
+  claim every history: History, start: Int, learned: Int, end: Int {
+    if (old self).knows(history, start, learned) and index.sums_up(history, learned, end) {
+      @knows(history, start, end)
+    }
+  }
+
+  claim every history: History, start: Int {
+    if index.sums_up(history, start, history.records.size) { @is_final(history) }
+  }
+
+  for span in index.aborted {
+    invariant every id, last in @aborted {
+      (old @aborted).get(id) == last
+        or any listed in index.aborted { listed.transaction == id and listed.last == last }
+    }
+
+    @aborted[span.transaction] = span.last
+  }
+
   @stable_offset = index.stable_offset()
 }
 
@@ -179,6 +234,11 @@ pub fn Filter.learn(edit self, index: Index) {
 pub fn Filter.forget_before(edit self, offset: Offset) {
   claim every id, last in old @aborted { @aborted.has(id) == (last >= offset) }
   claim @stable_offset == old @stable_offset
+  claim every history: History, start: Int, end: Int, at: Int {
+    if (old self).knows(history, start, end) and start <= at and history.offset(at) == offset {
+      @knows(history, at, end)
+    }
+  }
 
   @aborted.retain((_, last) => last >= offset)
 }
