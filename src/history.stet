@@ -71,6 +71,12 @@ pub spec fn History.is_readable(self, at: Int) -> Bool {
   }
 }
 
+pub spec fn History.may_deliver(self, offset: Int, text: [u8]) -> Bool {
+  any at, record in @records {
+    @is_readable(at) and @offset(at) == offset and record is :message(_, sent) and sent == text
+  }
+}
+
 // Whether the transaction was aborted, and has no message past the offset `last`.
 pub spec fn History.is_aborted_by(self, id: TransactionId, last: Int) -> Bool {
   @has_marker(id, :aborted, @records.size) and every at, record in @records {

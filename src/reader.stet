@@ -1,10 +1,20 @@
 // Reads a partition's committed messages, one segment at a time.
 import io
+import ./history { History }
 import ./ids { Count, Offset }
 import ./segments { Partition }
-import ./spans { Filter }
+import ./spans { Filter, Index }
 
 pub data Range { from: Offset = 0, limit: Count? = none }
+
+// Whether each readable message has been delivered, from the offset `from` up to `end`.
+spec fn has_delivered(history: History, from: Int, end: Int) -> Bool {
+  every at in 0..history.records.size {
+    if history.is_readable(at) and from <= history.offset(at) < end {
+      any deliver(offset) returned _ { offset == history.offset(at) }
+    }
+  }
+}
 
 // Passes each committed message in the range to `receive`, in order, and stops at the first message
 // that is undecided.
@@ -14,27 +24,75 @@ pub fn read<E>(
   range: Range,
   receive: fn(Offset, [u8]) fails E,
 ) {
+  // It only delivers committed messages, with their own offsets, and passes no undecided one.
+  claim before deliver(offset, text) {
+    every history: History {
+      if partition.holds(history) { history.may_deliver(offset, text) }
+    }
+  }
+
+  // Offsets rise, so no message comes twice or out of order.
+  claim before deliver(offset) {
+    offset >= range.from and every deliver(earlier) returned _ { earlier < offset }
+  }
+
+  // It leaves none out, even if it goes on to fail, and only stops early at the limit.
+  claim before deliver(offset) {
+    every history: History {
+      if partition.holds(history) { has_delivered(history, range.from, offset) }
+    }
+  }
+
+  claim every history: History {
+    if succeeds and partition.holds(history) and deliver.calls.size != range.limit {
+      has_delivered(history, range.from, history.offset(history.records.size))
+    }
+  }
+
+  claim if range.limit is some(limit) { deliver.calls.size <= limit }
+
+  // A write could keep the files from holding any one history, and then the above would say
+  // nothing.
+  claim never uses files except [files.read, receive]
+
   start = find_segment(folder, partition, range.from)
-  var filter = Filter.new(), next_to_learn = start
+  var ahead = Lookahead { filter: Filter.new(), next_segment: start }
   var offset = partition.index_before(folder, start).next_offset, received = 0
   for number in start..=partition.end.segment {
-    filter.forget_before(offset)
+    invariant has_counted(range, received, offset)
+    invariant every history: History {
+      if partition.holds(history) {
+        offset == history.offset(history.start(number))
+          and ahead.serves(history, number)
+          and has_delivered(history, range.from, offset)
+      }
+    }
+
+    ahead.filter.forget_before(offset)
     contents = partition.contents(folder, number)
-    for record in contents.records() {
+    for at, record in contents.records() {
+      invariant has_counted(range, received, offset)
+      invariant every history: History {
+        if partition.holds(history) {
+          offset == history.offset(history.start(number) + at)
+            and ahead.serves(history, number)
+            and has_delivered(history, range.from, offset)
+        }
+      }
+
+      prove every history: History {
+        if partition.holds(history) { history.records.get(history.start(number) + at) == record }
+      }
+
       :message(id, text) = record else continue
       if received == range.limit { return }
 
-      // A transaction's marker may be many segments ahead of its messages.
-      while offset >= filter.stable_offset and next_to_learn <= partition.end.segment {
-        filter.learn(partition.index_after(folder, next_to_learn))
-        next_to_learn += 1
-      }
-
-      match filter.fate(id, offset) {
+      ahead.learn_past(folder, partition, offset)
+      match ahead.filter.fate(id, offset) {
         :wait => return
         :skip => {}
         :deliver => if offset >= range.from {
-          receive(offset, text)
+          deliver(offset, text, receive)
           received += 1
         }
       }
@@ -44,10 +102,78 @@ pub fn read<E>(
   }
 }
 
+// Whether `count` messages have been delivered, within the limit and all before the offset `end`.
+spec fn has_counted(range: Range, count: Int, end: Int) -> Bool {
+  count == deliver.calls.size
+    and (range.limit is not some(limit) or count <= limit)
+    and every deliver(offset) returned _ { offset < end }
+}
+
+// The filter has learned the indexes up to `next_segment`.
+type Lookahead { filter: Filter, next_segment: Count }
+
+// Whether it's right about the messages from this segment on.
+spec fn Lookahead.serves(self, history: History, segment: Int) -> Bool {
+  opaque
+  segments = history.starts.size - 1
+  @filter.knows(history, history.start(segment), history.start(@next_segment))
+    and (@next_segment < segments or @filter.is_final(history))
+}
+
+// Learns indexes until the offset is stable, or there are no more. A transaction's marker may be
+// many segments ahead of its messages.
+fn Lookahead.learn_past(edit self, folder: io.Folder, partition: Partition, offset: Offset) {
+  claim if succeeds {
+    offset < @filter.stable_offset or @next_segment > partition.end.segment
+  }
+
+  claim every history: History, segment: Int {
+    if succeeds and partition.holds(history) and (old self).serves(history, segment) {
+      @serves(history, segment)
+    }
+  }
+
+  while offset >= @filter.stable_offset and @next_segment <= partition.end.segment {
+    invariant every history: History, segment: Int {
+      if partition.holds(history) and (old self).serves(history, segment) {
+        @serves(history, segment)
+      }
+    }
+
+    @learn(partition.index_after(folder, @next_segment))
+  }
+}
+
+fn Lookahead.learn(edit self, index: Index) {
+  claim every history: History, segment: Int {
+    if (old self).serves(history, segment) and index.ends_segment(history, old @next_segment) {
+      @serves(history, segment)
+    }
+  }
+
+  @filter.learn(index)
+  @next_segment += 1
+}
+
+// A claim can't name a closure's calls, so every call of `receive` has to go through here.
+fn deliver<E>(offset: Offset, text: [u8], receive: fn(Offset, [u8]) fails E) {
+  receive(offset, text)
+}
+
 // Returns the segment that has the offset, or else the active one.
 fn find_segment(folder: io.Folder, partition: Partition, offset: Offset) -> Count {
+  claim if succeeds { result <= partition.end.segment }
+  claim every history: History {
+    if succeeds and partition.holds(history) { history.offset(history.start(result)) <= offset }
+  }
+
   var low: Count = 0, high = partition.end.segment
   while low < high {
+    invariant low <= high <= partition.end.segment
+    invariant every history: History {
+      if partition.holds(history) { history.offset(history.start(low)) <= offset }
+    }
+
     middle = low + (high - low) / 2
     if partition.index_after(folder, middle).next_offset > offset {
       high = middle

@@ -82,6 +82,12 @@ pub fn Contents.records(self) -> List<Record> {
   records
 }
 
+// Contents that can't be decoded are reported as damage, so they may be anything.
+pub spec fn Contents.is_segment_of(self, history: History, number: Int) -> Bool {
+  opaque
+  if @records() returns records { history.has_segment(number, records) }
+}
+
 // A partition, as far as the coordinator has recorded it.
 pub data Partition { name: Name, end: End }
 
@@ -89,15 +95,11 @@ pub data Partition { name: Name, end: End }
 // about reading assume this, and nothing else, of the files.
 pub spec fn Partition.holds(self, history: History) -> Bool {
   has_records = every Partition.contents(partition, _, number) returned contents {
-    if partition == self and contents.records() returns records {
-      history.has_segment(number, records)
-    }
+    if partition == self { contents.is_segment_of(history, number) }
   }
 
   has_seals = every Partition.sealed_index(partition, _, number) returned index {
-    if partition == self {
-      index.sums_up(history, history.start(number), history.start(number + 1))
-    }
+    if partition == self { index.ends_segment(history, number) }
   }
 
   history.starts.size == @end.segment + 2 and has_records and has_seals
@@ -145,9 +147,7 @@ pub fn Partition.unrecorded_markers(self, folder: io.Folder) -> List<Transaction
 pub fn Partition.index_before(self, folder: io.Folder, number: Count) -> Index {
   require number <= @end.segment
   claim every history: History {
-    if succeeds and @holds(history) {
-      result.sums_up(history, history.start(number), history.start(number))
-    }
+    if succeeds and @holds(history) { result.starts_segment(history, number) }
   }
 
   if number == 0 { return Index.new() }
@@ -159,9 +159,7 @@ pub fn Partition.index_before(self, folder: io.Folder, number: Count) -> Index {
 // Returns the index as of the segment's end. Only the active segment's records have to be read.
 pub fn Partition.index_after(self, folder: io.Folder, number: Count) -> Index {
   claim every history: History {
-    if succeeds and @holds(history) {
-      result.sums_up(history, history.start(number), history.start(number + 1))
-    }
+    if succeeds and @holds(history) { result.ends_segment(history, number) }
   }
 
   if @is_sealed(number) { @sealed_index(folder, number) } else { @rebuild_index(folder, number) }
@@ -175,31 +173,42 @@ fn Partition.sealed_index(self, folder: io.Folder, number: Count) -> Index {
 // Works out the index as of the segment's end from its records.
 pub fn Partition.rebuild_index(self, folder: io.Folder, number: Count) -> Index {
   claim every history: History {
-    if succeeds and @holds(history) {
-      result.sums_up(history, history.start(number), history.start(number + 1))
-    }
+    if succeeds and @holds(history) { result.ends_segment(history, number) }
   }
 
   var index = @index_before(folder, number)
-  contents = @contents(folder, number)
-  for at, record in contents.records() {
-    invariant every history: History {
-      if @holds(history) {
+  @contents(folder, number).add_to(edit index)
+  index
+}
+
+fn Contents.add_to(self, edit index: Index) {
+  claim every history: History, number: Int {
+    if succeeds
+        and @is_segment_of(history, number)
+        and (old index).starts_segment(history, number) {
+      index.ends_segment(history, number)
+    }
+  }
+
+  records = @records()
+  for at, record in records {
+    invariant every history: History, number: Int {
+      if history.has_segment(number, records) and (old index).starts_segment(history, number) {
         index.sums_up(history, history.start(number), history.start(number) + at)
       }
     }
 
-    prove every history: History {
-      if @holds(history) { history.records.get(history.start(number) + at) == record }
+    prove every history: History, number: Int {
+      if history.has_segment(number, records) {
+        history.records.get(history.start(number) + at) == record
+      }
     }
 
     match record {
       :message(id, _) => _ = index.add_message(id)
       :marker(id, outcome) => if not index.add_marker(id, outcome) {
-        fail contents.segment.damaged("it has a marker for {id}, which isn't open")
+        fail @segment.damaged("it has a marker for {id}, which isn't open")
       }
     }
   }
-
-  index
 }

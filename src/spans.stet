@@ -35,6 +35,14 @@ pub spec fn Index.sums_up(self, history: History, start: Int, end: Int) -> Bool 
     and lists_aborted(@aborted, history, start, end)
 }
 
+pub spec fn Index.starts_segment(self, history: History, number: Int) -> Bool {
+  @sums_up(history, history.start(number), history.start(number))
+}
+
+pub spec fn Index.ends_segment(self, history: History, number: Int) -> Bool {
+  @sums_up(history, history.start(number), history.start(number + 1))
+}
+
 // Each undecided message is in its transaction's span, and each span starts at such a message.
 spec fn lists_open(open: Map<TransactionId, Span>, history: History, end: Int) -> Bool {
   has_all = every at, record in history.records {
