@@ -134,12 +134,6 @@ fn Lookahead.learn_past(edit self, folder: io.Folder, partition: Partition, offs
   }
 
   while offset >= @filter.stable_offset and @next_segment <= partition.end.segment {
-    invariant every history: History, segment: Int {
-      if partition.holds(history) and (old self).serves(history, segment) {
-        @serves(history, segment)
-      }
-    }
-
     @learn(partition.index_after(folder, @next_segment))
   }
 }

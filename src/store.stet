@@ -245,6 +245,9 @@ fn Session.persist(edit self, folder: io.Folder, may_seal: Bool) {
   for name, edit tail in @tails {
     invariant every other, done in @tails { _rest.has(other) or not done.has_waiting() }
 
+    // Each tail's end is set as soon as it moves.
+    invariant knows_ends(@coordinator, @tails)
+
     must_seal = may_seal and tail.size() >= @journal.segment_bytes()
     if not must_seal and not tail.has_waiting() { continue }
 
