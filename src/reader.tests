@@ -1,5 +1,6 @@
 // Compares the whole engine with a model that has no segments, markers or spans.
 import system { FakeDisk }
+import ./damage { Damaged }
 import ./ids { Name, Ordinal, TransactionId }
 import ./inspect
 import ./store { Message, Reply, Request, Writer }
@@ -134,7 +135,35 @@ fn run_steps(segments: Segments, steps: [Step]) -> Model {
   }
 
   inspect.check(open_folder(), store.recover(open_folder()))
+  for place in Place.all { check_records(model, place) }
   model
+}
+
+// The proofs about reading start from the records, so this checks that the right ones were written:
+// every message, and one marker after the last message of each decided transaction.
+fn check_records(model: Model, place: Place) {
+  folder = open_folder()
+  partition = Partition { name: place.name, end: store.recover(folder).ends[place.name] }
+  var appended = List<Appended>(), marked = Set<TransactionId>()
+  for number in 0..=partition.end.segment {
+    contents = partition.contents(folder, number)
+    for record in contents.records() {
+      match record {
+        :message(id, text) => {
+          expect not marked.has(id)
+          appended.push(Appended { id, place, text: text.utf8_lossy() })
+        }
+        :marker(id, outcome) => {
+          expect marked.add(id)
+          expect if outcome == :committed { model.committed.has(id) } else { model.aborted.has(id) }
+        }
+      }
+    }
+  }
+
+  expect appended == model.appended.filter(each => each.place == place)
+  decided = model.committed + model.aborted
+  expect appended.all(each => marked.has(each.id) == decided.has(each.id))
 }
 
 fn check_ranges(model: Model) {
@@ -151,6 +180,26 @@ type Steps = List<Step> where it.size <= 30
 test "replies and reads agree with the model" (segments: Segments, steps: Steps) {
   set_time_limit(120s)
   check_ranges(run_steps(segments, steps))
+}
+
+test "a log that loses its end is damaged, or else changes no read" (
+  segments: Segments,
+  steps: Steps,
+) {
+  set_time_limit(120s)
+  model = run_steps(segments, steps)
+  files = copy Fs.files
+  path = "store/coordinator.log"
+
+  // No frame is shorter than 12 bytes, so each one gets cut.
+  for kept in 0..files[path].size by 12 {
+    Fs.files = copy files
+    Fs.files[path].truncate(kept)
+    for place in Place.all {
+      found = read_all(place) catch Damaged { file: "coordinator.log", .. } { continue }
+      expect found == model.readable(place)
+    }
+  }
 }
 
 test "a transaction that is decided many segments later holds up all that follows it" {
