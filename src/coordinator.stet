@@ -142,6 +142,11 @@ pub fn Coordinator.register(edit self, name: Name) -> Producer {
 // If this returns `:applied`, the caller has to append the message.
 pub fn Coordinator.send(edit self, id: TransactionId, position: Ordinal, to: Name) -> Effect {
   claim if is_replaced(old self, id) { fails Refusal.fenced }
+  claim if succeeds and result == :applied {
+    open_transaction(self, id.producer) is some(open)
+      and open.number == id.number
+      and open.partitions.has(to)
+  }
 
   edit producer = @producers.get(id.producer) else fail Refusal.unknown_producer
   if id.epoch >= producer.epoch and not @ends.has(to) { fail Refusal.unknown_partition }

@@ -141,8 +141,19 @@ fn Session.load_tail(edit self, folder: io.Folder, name: Name) {
 }
 
 fn Session.handle(edit self, folder: io.Folder, request: Request) -> Reply {
-  // A message is only appended if the coordinator has just accepted it as new.
-  claim before Tail.append_message(_, id, _) { Coordinator.send(id: id) returned :applied }
+  // A message is only appended if the coordinator has just accepted it as new, for that partition.
+  claim before Tail.append_message(tail, id, _) {
+    Coordinator.send(id: id, to: tail.name) returned :applied
+  }
+
+  // And one that it has accepted is appended, with the text that was sent.
+  claim before Tail.append_message(_, _, text) {
+    request is :send(message) and text == message.text
+  }
+
+  claim if succeeds {
+    not (Coordinator.send returned :applied) or Tail.append_message.calls.size == 1
+  }
 
   match request {
     :create(partition) => {
