@@ -8,6 +8,11 @@
   may not pass another producer's undecided message. The outcome is the same everywhere, but one
   partition may show a committed transaction while another still has it waiting.
 - **May old segments be removed?** The spec doesn't mention retention, so everything is kept.
+- **Must every lost end of coordinator.log be found?** After a writer is killed, entries that are cut
+  from the log are only missed if they led to a marker. Otherwise rules 5 to 7 can't be kept: a
+  `stored` message may be gone, which its commit's count then shows, or a registration or an empty
+  transaction may be undone. No crash does this by itself, and finding it would take a second synced
+  file in each turn.
 
 ## Rules that must always hold
 1. Nobody sees half a batch: a transaction is committed in all of its partitions or in none,
@@ -35,5 +40,8 @@
 - A segment is sealed at the end of a turn, so it can exceed its size by what that turn wrote. It's
   read into memory whole.
 - A damaged segment stops only the reads and turns that need it. Nothing repairs it.
+- If coordinator.log has lost a decision whose marker remains, every command that opens the store
+  reports damage and changes nothing. If an older copy of the log doesn't know that marker's
+  partition at all, only `check` and creating that partition report it.
 - Every command delivers owed markers first, so if the disk filled just after a decision, even
   `read` fails until there's room.

@@ -68,24 +68,46 @@ took 8 s to write, and reading ran at 2 million a second. A producer that waited
 
 ## What's proved, and what's tested
 
-Proved, about the state in memory (saving and loading it are only tested):
+**Proved, about reading** (src/reader.stet, in the terms of src/history.stet):
+- The reader delivers only committed messages, each with its own offset and text, and none that comes
+  after an undecided message.
+- Offsets rise, so nothing comes twice or out of order. It keeps to `--from` and `--limit`.
+- It leaves out no message that it may deliver, until it reaches the limit or fails.
+
+The first and third assume that a segment has the same records each time that it's read, that no
+record follows its transaction's marker, and that each seal is right for the records before it. The
+active segment's index is then proved right. That the writer leaves such files is only tested, and
+`check` compares each seal with its records. It's also only tested that a sound store can be read
+without failing, and that the command prints each delivered message and nothing else.
+
+**Proved, about the coordinator's state in memory:**
 - A replaced producer's sends, commits and aborts are refused.
 - A transaction's messages are accepted once each and in order, and a commit only when none is
   missing. A request that keeps to the rules is accepted by its producer's state.
-- A decision never changes, and a transaction's ID is never used again.
+- No request changes a decision, or uses a transaction's ID again.
 - Deciding an open transaction, or replacing its producer, queues one outcome for all of the
   partitions that it wrote to.
-- The reader's filter says to wait from the first message of any span that's open in the last index
-  that it was given, and to skip the transactions that were listed as aborted. That the reader gives
-  it the right indexes, and obeys it, is only tested.
+- Replaying a snapshot, and then each entry in turn, restores every producer, outcome, partition end
+  and queued decision. That coordinator.log gives back those entries is only tested.
 
-Proved, about the order of calls: a turn flushes partitions before it writes the coordinator's log,
-appends a marker only after that write and only for a queued decision, and ends before its replies
-are printed. That a flush starts at the segment's previous end is proved too.
+**Proved, about a turn:**
+- It appends a message just when the coordinator has accepted it as new.
+- It flushes partitions before it writes the coordinator's log, and ends before its replies are
+  printed. A flush starts at the segment's previous end, and the coordinator gets the new end.
+- It appends a marker only after that write, and only for a queued decision.
+- It clears a decision only once it has appended the marker to each of its partitions. Those markers
+  are flushed before the log is written again.
 
-Everything about what the files hold after a crash is only tested: with a simulated kill, power cut
-or disk failure at each file operation and during recovery, with racing processes, against a simple
-model, and with real processes under `kill -9`.
+**Only tested:** the files' formats, the locking, finding damage, and everything about what the files
+hold after a crash. The tests use a simulated kill, power cut or disk failure at each file operation
+and during recovery, racing processes, changed, cut and swapped files, a simple model, and real
+processes under `kill -9`.
 
-Checksums are checked on every read. One kind of damage can't be found: if the last writer crashed or
-is still running, losing the end of coordinator.log looks just like a turn that never finished.
+**Checked at run time:** every frame that's read has its checksum checked. Loading coordinator.log
+also looks past each partition's end for a marker whose decision the log has lost, and reports that
+as damage.
+
+One kind of damage can't be found. If the last writer crashed or is still running, coordinator.log
+may lose last entries that led to no marker, which looks just like a turn that never finished. They
+can hold undecided messages, registrations and empty transactions, but no message that a reader could
+have had.
