@@ -9,7 +9,7 @@
   partition may show a committed transaction while another still has it waiting.
 - **May old segments be removed?** The spec doesn't mention retention, so everything is kept.
 - **Must every lost end of coordinator.log be found?** After a writer is killed, entries that are cut
-  from the log are only missed if they led to a marker. Otherwise rules 5 to 7 can't be kept: a
+  from the log are only found if they led to a marker. Otherwise rules 5 to 7 can't be kept: a
   `stored` message may be gone, which its commit's count then shows, or a registration or an empty
   transaction may be undone. No crash does this by itself, and finding it would take a second synced
   file in each turn.
