@@ -196,6 +196,27 @@ test "a log from before a partition was made can't be used to write over it" {
   expect check_folder(folder) fails Damaged { file: "coordinator.log", .. }
 }
 
+// Commits a message to the partition "a", and puts back the log from before that was made.
+fn forget_partition() -> io.Folder {
+  folder = io.Folder.open_or_create("store")
+  create(folder, 4096)
+  var writer = Writer.new()
+  _ = writer.apply(folder, [:create("b"), :register("shop")])
+  older = copy Fs.files[log_path]
+  _ = writer.apply(folder, [:create("a"), send(1, "a"), :decide(first, :commit(1))])
+  Fs.files[log_path] = older
+  folder
+}
+
+test "a forgotten partition isn't written over once its producer has registered again" {
+  folder = forget_partition()
+  var writer = Writer.new()
+  expect writer.apply(folder, [:register("shop"), :create("a")]) fails Damaged {
+    file: "coordinator.log",
+    ..,
+  }
+}
+
 test "a partition that an unfinished turn began can be made again" {
   folder = io.Folder.open_or_create("store")
   create(folder, 4096)
