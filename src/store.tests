@@ -217,6 +217,28 @@ test "a forgotten partition isn't written over once its producer has registered 
   }
 }
 
+type Later = create_a | register | send_a | send_b | commit | abort
+
+test "no requests make a forgotten partition pass for an unfinished turn" (steps: List<Later>) {
+  folder = forget_partition()
+  segment = copy Fs.files["store/a.00000000.segment"]
+  var writer = Writer.new()
+  for step in steps {
+    request: Request = match step {
+      :create_a => :create("a")
+      :register => :register("shop")
+      :send_a => send(1, "a")
+      :send_b => send(1, "b")
+      :commit => :decide(first, :commit(1))
+      :abort => :decide(first, :abort)
+    }
+
+    _ = writer.apply(folder, [request]) catch Damaged { .. } { [] }
+    expect Fs.files["store/a.00000000.segment"] == segment
+    expect check_folder(folder) fails Damaged { file: "coordinator.log", .. }
+  }
+}
+
 test "a partition that an unfinished turn began can be made again" {
   folder = io.Folder.open_or_create("store")
   create(folder, 4096)
