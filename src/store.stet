@@ -125,11 +125,12 @@ fn check_leftovers(folder: io.Folder, state: Coordinator, partition: Partition) 
   }
 }
 
-// An older copy of the log may have been put back, from before the partition was made.
+// A partition is in the log before it gets a marker. So if an unknown one has any, an older copy of
+// the log has been put back.
 fn check_if_unknown(folder: io.Folder, state: Coordinator, name: Name) {
-  if not state.ends.has(name) {
-    check_leftovers(folder, state, Partition { name, end: End {} })
-  }
+  if state.ends.has(name) { return }
+  markers = Partition { name, end: End {} }.unrecorded_markers(folder)
+  if not markers.is_empty() { fail journal.damaged("it has lost the partition {name}") }
 }
 
 fn Session.load_tail(edit self, folder: io.Folder, name: Name) {
