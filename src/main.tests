@@ -315,6 +315,20 @@ test "a log that has lost an acknowledged commit is reported by every command" w
   })
 }
 
+test "a log that has lost a registration doesn't let the replaced producer back in" with scenarios {
+  with_store(4096, () => {
+    writer = start_command("run log")
+    ask(writer, "send shop/1/1 1 orders a", "stored 0")
+    kept = log_bytes().size
+    ask(writer, "register bank", "registered epoch 2 last-committed 0")
+    writer.signal(:kill)
+
+    write_file("log/coordinator.log", log_bytes()[..kept])
+    late = run_command("run log", input: "send bank/1/1 1 stock late\ncommit bank/1/1 1\n")
+    expect late.stdout == "" and late.exit_code == 4
+  })
+}
+
 test "check finds a partition that an older copy of the log doesn't know" with scenarios {
   with_store(4096, () => {
     older = log_bytes()
