@@ -5,7 +5,7 @@ with Fs, Disk, FileInfo, FileControl = FakeDisk.new()
 
 const first = TransactionId { producer: "shop", epoch: 1, number: 1 }
 
-fn send(position: Ordinal, partition: Name) -> Request {
+fn send(position: Ordinal, take partition: Name) -> Request {
   :send(Message { transaction: first, position, partition, text: "hello".bytes })
 }
 
@@ -217,23 +217,51 @@ test "a forgotten partition isn't written over once its producer has registered 
   }
 }
 
-type Later = create_a | register | send_a | send_b | commit | abort
+type Step = create_a | register | send_a | send_b | commit | abort
 
-test "no requests make a forgotten partition pass for an unfinished turn" (steps: List<Later>) {
+fn Step.request(self) -> Request {
+  match self {
+    :create_a => :create("a")
+    :register => :register("shop")
+    :send_a => send(1, "a")
+    :send_b => send(1, "b")
+    :commit => :decide(first, :commit(1))
+    :abort => :decide(first, :abort)
+  }
+}
+
+type Steps = List<Step> where it.size <= 6
+
+test "a cut or older log is damaged, or else has all that got a reply" (steps: Steps) {
+  folder = io.Folder.open_or_create("store")
+  create(folder, each(1, 4096))
+  var writer = Writer.new(), logs: List<List<u8>> = [Fs.files[log_path]]
+  _ = writer.apply(folder, [:create("b"), :register("shop")])
+  for step in steps {
+    logs.push(Fs.files[log_path])
+    _ = writer.apply(folder, [step.request()])
+  }
+
+  logs.push(Fs.files[log_path])
+  told = recover(folder).snapshot()
+  files = copy Fs.files
+  for log in logs {
+    // No frame is shorter than 12 bytes, so each one gets cut.
+    for lost in 0..log.size by 12 {
+      Fs.files = copy files
+      Fs.files[log_path] = log[..log.size - lost]
+      state = recover(folder) catch Damaged { file: "coordinator.log", .. } { continue }
+      expect state.snapshot() == told
+    }
+  }
+}
+
+test "no requests make a forgotten partition pass for an unfinished turn" (steps: List<Step>) {
   folder = forget_partition()
   segment = copy Fs.files["store/a.00000000.segment"]
   var writer = Writer.new()
   for step in steps {
-    request: Request = match step {
-      :create_a => :create("a")
-      :register => :register("shop")
-      :send_a => send(1, "a")
-      :send_b => send(1, "b")
-      :commit => :decide(first, :commit(1))
-      :abort => :decide(first, :abort)
-    }
-
-    _ = writer.apply(folder, [request]) catch Damaged { .. } { [] }
+    _ = writer.apply(folder, [step.request()]) catch Damaged { .. } { [] }
     expect Fs.files["store/a.00000000.segment"] == segment
     expect check_folder(folder) fails Damaged { file: "coordinator.log", .. }
   }
