@@ -8,6 +8,7 @@ import ./coordinator { Coordinator, Entry }
 import ./damage { Damaged }
 import ./frames
 import ./ids { Ordinal }
+import ./receipt { Receipt }
 
 pub const file_name = "coordinator.log"
 const header_salt: frames.Salt = 0
@@ -23,10 +24,13 @@ fn Header.frame(self) -> List<u8> {
   out
 }
 
-// `partitions` is how many there are. All of them are in the snapshot of a process's own log.
+// `size` leaves out a torn entry. `partitions` is how many there are. All of them are in the
+// snapshot of a process's own log.
 pub type Journal { header: Header, snapshot_end: Size, size: Size, partitions: Size, is_own: Bool }
 
 pub fn Journal.segment_bytes(self) -> Ordinal { @header.segment_bytes }
+
+pub fn Journal.receipt(self) -> Receipt { Receipt { generation: @header.generation, size: @size } }
 
 pub fn create(folder: io.Folder, segment_bytes: Ordinal) -> Journal {
   save(folder, 1, segment_bytes, Coordinator.new())
@@ -79,10 +83,7 @@ pub fn load(folder: io.Folder) -> (Journal, Coordinator) {
   }
 
   partitions = state.ends.size
-  (
-    Journal { header, snapshot_end: snapshot.end, size: file.size, partitions, is_own: false },
-    state,
-  )
+  (Journal { header, snapshot_end: snapshot.end, size: at, partitions, is_own: false }, state)
 }
 
 pub fn damaged(problem: Str) -> Damaged { Damaged { file: file_name, problem } }

@@ -152,7 +152,10 @@ test "whatever fails, even during recovery, a decision reaches both partitions o
   set_time_limit(300s)
   ending = each(Ending.all)
   with_open_transaction(each(1, 4096), () => {
-    check_all_or_nothing("run log", input: ending.requests, reads: reads)
+    // The receipt counts the log's generations, and a second run adds some.
+    check_all_or_nothing("run log", input: ending.requests, reads: reads, ignored_files: [
+      "log/coordinator.receipt",
+    ])
   })
 }
 
@@ -249,7 +252,8 @@ test "two commands at once act as if one ran after the other" (first: Racer, sec
   })
 }
 
-test "a changed byte in any file is reported, and is never read as messages" with scenarios {
+test "a changed byte in the log or a segment is reported, and is never read as messages"
+    with scenarios {
   set_time_limit(300s)
   with_open_transaction(80, () => {
     _ = run(["abort shop/1/1", "send bank/1/2 1 orders d", "commit bank/1/2 1"])
@@ -334,6 +338,10 @@ test "check finds a partition that an older copy of the log doesn't know" with s
     older = log_bytes()
     _ = run(["create refunds", "send shop/1/1 1 refunds a", "commit shop/1/1 1"])
     write_file("log/coordinator.log", older)
+    for command in reads { expect run_command(command).exit_code == 4 }
+
+    // It doesn't need the receipt for that.
+    write_file("log/coordinator.receipt", "")
     expect run_command("check log").exit_code == 4
   })
 }

@@ -188,6 +188,7 @@ test "a log that loses its end is damaged, or else changes no read" (
 ) {
   set_time_limit(120s)
   model = run_steps(segments, steps)
+  _ = Fs.files.swap_remove("store/coordinator.receipt")  // The markers have to be enough.
   files = copy Fs.files
   path = "store/coordinator.log"
 

@@ -2,7 +2,8 @@
 // by taking turns under a lock. A turn handles any number of requests, and then:
 //
 // 1. appends the new messages to their partitions, and syncs them;
-// 2. logs the decisions and the partitions' new ends. From here on, the turn has happened;
+// 2. logs the decisions and the partitions' new ends. From here on, the turn has happened, and it
+//    leaves a receipt that says so;
 // 3. appends the markers, seals the segments that are full, and syncs them;
 // 4. logs that the markers are delivered, with the ends again.
 //
@@ -15,6 +16,7 @@ import ./damage { Damaged }
 import ./ids { Count, Name, Offset, Ordinal, Outcome, TransactionId }
 import ./journal { Journal }
 import ./producers { Refusal, Verdict }
+import ./receipt
 import ./segments { Partition }
 import ./tail { Tail }
 
@@ -114,6 +116,10 @@ spec fn knows_ends(state: Coordinator, tails: Map<Name, Tail>) -> Bool {
 fn Session.load(folder: io.Folder) -> Session {
   (log, state) = journal.load(folder)
   for name, end in state.ends { check_leftovers(folder, state, Partition { name, end }) }
+  if receipt.read(folder) is some(reached) and log.receipt() < reached {
+    fail journal.damaged("it has lost its latest entries")
+  }
+
   Session { journal: log, coordinator: state }
 }
 
@@ -217,6 +223,7 @@ fn Session.finish_turn(edit self, folder: io.Folder) {
   }
 
   @persist(folder, may_seal: false)
+  receipt.write(folder, @journal.receipt())
   for at, decision in decisions {
     invariant every done in decisions[..at] { has_all_markers(done) }
     invariant identical(@coordinator.undelivered, decisions)

@@ -1,4 +1,5 @@
 import system { FakeDisk }
+import ./inspect
 import ./segments { Segment }
 
 with Fs, Disk, FileInfo, FileControl = FakeDisk.new()
@@ -113,6 +114,38 @@ test "deciding a transaction in a damaged partition doesn't stop the other parti
 }
 
 const log_path = "store/coordinator.log"
+const receipt_path = "store/coordinator.receipt"
+
+// A power cut may do this. Only the segments can then show that the log has lost turns.
+fn lose_receipt() { _ = Fs.files.swap_remove(receipt_path) }
+
+fn put_back(log: [u8]) {
+  Fs.files[log_path] = log
+  lose_receipt()
+}
+
+test "a receipt that is changed, cut or missing stops nothing" {
+  var writer = Writer.new()
+  folder = start(edit writer)
+  at = each(0..Fs.files[receipt_path].size)
+  match each("changed", "cut", "missing") {
+    "changed" => Fs.files[receipt_path][at] ^= 0x10
+    "cut" => Fs.files[receipt_path].truncate(at)
+    else => lose_receipt()
+  }
+
+  writer = Writer.new()
+  expect writer.apply(folder, [:decide(first, :commit(2))]) == [:decided(:committed)]
+  expect receipt.read(folder) is not none
+}
+
+test "a log that has only lost the delivery of its last markers is recovered" {
+  var writer = Writer.new()
+  folder = start(edit writer)
+  _ = writer.apply(folder, [:decide(first, :commit(2))])
+  _ = Fs.files[log_path].pop()
+  expect stable_offsets(folder) == [1, 1]
+}
 
 test "a log that is cut anywhere still has the commit, or else is damaged" {
   var writer = Writer.new()
@@ -120,6 +153,7 @@ test "a log that is cut anywhere still has the commit, or else is damaged" {
   _ = writer.apply(folder, [send(3, "a")])
   _ = writer.apply(folder, [:decide(first, :commit(3))])
 
+  lose_receipt()
   files = copy Fs.files
   var damaged = 0
   for kept in 0..=files[log_path].size {
@@ -143,7 +177,7 @@ test "a running writer finds a lost decision some segments on, and writes over n
   for position in 3..6 { _ = writer.apply(folder, [send(position, "a")]) }
   _ = writer.apply(folder, [:decide(first, if each(true, false) { :abort } else { :commit(5) })])
 
-  Fs.files[log_path] = older
+  put_back(older)
   files = copy Fs.files
   expect writer.apply(folder, [send(3, "a")]) fails Damaged { file: "coordinator.log", .. }
   expect Fs.files == files
@@ -159,7 +193,7 @@ test "an unfinished message that looks like a marker isn't taken for one" {
   _ = writer.apply(folder, [
     :send(Message { transaction: first, position: 3, partition: "a", text }),
   ])
-  Fs.files[log_path] = older
+  put_back(older)
   if each(true, false) { _ = Fs.files["store/a.00000000.segment"].pop() }
   expect stable_offsets(folder) == [0, 0]
 }
@@ -172,6 +206,7 @@ test "a cut can't hide a commit by losing its partition too" {
   message = Message { transaction: second, position: 1, partition: "c", text: [] }
   _ = writer.apply(folder, [:create("c"), :send(message), :decide(second, :commit(1))])
 
+  lose_receipt()
   kept = each(0..Fs.files[log_path].size)
   Fs.files[log_path].truncate(kept)
   offsets = stable_offsets(folder) catch Damaged { .. } { return }
@@ -191,7 +226,7 @@ test "a log from before a partition was made can't be used to write over it" {
   ]
   _ = writer.apply(folder, requests)
 
-  Fs.files[log_path] = older
+  put_back(older)
   expect writer.apply(folder, requests) fails Damaged { file: "coordinator.log", .. }
   expect check_folder(folder) fails Damaged { file: "coordinator.log", .. }
 }
@@ -204,7 +239,7 @@ fn forget_partition() -> io.Folder {
   _ = writer.apply(folder, [:create("b"), :register("shop")])
   older = copy Fs.files[log_path]
   _ = writer.apply(folder, [:create("a"), send(1, "a"), :decide(first, :commit(1))])
-  Fs.files[log_path] = older
+  put_back(older)
   folder
 }
 
@@ -243,7 +278,8 @@ test "a cut or older log is damaged, or else has all that got a reply" (steps: S
   }
 
   logs.push(Fs.files[log_path])
-  told = recover(folder).snapshot()
+  told = recover(folder)
+  status = inspect.status(folder, told)
   files = copy Fs.files
   for log in logs {
     // No frame is shorter than 12 bytes, so each one gets cut.
@@ -251,7 +287,7 @@ test "a cut or older log is damaged, or else has all that got a reply" (steps: S
       Fs.files = copy files
       Fs.files[log_path] = log[..log.size - lost]
       state = recover(folder) catch Damaged { file: "coordinator.log", .. } { continue }
-      expect state.snapshot() == told
+      expect state.producers == told.producers and inspect.status(folder, state) == status
     }
   }
 }
@@ -275,7 +311,7 @@ test "a partition that an unfinished turn began can be made again" {
   requests: List<Request> = [:create("a"), :register("shop"), send(1, "a")]
   replies = writer.apply(folder, requests)
 
-  Fs.files[log_path] = older
+  put_back(older)
   Fs.files["store/Notes on a.txt"] = [1]
   check_folder(folder)
   expect writer.apply(folder, requests) == replies
