@@ -400,3 +400,15 @@ test "a segment that is missing or cut anywhere is reported" with scenarios {
     expect_damaged_orders()
   })
 }
+
+test "a running writer doesn't commit a batch whose segment has been cut" with scenarios {
+  with_store(4096, () => {
+    writer = start_command("run log")
+    ask(writer, "send shop/1/1 1 orders a", "stored 0")
+    ask(writer, "send shop/1/1 2 stock b", "stored 0")
+    write_file(segment_path("stock", 0), "")
+    writer.type_text("commit shop/1/1 2\n")
+    expect writer.wait_for_exit(5s) == 4
+    expect output("read log orders") == ""
+  })
+}
