@@ -113,6 +113,26 @@ test "deciding a transaction in a damaged partition doesn't stop the other parti
   expect writer.apply(folder, [send(3, "a")]) == [:stored(1)]
 }
 
+test "a lost segment is damage to any writer, and stops only the turns that need it" {
+  var writer = Writer.new()
+  folder = start(edit writer)
+  before = recover(folder).snapshot()
+  path = "store/b.00000000.segment"
+  if each(true, false) { _ = Fs.files.swap_remove(path) } else { _ = Fs.files[path].pop() }
+  if each(true, false) { writer = Writer.new() }
+
+  requests: List<Request> = [
+    send(3, "b"),
+    :decide(first, :commit(2)),
+    :decide(first, :abort),
+    :register("shop"),
+  ]
+  request = requests[each(0..requests.size)]
+  expect writer.apply(folder, [request]) fails Damaged { file: "b.00000000.segment", .. }
+  expect recover(folder).snapshot() == before
+  expect writer.apply(folder, [send(3, "a")]) == [:stored(1)]
+}
+
 const log_path = "store/coordinator.log"
 const receipt_path = "store/coordinator.receipt"
 
