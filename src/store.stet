@@ -218,8 +218,11 @@ fn Session.finish_turn(edit self, folder: io.Folder) {
   // Finding damage now just fails this turn. Once the decision is logged, it would stop every
   // command until the file was repaired.
   decisions = copy @coordinator.undelivered
-  for decision in decisions {
-    for name in decision.partitions { @load_tail(folder, name) }
+  var owed = Set<Name>()
+  for decision in decisions { owed.add_all(decision.partitions) }
+  for name in owed {
+    @load_tail(folder, name)
+    @tails[name].check_file(folder)
   }
 
   @persist(folder, may_seal: false)

@@ -1,3 +1,4 @@
+import file_details
 import system { FakeDisk }
 import ./inspect
 import ./segments { Segment }
@@ -58,10 +59,12 @@ test "a writer sees that another has replaced its producer" {
 test "recovery delivers the markers of a logged decision" {
   var writer = Writer.new()
   folder = start(edit writer, each(1, 4096))
-  Fs.denied = ["store/b.00000000.segment", "store/b.00000001.segment"]
+  file_details.chmod("store/b.00000000.segment", 0x124)  // It's now read-only.
+  Fs.denied = ["store/b.00000001.segment"]
   expect writer.apply(folder, [:decide(first, :commit(2))]) fails io.Error { .. }
   expect journal.load(folder).1.undelivered.size == 1
 
+  file_details.chmod("store/b.00000000.segment", 0x1a4)
   Fs.denied = []
   expect stable_offsets(folder) == [1, 1] and not journal.load(folder).0.has_entries()
 }

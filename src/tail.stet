@@ -46,6 +46,13 @@ pub fn Tail.has_waiting(self) -> Bool { not @waiting.is_empty() }
 // The size of the segment's records, including those that are waiting.
 pub fn Tail.size(self) -> Size { @end.size + @waiting.size }
 
+// Fails if the segment has been removed or cut since it was loaded.
+pub fn Tail.check_file(self, folder: io.Folder) {
+  if @end.size == 0 { return }
+  stat = folder.stat(@segment.file_name) else fail @segment.damaged("it's missing")
+  if stat.size < @end.size { fail @segment.damaged("it has been cut short") }
+}
+
 // Makes the waiting records durable. They only count once the coordinator has recorded `end`.
 pub fn Tail.flush(edit self, folder: io.Folder) {
   claim if succeeds { io.File.sync returned _ and not @has_waiting() }
@@ -56,10 +63,9 @@ pub fn Tail.flush(edit self, folder: io.Folder) {
   claim before io.File.resize(_, size) { size == old @end.size }
   claim before io.File.write_at(_, at, written) { at == old @end.size and written == old @waiting }
 
+  @check_file(folder)
   file = folder.open_to_write(@segment.file_name, create: @end.size == 0)
-  found = file.size()
-  if found < @end.size { fail @segment.damaged("it has been cut short") }
-  if found > @end.size { file.resize(@end.size) }  // A turn that didn't finish left these.
+  if file.size() > @end.size { file.resize(@end.size) }  // A turn that didn't finish left these.
   file.write_at(@end.size, @waiting)
   file.sync()
   @end.size = @size()
