@@ -412,3 +412,10 @@ test "a running writer doesn't commit a batch whose segment has been cut" with s
     expect output("read log orders") == ""
   })
 }
+
+test "the messages before a damaged segment can still be read" with scenarios {
+  with_similar_segments(() => {
+    write_file(segment_path("orders", 1), "")
+    expect output("read log orders --limit 1") == "0 order 1\n"
+  })
+}
