@@ -220,3 +220,29 @@ test "a transaction that is decided many segments later holds up all that follow
   expect model.readable(:orders).is_empty() == (last is :send(_))
   check_ranges(model)
 }
+
+test "a read needs only the segments of its messages, and the seal before them" {
+  // Segment n has message n and its marker.
+  var steps = List<Step>()
+  for _ in 0..8 {
+    steps.push(Step { who: :ann, action: :send(:orders), then: :same_turn })
+    steps.push(Step { who: :ann, action: :commit, then: :next_turn })
+  }
+
+  whole = run_steps(:one_turn, steps).readable(:orders)
+  lost = [each(0..8), each(0..8)]
+  for number in lost {
+    _ = Fs.files.swap_remove("store/orders.0000000{number}.segment")
+  }
+
+  for from in 0..=8 {
+    for limit in 1..=9 - from {
+      range = Range { from, limit }
+      if lost.any(number => from - 1 <= number < from + limit) {
+        expect read_all(:orders, range) fails Damaged { .. }
+      } else {
+        expect read_all(:orders, range) == whole[from..].first_items(limit)
+      }
+    }
+  }
+}
