@@ -1,5 +1,6 @@
 // Reads a partition's committed messages, one segment at a time.
 import io
+import ./damage { Damaged }
 import ./history { History }
 import ./ids { Count, Offset }
 import ./segments { Partition }
@@ -67,6 +68,8 @@ pub fn read<E>(
           and has_delivered(history, range.from, offset)
       }
     }
+
+    if received == range.limit { return }
 
     ahead.filter.forget_before(offset)
     contents = partition.contents(folder, number)
@@ -154,7 +157,8 @@ fn deliver<E>(offset: Offset, text: [u8], receive: fn(Offset, [u8]) fails E) {
   receive(offset, text)
 }
 
-// Returns the segment that has the offset, or else the active one.
+// Returns the segment that has the offset, or else the active one. If the seal before that one is
+// damaged, it returns an earlier segment.
 fn find_segment(folder: io.Folder, partition: Partition, offset: Offset) -> Count {
   claim if succeeds { result <= partition.end.segment }
   claim every history: History {
@@ -169,12 +173,30 @@ fn find_segment(folder: io.Folder, partition: Partition, offset: Offset) -> Coun
     }
 
     middle = low + (high - low) / 2
-    if partition.index_after(folder, middle).next_offset > offset {
-      high = middle
+    if find_seal(folder, partition, middle, high) is some((number, end)) and end <= offset {
+      low = number + 1
     } else {
-      low = middle + 1
+      high = middle
     }
   }
 
   low
+}
+
+// Returns the first segment in `low..high` whose seal can be read, and the offset that it ends at.
+// Damage is skipped here, since a read that needs the segment will come to it again.
+fn find_seal(folder: io.Folder, partition: Partition, low: Count, high: Count) -> (Count, Offset)? {
+  claim if succeeds and result is some((number, _)) { low <= number < high }
+  claim every history: History {
+    if succeeds and partition.holds(history) and result is some((number, end)) {
+      end == history.offset(history.start(number + 1))
+    }
+  }
+
+  for number in low..high {
+    index = partition.index_after(folder, number) catch Damaged { .. } { continue }
+    return (number, index.next_offset)
+  }
+
+  none
 }
