@@ -1,0 +1,60 @@
+#!/usr/bin/env python3
+"""Reading behind a long transaction takes about as long as reading the same messages without one."""
+import os
+import resource
+import subprocess
+
+PROGRAM = os.environ["PROGRAM"]
+SEGMENTS = 3000
+ABORTS = 100  # in each segment
+
+# Each partition's long transactions, by the segments that they start and are committed in.
+HOLDS = {"free": [], "held": [(0, SEGMENTS - 1)]}
+
+
+def write_store():
+    subprocess.run([PROGRAM, "init", "log", "--segment-bytes", "1"], check=True)
+    with subprocess.Popen(
+        [PROGRAM, "run", "log"], stdin=subprocess.PIPE, stdout=subprocess.PIPE, text=True
+    ) as writer:
+
+        def take_turn(requests):
+            writer.stdin.write("\n".join(requests) + "\n")
+            writer.stdin.flush()
+            for _ in requests:
+                writer.stdout.readline()
+
+        take_turn(["register p"] + [f"create {partition}" for partition in HOLDS])
+        for segment in range(SEGMENTS):
+            take_turn(list(requests_in(segment)))
+    assert writer.returncode == 0
+
+
+def requests_in(segment):
+    for partition, holds in HOLDS.items():
+        for start, end in holds:
+            producer = f"{partition}{start}"
+            if segment == start:
+                yield f"register {producer}"
+                yield f"send {producer}/1/1 1 {partition}"
+            if segment == end:
+                yield f"commit {producer}/1/1 1"
+    for number in range(segment * ABORTS + 1, (segment + 1) * ABORTS + 1):
+        for position, partition in enumerate(HOLDS, 1):
+            yield f"send p/1/{number} {position} {partition}"
+        yield f"abort p/1/{number}"
+
+
+def cpu_seconds(*arguments):
+    def used():
+        usage = resource.getrusage(resource.RUSAGE_CHILDREN)
+        return usage.ru_utime + usage.ru_stime
+
+    before = used()
+    subprocess.run([PROGRAM, *arguments], stdout=subprocess.DEVNULL, check=True)
+    return used() - before
+
+
+write_store()
+free, held = (cpu_seconds("read", "log", partition) for partition in HOLDS)
+assert held < 10 * free, f"{held:.2f} s against {free:.2f} s"
