@@ -9,7 +9,11 @@ SEGMENTS = 3000
 ABORTS = 100  # in each segment
 
 # Each partition's long transactions, by the segments that they start and are committed in.
-HOLDS = {"free": [], "held": [(0, SEGMENTS - 1)]}
+HOLDS = {
+    "free": [],
+    "held": [(0, SEGMENTS - 1)],
+    "overlapped": [(0, SEGMENTS * 3 // 4), (SEGMENTS // 4, SEGMENTS - 1)],
+}
 
 
 def write_store():
@@ -56,5 +60,11 @@ def cpu_seconds(*arguments):
 
 
 write_store()
-free, held = (cpu_seconds("read", "log", partition) for partition in HOLDS)
-assert held < 10 * free, f"{held:.2f} s against {free:.2f} s"
+free = cpu_seconds("read", "log", "free")
+slow = [
+    f"{partition} from {start}: {seconds:.2f} s against {free:.2f} s"
+    for partition in HOLDS
+    for start in (0, 10 * ABORTS)
+    if (seconds := cpu_seconds("read", "log", partition, "--from", str(start))) > 10 * free
+]
+assert not slow, slow
