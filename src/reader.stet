@@ -2,7 +2,7 @@
 import io
 import ./damage { Damaged }
 import ./history { History }
-import ./ids { Count, Offset }
+import ./ids { Count, Offset, TransactionId }
 import ./segments { Partition }
 import ./spans { Filter, Index }
 
@@ -64,21 +64,20 @@ pub fn read<E>(
     invariant every history: History {
       if partition.holds(history) {
         offset == history.offset(history.start(number))
-          and ahead.serves(history, number)
+          and ahead.serves(history, offset)
           and has_delivered(history, range.from, offset)
       }
     }
 
     if received == range.limit { return }
 
-    ahead.filter.forget_before(offset)
     contents = partition.contents(folder, number)
     for at, record in contents.records() {
       invariant has_counted(range, received, offset)
       invariant every history: History {
         if partition.holds(history) {
           offset == history.offset(history.start(number) + at)
-            and ahead.serves(history, number)
+            and ahead.serves(history, offset)
             and has_delivered(history, range.from, offset)
         }
       }
@@ -91,13 +90,40 @@ pub fn read<E>(
       if received == range.limit { return }
 
       ahead.learn_past(folder, partition, offset)
-      match ahead.filter.fate(id, offset) {
+      prove every history: History {
+        if partition.holds(history) { ahead.serves(history, offset) }
+      }
+
+      prove every history: History {
+        if partition.holds(history) { history.offset(history.start(number) + at) == offset }
+      }
+
+      prove every history: History {
+        if partition.holds(history) {
+          history.records.get(history.start(number) + at) is some(:message(sender, _))
+            and sender == id
+        }
+      }
+
+      fate = ahead.filter.fate(id, offset)
+      prove every history: History {
+        if partition.holds(history) and fate != :wait {
+          (fate == :deliver) == history.is_readable(history.start(number) + at)
+        }
+      }
+
+      match fate {
         :wait => return
         :skip => {}
         :deliver => if offset >= range.from {
           deliver(offset, text, receive)
           received += 1
         }
+      }
+
+      ahead.pass(id, offset)
+      prove every history: History {
+        if partition.holds(history) { ahead.serves(history, offset + 1) }
       }
 
       offset += 1
@@ -115,11 +141,11 @@ spec fn has_counted(range: Range, count: Int, end: Int) -> Bool {
 // The filter has learned the indexes up to `next_segment`.
 type Lookahead { filter: Filter, next_segment: Count }
 
-// Whether it's right about the messages from this segment on.
-spec fn Lookahead.serves(self, history: History, segment: Int) -> Bool {
+// Whether it's right about the messages from this offset on.
+spec fn Lookahead.serves(self, history: History, from: Int) -> Bool {
   opaque
   segments = history.starts.size - 1
-  @filter.knows(history, history.start(segment), history.start(@next_segment))
+  @filter.knows(history, from, history.start(@next_segment))
     and (@next_segment < segments or @filter.is_final(history))
 }
 
@@ -130,9 +156,9 @@ fn Lookahead.learn_past(edit self, folder: io.Folder, partition: Partition, offs
     offset < @filter.stable_offset or @next_segment > partition.end.segment
   }
 
-  claim every history: History, segment: Int {
-    if succeeds and partition.holds(history) and (old self).serves(history, segment) {
-      @serves(history, segment)
+  claim every history: History, from: Int {
+    if succeeds and partition.holds(history) and (old self).serves(history, from) {
+      @serves(history, from)
     }
   }
 
@@ -142,14 +168,22 @@ fn Lookahead.learn_past(edit self, folder: io.Folder, partition: Partition, offs
 }
 
 fn Lookahead.learn(edit self, index: Index) {
-  claim every history: History, segment: Int {
-    if (old self).serves(history, segment) and index.ends_segment(history, old @next_segment) {
-      @serves(history, segment)
+  claim every history: History, from: Int {
+    if (old self).serves(history, from) and index.ends_segment(history, old @next_segment) {
+      @serves(history, from)
     }
   }
 
   @filter.learn(index)
   @next_segment += 1
+}
+
+fn Lookahead.pass(edit self, id: TransactionId, offset: Offset) {
+  claim every history: History {
+    if (old self).serves(history, offset) { @serves(history, offset + 1) }
+  }
+
+  @filter.pass(id, offset)
 }
 
 // A claim can't name a closure's calls, so every call of `receive` has to go through here.

@@ -159,13 +159,15 @@ pub type Filter {
   pub readonly aborted: Map<TransactionId, Offset>,  // Each has the offset of its last message.
 }
 
-// Whether the filter has all that the records before `end` say about the messages from `start` on.
-pub spec fn Filter.knows(self, history: History, start: Int, end: Int) -> Bool {
+// Whether the filter has all that the records before `end` say about the offsets from `from` on.
+pub spec fn Filter.knows(self, history: History, from: Int, end: Int) -> Bool {
   opaque
   has_all = every at, record in history.records {
     if record is :message(id, _) {
       (history.offset(at) >= @stable_offset or history.is_decided(id, end))
-        and (at < start or @aborted.has(id) or not history.has_marker(id, :aborted, end))
+        and (history.offset(at) < from
+          or @aborted.has(id)
+          or not history.has_marker(id, :aborted, end))
     }
   }
 
@@ -181,7 +183,7 @@ pub spec fn Filter.is_final(self, history: History) -> Bool {
 }
 
 pub fn Filter.new() -> Filter {
-  claim every history: History, at: Int { result.knows(history, at, at) }
+  claim every history: History, at: Int { result.knows(history, history.offset(at), at) }
 
   Filter { stable_offset: 0, aborted: Map() }
 }
@@ -191,10 +193,10 @@ pub fn Filter.fate(self, id: TransactionId, offset: Offset) -> Fate {
   claim (result == :deliver) == (offset < @stable_offset and not @aborted.has(id))
 
   // Unless it says to wait, it delivers exactly the messages that are readable.
-  claim every history: History, start: Int, end: Int, at: Int {
+  claim every history: History, from: Int, end: Int, at: Int {
     if result != :wait
-        and @knows(history, start, end)
-        and start <= at
+        and @knows(history, from, end)
+        and from <= offset
         and history.offset(at) == offset
         and history.records.get(at) is some(:message(sender, _))
         and sender == id {
@@ -216,9 +218,9 @@ pub fn Filter.learn(edit self, index: Index) {
       == ((old @aborted).has(id) or index.aborted.any(span => span.transaction == id))
   }
 
-  claim every history: History, start: Int, learned: Int, end: Int {
-    if (old self).knows(history, start, learned) and index.sums_up(history, learned, end) {
-      @knows(history, start, end)
+  claim every history: History, from: Int, learned: Int, end: Int {
+    if (old self).knows(history, from, learned) and index.sums_up(history, learned, end) {
+      @knows(history, from, end)
     }
   }
 
@@ -238,15 +240,13 @@ pub fn Filter.learn(edit self, index: Index) {
   @stable_offset = index.stable_offset()
 }
 
-// Drops the spans that the reader has left behind, so that a long read doesn't pile them up.
-pub fn Filter.forget_before(edit self, offset: Offset) {
-  claim every id, last in old @aborted { @aborted.has(id) == (last >= offset) }
+// Drops a span once the reader passes its last message, so that a long read doesn't pile them up.
+pub fn Filter.pass(edit self, id: TransactionId, offset: Offset) {
+  claim every other, last in old @aborted { @aborted.has(other) == (other != id or last != offset) }
   claim @stable_offset == old @stable_offset
-  claim every history: History, start: Int, end: Int, at: Int {
-    if (old self).knows(history, start, end) and start <= at and history.offset(at) == offset {
-      @knows(history, at, end)
-    }
+  claim every history: History, end: Int {
+    if (old self).knows(history, offset, end) { @knows(history, offset + 1, end) }
   }
 
-  @aborted.retain((_, last) => last >= offset)
+  if @aborted.get(id) == offset { _ = @aborted.swap_remove(id) }
 }

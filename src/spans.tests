@@ -22,8 +22,8 @@ test "a span that is aborted in a later segment hides only its own messages" {
   filter.learn(index)
   expect filter.fate(shop, 0) == :skip and filter.fate(bank, 1) == :deliver
 
-  filter.forget_before(2)
+  filter.pass(shop, 0)
   expect filter.fate(shop, 2) == :skip
-  filter.forget_before(3)
+  filter.pass(shop, 2)
   expect filter.aborted.is_empty()
 }
