@@ -40,6 +40,12 @@ pub type Coordinator {
     every at, decision in old @undelivered { identical(@undelivered.get(at), some(decision)) }
   }
 
+  // Only deciding and registering queue a decision, and never a second one beside it.
+  claim every method except [replay] { @undelivered.size <= old @undelivered.size + 1 }
+  claim every method except [replay, decide, register] {
+    @undelivered.size <= old @undelivered.size
+  }
+
 spec fn differs_only_at<T>(names: Set<Name>, was: Map<Name, T>, now: Map<Name, T>) -> Bool {
   every name: Name {
     if names.has(name) { now.has(name) } else { identical(now.get(name), was.get(name)) }
@@ -164,6 +170,10 @@ pub fn Coordinator.decide(edit self, id: TransactionId, verdict: Verdict) {
   claim if succeeds and open_transaction(old self, id.producer) is some(decided) {
     is_owed(self, id, verdict.outcome(), decided)
   }
+
+  // One that has been decided isn't queued again.
+  claim if (old self).is_past(id) { identical(@undelivered, old @undelivered) }
+  claim if succeeds { @is_past(id) }
 
   edit producer = @producers.get(id.producer) else fail Refusal.unknown_producer
   if producer.decide(id, verdict) == :repeated { return }

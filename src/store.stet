@@ -162,6 +162,22 @@ fn Session.handle(edit self, folder: io.Folder, request: Request) -> Reply {
     not (Coordinator.send returned :applied) or Tail.append_message.calls.size == 1
   }
 
+  // The coordinator is asked just what the producer asked, and a reply says just what it did.
+  claim if succeeds and request is :send(message) {
+    Coordinator.send(
+      id: message.transaction,
+      position: message.position,
+      to: message.partition,
+    ) returned _ and (result is :stored(_)) == (Coordinator.send returned :applied)
+  }
+
+  claim before Coordinator.decide(_, id, verdict) { request == :decide(id, verdict) }
+  claim if succeeds and result is :decided(outcome) {
+    request is :decide(_, verdict)
+      and outcome == verdict.outcome()
+      and Coordinator.decide returned _
+  }
+
   match request {
     :create(partition) => {
       check_if_unknown(folder, @coordinator, partition)
@@ -211,6 +227,8 @@ fn Session.finish_turn(edit self, folder: io.Folder) {
     every decision in state.undelivered { has_all_markers(decision) }
   }
 
+  claim before receipt.write(_, _) { Journal.record returned _ }
+  claim if succeeds { receipt.write returned _ }
   claim if succeeds {
     @coordinator.undelivered.is_empty() and Journal.record.calls.size == 2
   }

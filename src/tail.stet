@@ -74,7 +74,11 @@ pub fn Tail.flush(edit self, folder: io.Folder) {
 
 // Flushes the segment with its index at its end, and moves on to the next.
 pub fn Tail.seal(edit self, folder: io.Folder) {
-  claim if succeeds { not @has_waiting() }
+  claim if succeeds { Tail.flush returned _ and not @has_waiting() }
+  claim if succeeds { @end == End { segment: old @end.segment + 1 } }
+  claim before Tail.flush(tail, _) {
+    tail.end == old @end and tail.waiting.starts_with(old @waiting)
+  }
 
   at = @size()
   @segment.append_seal(edit @waiting, at, @index)
