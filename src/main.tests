@@ -419,3 +419,17 @@ test "the messages before a damaged segment can still be read" with scenarios {
     expect output("read log orders --limit 1") == "0 order 1\n"
   })
 }
+
+// The built program wrote these files, and was killed. They have every kind of frame.
+const sample = embed "sample/"
+
+test "a store that an earlier version wrote can be read and added to" with scenarios {
+  scenarios.run(main, autostart: false, () => {
+    for (name, contents) in sample { write_file("log/{name}", contents) }
+    expect output("read log orders") == "1 paid\n" and output("read log stock") == "0 held\n"
+    expect output("dump log orders").contains("  sealed\n    aborted shop/1/1 0-0\n")
+    expect run(["commit shop/1/2 1", "register bank"])
+      == ["committed", "registered epoch 2 last-committed 1"]
+    expect output("read log orders") == "1 paid\n2 undecided\n" and output("check log") == "ok\n"
+  })
+}
