@@ -8,11 +8,20 @@
   may not pass another producer's undecided message. The outcome is the same everywhere, but one
   partition may show a committed transaction while another still has it waiting.
 - **May old segments be removed?** The spec doesn't mention retention, so everything is kept.
-- **Must every lost end of coordinator.log be found?** After a writer is killed, entries that are cut
-  from the log are only found if they led to a marker. Otherwise rules 5 to 7 can't be kept: a
-  `stored` message may be gone, which its commit's count then shows, or a registration or an empty
-  transaction may be undone. No crash does this by itself, and finding it would take a second synced
-  file in each turn.
+- **Must whole records that have been moved be found?** A segment's checksums cover its file's name,
+  but not its store or a record's position. If two messages change places, or another store's
+  segment of the same name and layout is copied in, `read` gives wrong messages and `check` says
+  `ok`, against rule 7. Finding that takes a new file format, which earlier versions couldn't read.
+- **Should coordinator.receipt be synced?** It isn't, so a power cut may set it back. If
+  coordinator.log is also cut or replaced before the next turn, lost entries are only found if they
+  led to a marker. Otherwise rules 5 to 7 aren't kept: an undecided message, a registration or an
+  empty transaction may be undone. Closing that for power cuts costs another sync in each turn.
+- **Should reads go on while a marker can't be delivered?** Every command delivers owed markers
+  first. So if the disk fills or that segment is damaged between a decision and its markers, even
+  reads of other partitions fail until that's put right. They could instead treat it as undecided.
+- **Should a refused first message hold up its producer?** A refusal changes nothing, so the
+  transaction never starts. A producer that doesn't wait for replies can then commit the next one,
+  and `last-committed` passes a batch that was never stored. Only the replies show that.
 
 ## Rules that must always hold
 1. Nobody sees half a batch: a transaction is committed in all of its partitions or in none,
@@ -33,15 +42,17 @@
 - `run` carries on after a refusal.
 - Aborted messages keep their offsets, so a reader sees gaps. Markers have no offsets.
 - `--from` doesn't get a reader past an undecided message that comes before that offset.
-- A duplicate is recognized by its ID and N alone. Its text and partition aren't compared.
+- A duplicate is recognized by its ID and N alone. Its text and partition aren't compared, though
+  the partition has to exist.
 - Only a producer's latest transaction is remembered. A request for an earlier one is `stale`.
 - A new epoch may reuse any number above `last-committed`, which is 0 before the first commit.
 - A transaction with no messages can be committed or aborted, and that uses up its number.
 - A segment is sealed at the end of a turn, so it can exceed its size by what that turn wrote. It's
   read into memory whole.
-- A damaged segment stops only the reads and turns that need it. Nothing repairs it.
-- If coordinator.log has lost a decision whose marker remains, every command that opens the store
-  reports damage and changes nothing. If an older copy of the log doesn't know that marker's
-  partition at all, only `check` and creating that partition report it.
-- Every command delivers owed markers first, so if the disk filled just after a decision, even
-  `read` fails until there's room.
+- A damaged segment stops only the reads and turns that need it. Nothing repairs it. A read needs
+  the seal before its first segment, and the seals up to the markers that it has to wait for.
+- A transaction isn't decided while one of its partitions' active segments is missing or cut short.
+- If coordinator.log is behind coordinator.receipt, or has lost a decision whose marker remains,
+  every command that opens the store reports damage and changes nothing.
+- A receipt that's missing or unreadable is ignored. Without one, a marker in a partition that an
+  older copy of the log doesn't know is only reported by `check` and by creating that partition.

@@ -35,12 +35,14 @@ batchlog status log         # shows that shop/1/3 is undecided
 | `check STORE` | Reads everything, and prints `ok` if nothing is damaged and the partitions agree. |
 
 The exit code is 1 if a request was refused or a partition is unknown, 2 for a bad command line, 3 if
-a file operation failed, and 4 if a file is damaged.
+a file operation failed, and 4 if a file is damaged. `read` and `dump` end with 141 if their pipe is
+closed.
 
 ## Requests
 
 A transaction's ID is `PRODUCER/EPOCH/NUMBER`. The epoch comes from `register`. The producer chooses
-rising numbers, and has one transaction open at a time, which starts with its first request.
+rising numbers, and has one transaction open at a time, which starts with its first accepted
+request.
 
 | Request | Reply |
 |-|-|
@@ -60,7 +62,9 @@ Processes take turns under a lock, and each turn handles all the requests that h
 the new messages, logs the decisions and each partition's new end in coordinator.log, appends the
 markers, and logs that they're delivered. Only then does it reply. After a crash, bytes past a logged
 end don't count, and the next command delivers any markers that are owed. A sealed segment ends with
-the spans whose abort markers it holds, and those still open. src/store.stet is the place to start.
+the spans whose abort markers it holds, and those still open. Each turn also notes the log's length in
+coordinator.receipt, so that a log that's later cut or replaced is noticed. src/store.stet is the
+place to start.
 
 On one four-core machine, 5 million messages of 100 bytes, in transactions of 10 over 8 partitions,
 took 8 s to write, and reading ran at 2 million a second. A producer that waited for each commit got
@@ -86,15 +90,18 @@ without failing, and that the command prints each delivered message and nothing 
   missing. A request that keeps to the rules is accepted by its producer's state.
 - No request changes a decision, or uses a transaction's ID again.
 - Deciding an open transaction, or replacing its producer, queues one outcome for all of the
-  partitions that it wrote to.
+  partitions that it wrote to. Repeating a commit or an abort queues nothing.
 - Replaying a snapshot, and then each entry in turn, restores every producer, outcome, partition end
   and queued decision. That coordinator.log gives back those entries is only tested.
 
 **Proved, about a turn:**
 - It appends a message just when the coordinator has accepted it as new.
+- It replies `stored`, `committed` or `aborted` only if the coordinator accepted that very request.
+  Parsing requests and printing replies are only tested.
 - It flushes partitions before it writes the coordinator's log, and ends before its replies are
   printed. A flush starts at the segment's previous end, and the coordinator gets the new end.
-- It appends a marker only after that write, and only for a queued decision.
+- It leaves a receipt and appends markers only after that write, and each marker is for a queued
+  decision.
 - It clears a decision only once it has appended the marker to each of its partitions. Those markers
   are flushed before the log is written again.
 
@@ -104,10 +111,9 @@ and during recovery, racing processes, changed, cut and swapped files, a simple 
 processes under `kill -9`.
 
 **Checked at run time:** every frame that's read has its checksum checked. Loading coordinator.log
-also looks past each partition's end for a marker whose decision the log has lost, and reports that
-as damage.
+reports damage if it's behind the receipt, or if a marker past a partition's end shows that it has
+lost a decision.
 
-One kind of damage can't be found. If the last writer crashed or is still running, coordinator.log
-may lose last entries that led to no marker, which looks just like a turn that never finished. They
-can hold undecided messages, registrations and empty transactions, but no message that a reader could
-have had.
+Two kinds of damage aren't found, and NOTES.md has more on each:
+- Whole records that were moved within a segment, or came from another store's of the same name.
+- Lost last entries of coordinator.log that led to no marker, if the receipt was lost or set back too.
