@@ -84,6 +84,73 @@ test "a refused or cut-off message keeps its batch from committing" with scenari
   })
 }
 
+// Runs the requests, some of which are refused. Each has its reply beside it, up to any colon.
+fn expect_replies(dialogue: [(Str, Str)]) {
+  result = run_command("run log", input: dialogue.map(line => line.0).join("\n") + "\n")
+  expect result.exit_code == 1 and result.stderr == ""
+  expect result.stdout.lines().map(reply => reply.cut(':').0) == dialogue.map(line => line.1)
+}
+
+test "a batch whose every request was refused holds up the next, until it's decided"
+    with scenarios {
+  scenarios.run(main, autostart: false, () => {
+    expect output("init log") == ""
+    expect_replies([
+      ("create orders", "created"),
+      ("register shop", "registered epoch 1 last-committed 0"),
+      ("send shop/1/1 1 stock hold a pen", "refused unknown-partition"),
+      ("send shop/1/1 2 orders order 1", "refused gap"),
+      ("commit shop/1/1 2", "refused wrong-count"),
+      ("send shop/1/2 1 orders order 2", "refused still-open"),
+      ("commit shop/1/2 1", "refused still-open"),
+    ])
+
+    expect_replies([
+      ("send shop/1/2 1 orders order 2", "refused still-open"),
+      ("register bank", "registered epoch 1 last-committed 0"),
+      ("send bank/1/1 1 orders paid", "stored 0"),
+      ("commit bank/1/1 1", "committed"),
+    ])
+
+    expect output("status log").lines() == [
+      "partition orders stable 1 end 1",
+      "producer shop epoch 1 last-committed 0",
+      "  undecided shop/1/1 messages 0",
+      "producer bank epoch 1 last-committed 1",
+    ]
+
+    expect_replies([
+      ("create stock", "created"),
+      ("send shop/1/1 1 stock hold a pen", "stored 0"),
+      ("send shop/1/1 2 orders order 1", "stored 1"),
+      ("commit shop/1/1 2", "committed"),
+      ("send shop/1/2 1 orders order 2", "stored 2"),
+      ("commit shop/1/2 1", "committed"),
+      ("commit shop/1/2 5", "refused wrong-count"),
+    ])
+
+    expect_replies([
+      ("commit shop/1/3 1", "refused wrong-count"),
+      ("abort shop/1/4", "refused still-open"),
+      ("abort shop/1/3", "aborted"),
+      ("commit shop/1/9 1", "refused wrong-count"),
+      ("register shop", "registered epoch 2 last-committed 2"),
+      ("commit shop/1/9 1", "refused fenced"),
+      ("commit shop/2/2 1", "refused stale"),
+      ("send shop/2/8 1 nowhere lost", "refused unknown-partition"),
+      ("send shop/2/7 2 orders lost", "refused gap"),
+      ("send shop/2/3 1 orders order 3", "stored 3"),
+      ("commit shop/2/3 1", "committed"),
+      ("commit shop/2/4 1", "refused wrong-count"),
+      ("commit shop/2/4 0", "committed"),
+      ("commit shop/2/5 1", "refused wrong-count"),
+    ])
+
+    expect output("read log orders") == "0 paid\n1 order 1\n2 order 2\n3 order 3\n"
+    expect output("check log") == "ok\n"
+  })
+}
+
 test "each kind of failure has its exit code" with scenarios {
   with_store(4096, () => {
     expect run_command("read log refunds")
