@@ -165,6 +165,9 @@ pub fn Coordinator.send(edit self, id: TransactionId, position: Ordinal, to: Nam
 pub fn Coordinator.decide(edit self, id: TransactionId, verdict: Verdict) {
   claim if is_replaced(old self, id) { fails Refusal.fenced }
   claim if fails { identical(@undelivered, old @undelivered) }
+  claim if fails Refusal.wrong_count and not (old self).is_past(id) {
+    open_transaction(self, id.producer) is some(open) and open.number == id.number
+  }
 
   // Every partition that the transaction wrote to is owed a marker, with the same outcome.
   claim if succeeds and open_transaction(old self, id.producer) is some(decided) {

@@ -135,13 +135,28 @@ pub fn Producer.decide(edit self, id: TransactionId, verdict: Verdict) -> Effect
   claim if id.epoch < old @epoch { fails Refusal.fenced }
   claim (succeeds and result == :applied)
     == (is_writable(old self, id) and (verdict is not :commit(n) or n == accepted(old self, id)))
-  claim if fails or result == :repeated { identical(self, old self) }
+  claim (fails Refusal.wrong_count and not (old self).is_past(id))
+    == (is_writable(old self, id) and verdict is :commit(n) and n != accepted(old self, id))
+
+  // The one refusal that changes anything is a wrong count, which starts its transaction.
+  claim if fails Refusal.wrong_count and (old @latest)?.number != id.number {
+    identical(self, Producer { ..old self, latest: Transaction { number: id.number } })
+  } else if fails or result == :repeated {
+    identical(self, old self)
+  }
+
   claim if succeeds {
     @latest is some(latest) and latest.number == id.number and latest.outcome == verdict.outcome()
   }
 
   // Nobody is told that a batch is committed while part of it is missing.
   claim if succeeds and verdict is :commit(expected) { accepted(self, id) == expected }
+
+  // Whatever the reply, a producer can't skip a batch that it has tried to end. By `follows`, that
+  // lasts until the batch is decided.
+  claim if is_writable(old self, id) and not @is_past(id) {
+    every other: TransactionId { other.number == id.number or not is_writable(self, other) }
+  }
 
   (messages, outcome) = @progress(id)
   if outcome == :aborted and verdict is :commit(_) { fail Refusal.already_aborted }

@@ -9,7 +9,17 @@ with Fs, Disk, FileInfo, FileControl = FakeDisk.new()
 
 type Who = ann | bob | cat
 type Place = orders | stock
-type Action = send(Place) | resend | commit | abort | replace | late_send | late_commit
+
+type Action =
+  | send(Place)
+  | resend
+  | commit
+  | miscount
+  | skip_ahead
+  | abort
+  | replace
+  | late_send
+  | late_commit
 
 // What comes after a step. With `same_turn`, it's handled along with the next.
 type Then = same_turn | next_turn | other_process | power_cut
@@ -22,7 +32,13 @@ table Segments | bytes: Int {
 }
 
 data Appended { id: TransactionId, place: Place, text: Text }
-data Client { id: TransactionId, sent: Int = 0, last_committed: Int = 0 }
+
+data Client {
+  id: TransactionId,
+  sent: Int = 0,
+  has_miscounted: Bool = false,
+  last_committed: Int = 0,
+}
 
 type Model {
   appended: List<Appended> = [],
@@ -73,15 +89,25 @@ fn Model.act(edit self, edit client: Client, action: Action) -> (Request, Reply)
 
       (:decide(id, :commit(sent)), :decided(:committed))
     }
+    :miscount => {
+      client.has_miscounted = true
+      (:decide(id, :commit(client.sent + 1)), :refused(:wrong_count))
+    }
+    :skip_ahead => {
+      if client.sent == 0 and not client.has_miscounted { return none }
+      (:decide(TransactionId { ..id, number: id.number + 1 }, :commit(0)), :refused(:still_open))
+    }
     :abort => {
       @aborted.push(id)
       client = Client { ..client, id: TransactionId { ..id, number: id.number + 1 }, sent: 0 }
+      client.has_miscounted = false
       (:decide(id, :abort), :decided(:aborted))
     }
     :replace => {
       @aborted.push(id)
       client.id = TransactionId { ..id, epoch: id.epoch + 1, number: client.last_committed + 1 }
       client.sent = 0
+      client.has_miscounted = false
       (:register(id.producer), :registered(id.epoch + 1, client.last_committed))
     }
     :late_send => (message(try previous(id), client.sent + 1, :orders), :refused(:fenced))
