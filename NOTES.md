@@ -19,9 +19,6 @@
 - **Should reads go on while a marker can't be delivered?** Every command delivers owed markers
   first. So if the disk fills or that segment is damaged between a decision and its markers, even
   reads of other partitions fail until that's put right. They could instead treat it as undecided.
-- **Should a refused first message hold up its producer?** A refusal changes nothing, so the
-  transaction never starts. A producer that doesn't wait for replies can then commit the next one,
-  and `last-committed` passes a batch that was never stored. Only the replies show that.
 
 ## Rules that must always hold
 1. Nobody sees half a batch: a transaction is committed in all of its partitions or in none,
@@ -34,6 +31,8 @@
 6. What I was told stays true: a reply is only given once it would survive a power cut, and a
    decision never changes.
 7. Damaged files are reported. They never turn into wrong or missing messages.
+8. After a `commit` of an undecided batch is refused as `wrong-count`, its producer commits no later
+   batch until that one is decided.
 
 ## Other rules
 - A name is 1 to 200 of a-z, 0-9, `-` and `_`, since a partition's name goes into file names.
@@ -47,6 +46,8 @@
 - Only a producer's latest transaction is remembered. A request for an earlier one is `stale`.
 - A new epoch may reuse any number above `last-committed`, which is 0 before the first commit.
 - A transaction with no messages can be committed or aborted, and that uses up its number.
+- A transaction that a `wrong-count` started is open like any other. `status` shows it with
+  `messages 0`, and while it's empty it holds up no reader.
 - A segment is sealed at the end of a turn, so it can exceed its size by what that turn wrote. It's
   read into memory whole.
 - A damaged segment stops only the reads and turns that need it. Nothing repairs it. A read needs

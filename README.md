@@ -42,7 +42,8 @@ closed.
 
 A transaction's ID is `PRODUCER/EPOCH/NUMBER`. The epoch comes from `register`. The producer chooses
 rising numbers, and has one transaction open at a time, which starts with its first accepted
-request.
+request, or with a `commit` that's refused as `wrong-count`. So a batch whose messages were all refused
+still holds up the next one, until it's committed or aborted, or its producer registers again.
 
 | Request | Reply |
 |-|-|
@@ -52,9 +53,10 @@ request.
 | `commit ID COUNT` | `committed`, if the transaction holds exactly COUNT messages |
 | `abort ID` | `aborted` |
 
-Any request may instead get `refused CODE: why`, and then it has changed nothing. A request that got
-no reply may or may not have happened, and it's safe to send again. A producer that has lost its
-place registers again, and resumes after `last-committed`.
+Any request may instead get `refused CODE: why`. It has then changed nothing, except that a
+`wrong-count` may start its transaction. A request that got no reply may or may not have happened,
+and it's safe to send again. A producer that has lost its place registers again, and resumes after
+`last-committed`.
 
 ## How it works
 
@@ -88,6 +90,8 @@ without failing, and that the command prints each delivered message and nothing 
 - A replaced producer's sends, commits and aborts are refused.
 - A transaction's messages are accepted once each and in order, and a commit only when none is
   missing. A request that keeps to the rules is accepted by its producer's state.
+- A commit that's refused as `wrong-count` leaves an undecided transaction open, and its producer can
+  write no other in that epoch until it's decided.
 - No request changes a decision, or uses a transaction's ID again.
 - Deciding an open transaction, or replacing its producer, queues one outcome for all of the
   partitions that it wrote to. Repeating a commit or an abort queues nothing.

@@ -179,11 +179,11 @@ pub fn Coordinator.decide(edit self, id: TransactionId, verdict: Verdict) {
   claim if succeeds { @is_past(id) }
 
   edit producer = @producers.get(id.producer) else fail Refusal.unknown_producer
+  _ = @changed_producers.add(id.producer)  // Even a refusal may start the transaction.
   if producer.decide(id, verdict) == :repeated { return }
 
   partitions = producer.latest?.partitions else panic("a decided transaction is the latest")
   @undelivered.push(Decision { transaction: id, outcome: verdict.outcome(), partitions })
-  _ = @changed_producers.add(id.producer)
 }
 
 // Only call this once every queued decision has all of its markers.

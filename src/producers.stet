@@ -161,10 +161,11 @@ pub fn Producer.decide(edit self, id: TransactionId, verdict: Verdict) -> Effect
   (messages, outcome) = @progress(id)
   if outcome == :aborted and verdict is :commit(_) { fail Refusal.already_aborted }
   if outcome == :committed and verdict is :abort { fail Refusal.already_committed }
+
+  if @latest?.number != id.number { @latest = Transaction { number: id.number } }
   if verdict is :commit(expected) and expected != messages { fail Refusal.wrong_count }
   if outcome is not none { return :repeated }
 
-  if @latest?.number != id.number { @latest = Transaction { number: id.number } }
   edit transaction = @latest else panic("the transaction has just been started")
   transaction.outcome = verdict.outcome()
   if verdict is :commit(_) { @last_committed = id.number }
