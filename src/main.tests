@@ -487,6 +487,62 @@ test "the messages before a damaged segment can still be read" with scenarios {
   })
 }
 
+// The shop's second batch is open in orders and stock, and has nothing to do with audit. Stock's
+// first segment is the largest file.
+fn with_three_partitions(segment_bytes: Int, scene: fn()) {
+  with_store(segment_bytes, () => {
+    _ = run([
+      "create audit",
+      "send shop/1/1 1 audit seen",
+      "send shop/1/1 2 orders old",
+      "commit shop/1/1 2",
+      "send shop/1/2 1 orders new",
+      "send shop/1/2 2 stock {"x".repeat(1000)}",
+    ])
+    scene()
+  })
+}
+
+// Returns what the command prints in spite of the file, which it has to name.
+fn output_despite(file: Str, arguments: Str) -> Text {
+  result = run_command(arguments)
+  expect result.exit_code == 0 and result.stderr.contains(file)
+  result.stdout
+}
+
+test "readers go on while a marker can't be delivered, and then the decision stands"
+    with scenarios {
+  with_three_partitions(4096, () => {
+    file = "stock.00000000.segment"
+    good = read_file_bytes("log/{file}") else panic("{file} is missing")
+    main_host().edit_disk(disk => { disk.max_file_size = good.size })
+    expect run_command("run log", input: "commit shop/1/2 2\n").exit_code == 3
+
+    is_cut = each(false, true)
+    if is_cut { write_file("log/{file}", good[..good.size - 1]) }
+    expect output_despite(file, "read log audit") == "0 seen\n"
+    expect output_despite(file, "read log orders") == "0 old\n"
+    expect output_despite(file, "dump log orders").ends_with("  message 1 shop/1/2 3 bytes\n")
+    if is_cut {
+      for command in ["read log stock", "dump log stock"] {
+        expect run_command(command).exit_code == 4
+      }
+    } else {
+      expect output_despite(file, "read log stock") == ""
+    }
+
+    for command in ["run log", "status log", "check log"] {
+      result = run_command(command, input: "create refunds\n")
+      expect result.stdout == "" and result.exit_code == if is_cut { 4 } else { 3 }
+    }
+
+    main_host().edit_disk(disk => { disk.max_file_size = 1 << 30 })
+    write_file("log/{file}", good)
+    expect output("read log orders") == "0 old\n1 new\n"
+    expect output("read log stock").starts_with("0 xxx") and output("check log") == "ok\n"
+  })
+}
+
 // The built program wrote these files, and was killed. They have every kind of frame.
 const sample = embed "sample/"
 
