@@ -1,9 +1,11 @@
 // These tests run the real main on a simulated machine.
+import system { FakeDisk }
 import tasks
 import server/scenarios {
   check_all_or_nothing, check_concurrent, power_loss, CommandResult, HostProcess, becomes_true,
   main_host, read_file_bytes, run_command, start_command, wait, write_file,
 }
+import ./ids { TransactionId }
 
 // Runs the requests, none of which may be refused, and returns the replies.
 fn run(requests: [Str]) -> List<Text> {
@@ -522,7 +524,13 @@ test "readers go on while a marker can't be delivered, and then the decision sta
     if is_cut { write_file("log/{file}", good[..good.size - 1]) }
     expect output_despite(file, "read log audit") == "0 seen\n"
     expect output_despite(file, "read log orders") == "0 old\n"
-    expect output_despite(file, "dump log orders").ends_with("  message 1 shop/1/2 3 bytes\n")
+    expect output_despite(file, "dump log orders").lines() == [
+      "segment 0",
+      "  message 0 shop/1/1 3 bytes",
+      "  message 1 shop/1/2 3 bytes",
+      "  marker shop/1/1 committed",
+    ]
+
     if is_cut {
       for command in ["read log stock", "dump log stock"] {
         expect run_command(command).exit_code == 4
@@ -540,6 +548,102 @@ test "readers go on while a marker can't be delivered, and then the decision sta
     write_file("log/{file}", good)
     expect output("read log orders") == "0 old\n1 new\n"
     expect output("read log stock").starts_with("0 xxx") and output("check log") == "ok\n"
+  })
+}
+
+table Decider | request: Str          | orders: Str {
+  commit      | "commit shop/1/2 2\n" | "0 old\n1 new\n2 later\n"
+  abort       | "abort shop/1/2\n"    | "0 old\n2 later\n"
+  replace     | "register shop\n"     | "0 old\n2 later\n"
+}
+
+// The bank's message waits behind the shop's batch, which is then decided by a turn that fails at
+// one of its changes to the disk. The scene gets the log's state, and has to leave no trouble.
+fn with_failed_turn(decider: Decider, scene: fn(Coordinator)) {
+  with_three_partitions(each(1, 4096), () => {
+    _ = run(["send bank/1/1 1 orders later", "commit bank/1/1 1"])
+    sound_changes = each(0..30)
+    main_host().edit_disk(disk => { disk.failing_changes = [sound_changes] })
+    if run_command("run log", input: decider.request).exit_code == 0 { return }
+    expect sound_changes < 29
+
+    state = journal.load(io.Folder.open_to_edit("log")).1
+    scene(state)
+    expect output("read log orders") == settled_orders(state, decider)
+    expect output("check log") == "ok\n"
+  })
+}
+
+fn settled_orders(state: Coordinator, decider: Decider) -> Str {
+  is_decided = state.is_past(TransactionId { producer: "shop", epoch: 1, number: 2 })
+  if is_decided { decider.orders } else { "0 old\n" }
+}
+
+type Harm = removed | cut | overwritten | denied
+
+fn Harm.apply(self, edit disk: FakeDisk, path: Str) {
+  if self == :denied { disk.denied.push(path) }
+  edit contents = disk.files.get(path) else return
+  match self {
+    :removed => _ = disk.files.swap_remove(path)
+    :cut => contents.truncate(contents.size / 4)
+    :overwritten => contents = List.filled(contents.size + 50, u8(7))
+    :denied => {}
+  }
+}
+
+test "wherever a turn stops, no harm to one partition stops a read of another" with scenarios {
+  set_time_limit(300s)
+  decider = each(Decider.all)
+  with_failed_turn(decider, state => {
+    files = main_host().edit_disk(disk => copy disk.files)
+    for harm in Harm.all {
+      main_host().edit_disk(disk => {
+        for number in 0..3 { harm.apply(edit disk, segment_path("stock", number)) }
+      })
+
+      for (partition, sound) in [
+        ("audit", "0 seen\n"),
+        ("orders", settled_orders(state, decider)),
+      ] {
+        result = run_command("read log {partition}")
+        expect result.exit_code == 0 and run_command("dump log {partition}").exit_code == 0
+        if state.undelivered.is_empty() {
+          expect result.stdout == sound
+        } else {
+          expect result.stdout.lines() == sound.lines()[..1] and result.stderr.contains("stock.0")
+        }
+      }
+
+      main_host().edit_disk(disk => {
+        disk.denied = []
+        disk.files = copy files
+      })
+    }
+  })
+}
+
+test "a read works whichever of its recovery's changes fails" with scenarios {
+  set_time_limit(300s)
+  decider = each(Decider.all)
+  with_failed_turn(decider, state => {
+    if state.undelivered.is_empty() { return }
+    files = main_host().edit_disk(disk => copy disk.files)
+    for sound_changes in 0..100 {
+      main_host().edit_disk(disk => {
+        disk.files = copy files
+        disk.failing_changes = [sound_changes]
+      })
+
+      result = run_command("read log orders")
+      is_owed = not journal.load(io.Folder.open_to_edit("log")).1.undelivered.is_empty()
+      expect result.exit_code == 0
+      expect result.stdout == if is_owed { "0 old\n" } else { decider.orders }
+      if is_owed { expect result.stderr.starts_with("batchlog: \"log") }
+      if main_host().edit_disk(disk => disk.failing_changes.pop()) is not none { return }
+    }
+
+    panic("recovery made more changes than were tried")
   })
 }
 
