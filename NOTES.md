@@ -16,9 +16,6 @@
   coordinator.log is also cut or replaced before the next turn, lost entries are only found if they
   led to a marker. Otherwise rules 5 to 7 aren't kept: an undecided message, a registration or an
   empty transaction may be undone. Closing that for power cuts costs another sync in each turn.
-- **Should reads go on while a marker can't be delivered?** Every command delivers owed markers
-  first. So if the disk fills or that segment is damaged between a decision and its markers, even
-  reads of other partitions fail until that's put right. They could instead treat it as undecided.
 
 ## Rules that must always hold
 1. Nobody sees half a batch: a transaction is committed in all of its partitions or in none,
@@ -33,6 +30,8 @@
 7. Damaged files are reported. They never turn into wrong or missing messages.
 8. After a `commit` of an undecided batch is refused as `wrong-count`, its producer commits no later
    batch until that one is decided.
+9. Trouble in one partition never stops a read of another, and never lets a reader receive an
+   aborted or undecided message.
 
 ## Other rules
 - A name is 1 to 200 of a-z, 0-9, `-` and `_`, since a partition's name goes into file names.
@@ -53,6 +52,11 @@
 - A damaged segment stops only the reads and turns that need it. Nothing repairs it. A read needs
   the seal before its first segment, and the seals up to the markers that it has to wait for.
 - A transaction isn't decided while one of its partitions' active segments is missing or cut short.
+- Owed markers are delivered together. While one can't be, every transaction that its turn decided
+  is undecided to readers, even one that's only in sound partitions.
+- A partition's file that can't be opened also holds up owed markers, since it might show that the
+  log has lost entries. `read` and `dump` name the first file that got in the way, which on a full
+  disk may be coordinator.log.
 - If coordinator.log is behind coordinator.receipt, or has lost a decision whose marker remains,
   every command that opens the store reports damage and changes nothing.
 - A receipt that's missing or unreadable is ignored. Without one, a marker in a partition that an

@@ -38,6 +38,11 @@ The exit code is 1 if a request was refused or a partition is unknown, 2 for a b
 a file operation failed, and 4 if a file is damaged. `read` and `dump` end with 141 if their pipe is
 closed.
 
+A failed write or a damaged segment can keep a logged decision's markers from being delivered. Until
+that's put right, `run`, `status` and `check` fail. `read` and `dump` name the file on standard error
+and go on, with those transactions undecided in all of their partitions. They only fail if they need
+a damaged file themselves. Afterwards the next command delivers the markers, and the decision stands.
+
 ## Requests
 
 A transaction's ID is `PRODUCER/EPOCH/NUMBER`. The epoch comes from `register`. The producer chooses
@@ -110,7 +115,7 @@ without failing, and that the command prints each delivered message and nothing 
   are flushed before the log is written again.
 
 **Only tested:** the files' formats, the locking, finding damage, and everything about what the files
-hold after a crash. The tests use a simulated kill, power cut or disk failure at each file operation
+hold after a crash, which includes what readers get while markers can't be delivered. The tests use a simulated kill, power cut or disk failure at each file operation
 and during recovery, racing processes, changed, cut and swapped files, a simple model, and real
 processes under `kill -9`.
 

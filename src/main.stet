@@ -47,7 +47,8 @@ const exit_damaged: u8 = 4
 data UnknownPartition { name: Name }
 
 fn find_partition(folder: io.Folder, name: Name) -> Partition {
-  state = store.recover(folder)
+  (state, trouble) = store.recover_for_reading(folder)
+  if trouble is some(reason) { Log.line("batchlog: {reason}, so recovery can't finish") }
   Partition { name, end: state.ends.get(name) else fail UnknownPartition { name } }
 }
 

@@ -8,7 +8,8 @@
 // 4. logs that the markers are delivered, with the ends again.
 //
 // After a crash before 2 the turn's bytes lie past the recorded ends, and don't count. After a
-// crash later on, the next process does 3 and 4. No crash leaves a marker without its decision.
+// crash later on, the next process does 3 and 4. If that fails too, readers go by the ends from 2.
+// No crash leaves a marker without its decision.
 import file_trees
 import io
 import ./coordinator { Coordinator, Decision, End }
@@ -54,6 +55,18 @@ pub fn recover(folder: io.Folder) -> Coordinator {
   }
 
   take session.coordinator
+}
+
+// Like `recover`, but only fails if the log can't be loaded, and returns any other trouble. The
+// logged ends come before every owed marker, so its transaction is undecided in all partitions.
+pub fn recover_for_reading(folder: io.Folder) -> (Coordinator, LogLine?) {
+  // No reader is held up without being told why.
+  claim if succeeds and result.1 is none { result.0.undelivered.is_empty() }
+
+  (recover(folder), none) catch trouble {
+    _lock = folder.lock()
+    (Session.load(folder, skips_unreadable: true).coordinator, "{trouble}")
+  }
 }
 
 // Fails if the log has lost a partition that has markers. A folder can have a great many segments,
@@ -113,9 +126,16 @@ spec fn knows_ends(state: Coordinator, tails: Map<Name, Tail>) -> Bool {
   every name, tail in tails { tail.name == name and state.ends.get(name) == tail.end }
 }
 
-fn Session.load(folder: io.Folder) -> Session {
+// A partition that can't be read might show that the log has lost entries, so only a caller that
+// won't write may skip it.
+fn Session.load(folder: io.Folder, skips_unreadable: Bool = false) -> Session {
   (log, state) = journal.load(folder)
-  for name, end in state.ends { check_leftovers(folder, state, Partition { name, end }) }
+  for name, end in state.ends {
+    check_leftovers(folder, state, Partition { name, end }) catch io.Error(e) {
+      if not skips_unreadable { fail e }
+    }
+  }
+
   if receipt.read(folder) is some(reached) and log.receipt() < reached {
     fail journal.damaged("it has lost its latest entries")
   }

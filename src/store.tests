@@ -206,6 +206,17 @@ test "a running writer finds a lost decision some segments on, and writes over n
   expect Fs.files == files
 }
 
+test "a partition that can't be read doesn't hide a lost decision from readers" {
+  var writer = Writer.new()
+  folder = start(edit writer)
+  older = copy Fs.files[log_path]
+  _ = writer.apply(folder, [:decide(first, :commit(2))])
+
+  put_back(older)
+  Fs.denied = ["store/{each("a", "b")}.00000000.segment"]
+  expect recover_for_reading(folder) fails Damaged { file: "coordinator.log", .. }
+}
+
 test "an unfinished message that looks like a marker isn't taken for one" {
   var writer = Writer.new(), text = List<u8>()
   folder = start(edit writer)
