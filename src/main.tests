@@ -5,6 +5,7 @@ import server/scenarios {
   check_all_or_nothing, check_concurrent, power_loss, CommandResult, HostProcess, becomes_true,
   main_host, read_file_bytes, run_command, start_command, wait, write_file,
 }
+import ./frames
 import ./ids { TransactionId }
 
 // Runs the requests, none of which may be refused, and returns the replies.
@@ -451,6 +452,54 @@ test "one segment's file doesn't pass for another's" with scenarios {
     if from == to { return }
     write_file(to, read_file_bytes(from) else panic("{from} is missing"))
     expect_damaged_orders()
+  })
+}
+
+// Makes a store with one committed batch in orders, and returns its first segment.
+fn write_batch(store: Str, texts: [Str]) -> List<u8> {
+  var requests = "create orders\nregister shop\n"
+  for at, text in texts { requests.add("send shop/1/1 {at + 1} orders {text}\n") }
+  requests.add("commit shop/1/1 {texts.size}\n")
+  expect output("init {store}") == "" and run_command("run {store}", input: requests).exit_code == 0
+  read_file_bytes("{store}/orders.00000000.segment") else panic("{store} has no segment")
+}
+
+fn expect_nothing_but_damage() {
+  for command in ["read log orders", "check log"] {
+    result = run_command(command)
+    expect result.exit_code == 4 and result.stdout == ""
+    expect result.stderr.contains("orders.00000000.segment")
+  }
+}
+
+test "another store's segment is damage, though the same requests made it" with scenarios {
+  scenarios.run(main, autostart: false, () => {
+    _ = write_batch("log", ["from a"])
+    write_file(segment_path("orders", 0), write_batch("other", ["from b"]))
+    expect_nothing_but_damage()
+  })
+}
+
+// Splits a segment into its frames, and then any trailer.
+fn split_frames(file: [u8]) -> List<List<u8>> {
+  var pieces = List<List<u8>>(), at = 0
+  while at <= file.size - frames.header_bytes {
+    end = at + frames.header_bytes + Int(file.load_le64(at))
+    pieces.push(file[at..end])
+    at = end
+  }
+
+  if at < file.size { pieces.push(file[at..]) }
+  pieces
+}
+
+test "two messages that have changed places are damage" with scenarios {
+  scenarios.run(main, autostart: false, () => {
+    var pieces = split_frames(write_batch("log", ["one", "two"]))
+    first = pieces.find_where(piece => piece.contains("one")) else panic("a message is missing")
+    pieces.swap(first, first + 1)
+    write_file(segment_path("orders", 0), pieces.join(""))
+    expect_nothing_but_damage()
   })
 }
 
