@@ -9,8 +9,8 @@ import ./frames
 import ./ids { TransactionId }
 
 // Runs the requests, none of which may be refused, and returns the replies.
-fn run(requests: [Str]) -> List<Text> {
-  result = run_command("run log", input: requests.join("\n") + "\n")
+fn run(requests: [Str], store: Str = "log") -> List<Text> {
+  result = run_command("run {store}", input: requests.join("\n") + "\n")
   expect result.exit_code == 0 and result.stderr == ""
   result.stdout.lines().map(line => Text(line))
 }
@@ -416,18 +416,22 @@ test "check finds a partition that an older copy of the log doesn't know" with s
   })
 }
 
+fn commit_orders(store: Str, word: Str, count: Int) {
+  for number in 1..=count {
+    requests = [
+      "send shop/1/{number} 1 orders {word} {number}",
+      "send shop/1/{number} 2 stock stock {number}",
+      "commit shop/1/{number} 2",
+    ]
+    _ = run(requests.map(request => request[..]), store)
+  }
+}
+
 // Each partition has two sealed segments and an active one. Their records are laid out alike, so
 // only the checksums can tell one file from another.
 fn with_similar_segments(scene: fn()) {
   with_store(100, () => {
-    for number in 1..=5 {
-      _ = run([
-        "send shop/1/{number} 1 orders order {number}",
-        "send shop/1/{number} 2 stock stock {number}",
-        "commit shop/1/{number} 2",
-      ])
-    }
-
+    commit_orders("log", "order", 5)
     expect output("status log").starts_with("partition orders stable 5 end 5\n")
     expect output("dump log orders").count("sealed") == 2
     scene()
@@ -438,10 +442,12 @@ fn segment_path(partition: Str, number: Int) -> Text {
   "log/{partition}.{number.zero_pad(8)}.segment"
 }
 
+const similar_orders = "0 order 1\n1 order 2\n2 order 3\n3 order 4\n4 order 5\n"
+
 fn expect_damaged_orders() {
   result = run_command("read log orders")
   expect result.exit_code == 4 and run_command("check log").exit_code == 4
-  expect "0 order 1\n1 order 2\n2 order 3\n3 order 4\n4 order 5\n".starts_with(result.stdout)
+  expect similar_orders.starts_with(result.stdout)
   expect output("read log stock").lines().size == 5
 }
 
@@ -500,6 +506,65 @@ test "two messages that have changed places are damage" with scenarios {
     pieces.swap(first, first + 1)
     write_file(segment_path("orders", 0), pieces.join(""))
     expect_nothing_but_damage()
+  })
+}
+
+// Makes a second store like the one from `with_similar_segments`, with any number of batches.
+fn write_other_store(batches: Int) {
+  expect output("init other --segment-bytes 100") == ""
+  _ = run(["create orders", "create stock", "register shop", "register bank"], "other")
+  commit_orders("other", "wrong", batches)
+}
+
+fn orders_segment(store: Str, number: Int) -> List<u8> {
+  path = "{store}/orders.{number.zero_pad(8)}.segment"
+  read_file_bytes(path) else panic("{path} is missing")
+}
+
+test "whole frames that are added, dropped or replaced anywhere are damage" with scenarios {
+  set_time_limit(300s)
+  with_similar_segments(() => {
+    write_other_store(5)
+    number = each(0..3)
+    good = orders_segment("log", number)
+    own = split_frames(good)
+    donor = split_frames(orders_segment(each("log", "other"), each(0..3)))
+
+    // Each run of the segment's frames gives way to each run of the donor's. Either may be empty.
+    for (start, end) in runs(own.size) {
+      for (first, last) in runs(donor.size) {
+        changed = concat([own[..start].join(""), donor[first..last].join(""), own[end..].join("")])
+
+        // Whatever follows an active segment's logged end doesn't count.
+        is_sound = if number == 2 { changed.starts_with(good) } else { changed == good }
+        write_file(segment_path("orders", number), changed)
+        result = run_command("read log orders")
+        expect similar_orders.starts_with(result.stdout)
+        expect result.exit_code == if is_sound { 0 } else { 4 }
+        expect run_command("check log").exit_code == result.exit_code
+      }
+    }
+  })
+}
+
+// Returns each range of up to two items.
+fn runs(size: Int) -> List<(Int, Int)> {
+  var found = List<(Int, Int)>()
+  for start in 0..=size {
+    for end in start..=min(start + 2, size) { found.push((start, end)) }
+  }
+
+  found
+}
+
+test "any segment of a shorter or longer store is damage, and only to its partition"
+    with scenarios {
+  with_similar_segments(() => {
+    batches = each(1..=7)
+    write_other_store(batches)
+    number = each(0..min(batches.ceil_div(2), 3))
+    write_file(segment_path("orders", number), orders_segment("other", number))
+    expect_damaged_orders()
   })
 }
 
