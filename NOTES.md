@@ -8,10 +8,6 @@
   may not pass another producer's undecided message. The outcome is the same everywhere, but one
   partition may show a committed transaction while another still has it waiting.
 - **May old segments be removed?** The spec doesn't mention retention, so everything is kept.
-- **Must whole records that have been moved be found?** A segment's checksums cover its file's name,
-  but not its store or a record's position. If two messages change places, or another store's
-  segment of the same name and layout is copied in, `read` gives wrong messages and `check` says
-  `ok`, against rule 7. Finding that takes a new file format, which earlier versions couldn't read.
 - **Should coordinator.receipt be synced?** It isn't, so a power cut may set it back. If
   coordinator.log is also cut or replaced before the next turn, lost entries are only found if they
   led to a marker. Otherwise rules 5 to 7 aren't kept: an undecided message, a registration or an
@@ -32,6 +28,8 @@
    batch until that one is decided.
 9. Trouble in one partition never stops a read of another, and never lets a reader receive an
    aborted or undecided message.
+10. In a store that has an id, a misplaced record or another store's segment never turns into a wrong
+    message.
 
 ## Other rules
 - A name is 1 to 200 of a-z, 0-9, `-` and `_`, since a partition's name goes into file names.

@@ -73,6 +73,10 @@ the spans whose abort markers it holds, and those still open. Each turn also not
 coordinator.receipt, so that a log that's later cut or replaced is noticed. src/store.stet is the
 place to start.
 
+`init` gives a store a random id. A record's checksum covers that id, its file's name and its position,
+so another store's segment is damage, and so is a record that has been moved. A whole store can be
+copied or renamed. Versions from before there were ids can't open a store that has one.
+
 On one four-core machine, 5 million messages of 100 bytes, in transactions of 10 over 8 partitions,
 took 8 s to write, and reading ran at 2 million a second. A producer that waited for each commit got
 1,000 transactions a second.
@@ -123,6 +127,8 @@ processes under `kill -9`.
 reports damage if it's behind the receipt, or if a marker past a partition's end shows that it has
 lost a decision.
 
-Two kinds of damage aren't found, and NOTES.md has more on each:
-- Whole records that were moved within a segment, or came from another store's of the same name.
+This damage isn't found:
+- In a store from before there were ids, whole records that were moved within a segment, or came from
+  another such store's segment of the same name. It can still be read and written, but gets no id.
+- A segment from a copy of the same store, since copies share their id.
 - Lost last entries of coordinator.log that led to no marker, if the receipt was lost or set back too.

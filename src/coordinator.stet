@@ -1,7 +1,7 @@
 // The coordinator's state: the producers, where each partition ends, and the decisions whose
 // markers are still to be delivered. It uses no files, and hands its changes over as entries.
 import bytes { Bytes }
-import ./ids { Count, Name, Ordinal, Outcome, TransactionId }
+import ./ids { Count, Name, Ordinal, Outcome, StoreId, TransactionId }
 import ./producers { Effect, Producer, Refusal, Transaction, Verdict, follows }
 
 // A partition's active segment, and how many of its bytes count. Every earlier segment is sealed.
@@ -16,6 +16,7 @@ pub data Entry { producers: Map<Name, Producer>, ends: Map<Name, End>, undeliver
 pub Entry is Bytes { is_saved = true }
 
 pub type Coordinator {
+  pub readonly store: StoreId?,
   pub readonly producers: Map<Name, Producer> = Map(),
   pub readonly ends: Map<Name, End> = Map(),
   pub readonly undelivered: List<Decision> = [],
@@ -95,7 +96,7 @@ spec fn is_owed(
     and identical(decision.partitions, decided.partitions)
 }
 
-pub fn Coordinator.new() -> Coordinator { Coordinator {} }
+pub fn Coordinator.new(store: StoreId?) -> Coordinator { Coordinator { store } }
 
 // This is true of every transaction that has been decided, and of none that still can be.
 pub fn Coordinator.is_past(self, id: TransactionId) -> Bool {
@@ -229,7 +230,7 @@ pub fn Coordinator.replay(edit self, entry: Entry) {
 pub fn snapshot_restores(live: Coordinator) -> ProofOnly<Bool> {
   claim result
 
-  var loaded = Coordinator.new()
+  var loaded = Coordinator.new(live.store)
   loaded.replay(live.snapshot())
   proof_only(has_same_state(loaded, live))
 }

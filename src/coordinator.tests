@@ -1,7 +1,7 @@
 const first = TransactionId { producer: "shop", epoch: 1, number: 1 }
 
 fn with_open_transaction() -> Coordinator {
-  var coordinator = Coordinator.new()
+  var coordinator = Coordinator.new(7)
   for name in ["orders", "stock", "unused"] { coordinator.create(name) }
   _ = coordinator.register("shop")
   _ = coordinator.send(first, 1, "orders")
@@ -38,7 +38,7 @@ test "unknown names are refused" {
 type Step = create | grow | register | send | commit | abort | deliver
 
 test "replaying the entries gives the same state" (steps: List<Step>) {
-  var live = with_open_transaction(), replayed = Coordinator.new()
+  var live = with_open_transaction(), replayed = Coordinator.new(7)
   for at, step in steps {
     {
       match step {

@@ -2,9 +2,8 @@
 //
 //     size of the payload (8 bytes) | checksum (4 bytes) | payload
 //
-// The checksum starts from a salt that belongs to the file, so a frame from another of the store's
-// files, which a crash or a careless copy can leave here, doesn't pass. It doesn't cover the
-// frame's position.
+// The checksum starts from a salt that belongs to the file, or to one place in it. So a frame from
+// elsewhere, which a crash or a careless copy can leave here, doesn't pass.
 must only panic explicitly
 
 import crc

@@ -29,6 +29,10 @@ pub TransactionId is Shown {
   fn text(self) -> Text { "{@producer}/{@epoch}/{@number}" }
 }
 
+// A random number that a store gets when it's made, and that its copies share. Stores from before
+// there were any have none.
+pub type StoreId = u64
+
 pub type Outcome = committed | aborted
 
 expect is_name("order-events_2") and is_name("a".repeat(200))

@@ -10,7 +10,7 @@ import ./spans { Span }
 pub fn status(folder: io.Folder, state: Coordinator) -> Text {
   var out = ""
   for name, end in state.ends {
-    index = Partition { name, end }.index_after(folder, end.segment)
+    index = Partition { store: state.store, name, end }.index_after(folder, end.segment)
     out.add("partition {name} stable {index.stable_offset()} end {index.next_offset}\n")
     for span in index.open.values().sorted_by(span => span.first) {
       out.add("  undecided {describe(span)}\n")
@@ -68,7 +68,7 @@ pub fn check(folder: io.Folder, state: Coordinator) {
   }
 
   for name, end in state.ends {
-    check_partition(folder, Partition { name, end }, edit outcomes)
+    check_partition(folder, Partition { store: state.store, name, end }, edit outcomes)
   }
 }
 

@@ -12,7 +12,7 @@ const id = TransactionId { producer: "shop", epoch: 1, number: 1 }
 // Writes the transaction to two partitions, with these markers.
 fn write_partitions(folder: io.Folder, edit state: Coordinator, a: Outcome?, b: Outcome?) {
   for (name, outcome) in [("a", a), ("b", b)] {
-    var tail = Tail.load(folder, Partition { name, end: End {} })
+    var tail = Tail.load(folder, Partition { store: state.store, name, end: End {} })
     _ = tail.append_message(id, "hello")
     tail.seal(folder)
     if outcome is some(decided) { _ = tail.append_marker(id, decided) }
@@ -23,7 +23,7 @@ fn write_partitions(folder: io.Folder, edit state: Coordinator, a: Outcome?, b: 
 
 test "check passes only if the partitions have the same outcome" (a: Outcome?, b: Outcome?) {
   folder = io.Folder.open_or_create("store")
-  var state = Coordinator.new()
+  var state = Coordinator.new(7)
   write_partitions(folder, edit state, a, b)
   if a == b { check(folder, state) } else { expect check(folder, state) fails Damaged { .. } }
 }
@@ -32,7 +32,7 @@ const states: List<Outcome?> = [none, :committed, :aborted]
 
 test "check passes only if the partitions have the coordinator's outcome" {
   folder = io.Folder.open_or_create("store")
-  var state = Coordinator.new()
+  var state = Coordinator.new(7)
   marked = each(states)
   write_partitions(folder, edit state, marked, marked)
 
@@ -55,10 +55,10 @@ test "check passes only if the partitions have the coordinator's outcome" {
 
 test "check finds a seal that leaves out a message" {
   folder = io.Folder.open_or_create("store")
-  segment = Segment("a", 0)
-  var file = List<u8>(), state = Coordinator.new()
-  segment.append_record(edit file, :message(id, "hello".bytes))
-  segment.append_seal(edit file, file.size, Index.new())
+  segment = Segment(7, "a", 0)
+  var file = List<u8>(), state = Coordinator.new(7)
+  segment.append_record(edit file, 0, :message(id, "hello".bytes))
+  segment.append_seal(edit file, 0, Index.new())
   folder.save(segment.file_name, file)
   state.set_end("a", End { segment: 1 })
   expect check(folder, state) fails Damaged { problem: "its seal doesn't match its records", .. }

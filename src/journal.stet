@@ -7,14 +7,19 @@ import io
 import ./coordinator { Coordinator, Entry }
 import ./damage { Damaged }
 import ./frames
-import ./ids { Ordinal }
+import ./ids { Ordinal, StoreId }
 import ./receipt { Receipt }
 
 pub const file_name = "coordinator.log"
 const header_salt: frames.Salt = 0
 
 // `generation` goes up each time that the file is replaced. The other frames use `salt`.
-data Header { generation: Ordinal, salt: frames.Salt, segment_bytes: Ordinal }
+data Header {
+  generation: Ordinal,
+  salt: frames.Salt,
+  segment_bytes: Ordinal,
+  store: StoreId? = none,
+}
 
 Header is Bytes { is_saved = true }
 
@@ -33,7 +38,7 @@ pub fn Journal.segment_bytes(self) -> Ordinal { @header.segment_bytes }
 pub fn Journal.receipt(self) -> Receipt { Receipt { generation: @header.generation, size: @size } }
 
 pub fn create(folder: io.Folder, segment_bytes: Ordinal) -> Journal {
-  save(folder, 1, segment_bytes, Coordinator.new())
+  save(folder, 1, segment_bytes, Coordinator.new(Random.bytes(8).load_le64(0)))
 }
 
 // Replaces the log, in one step, by one that holds just this state.
@@ -49,7 +54,13 @@ fn save(
 ) -> Journal {
   claim if succeeds { io.Folder.save(durable: true) returned _ }
 
-  header = Header { generation, salt: u32(Random.below(1 << 32)), segment_bytes }
+  header = Header {
+    generation,
+    salt: u32(Random.below(1 << 32)),
+    segment_bytes,
+    store: state.store,
+  }
+
   var file = header.frame()
   frames.append(edit file, header.salt, bytes.encode(state.snapshot()))
   folder.save(file_name, file)
@@ -69,7 +80,7 @@ pub fn load(folder: io.Folder) -> (Journal, Coordinator) {
   snapshot =
     frames.read_at(file, first.end, header.salt) else fail damaged("its snapshot can't be read")
 
-  var state = Coordinator.new(), at = first.end
+  var state = Coordinator.new(header.store), at = first.end
   while frames.read_at(file, at, header.salt) is some(frame) {
     state.replay(bytes.try_decode<Entry>(frame.payload) else fail damaged("its format is unknown"))
     at = frame.end

@@ -6,7 +6,7 @@ const path = "store/coordinator.log"
 
 // Records one new producer in each entry, and returns the log's size after each.
 fn write_log(folder: io.Folder, entries: Int, segment_bytes: Ordinal = 4096) -> List<Size> {
-  var state = Coordinator.new()
+  var state = Coordinator.new(7)
   var log = create(folder, segment_bytes), sizes = List<Size>()
   for n in 0..entries {
     _ = state.register("p{n}")
@@ -25,7 +25,7 @@ test "what was recorded is loaded after a power cut, with or without new snapsho
 
 test "the log doesn't grow while the state stays the same size" {
   folder = io.Folder.open_or_create("store")
-  var state = Coordinator.new()
+  var state = Coordinator.new(7)
   var log = create(folder, 100)
   for _ in 0..200 {
     _ = state.register("shop")
@@ -68,7 +68,7 @@ test "a process notices that another has taken over the log, even with the same 
 
 test "an entry from an earlier copy of the log isn't replayed" {
   folder = io.Folder.open_or_create("store")
-  var state = Coordinator.new()
+  var state = Coordinator.new(7)
   var log = create(folder, 4096)
   _ = state.register("shop")
   log.record(folder, edit state)
@@ -91,7 +91,7 @@ test "a whole frame that holds no entry is damage, and not a torn write" {
 
 test "a process notices that its own log has been cut" {
   folder = io.Folder.open_or_create("store")
-  var state = Coordinator.new()
+  var state = Coordinator.new(7)
   var log = create(folder, 4096)
   log.record(folder, edit state)
   _ = Fs.files[path].pop()

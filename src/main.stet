@@ -49,7 +49,8 @@ data UnknownPartition { name: Name }
 fn find_partition(folder: io.Folder, name: Name) -> Partition {
   (state, trouble) = store.recover_for_reading(folder)
   if trouble is some(reason) { Log.line("batchlog: {reason}, so recovery can't finish") }
-  Partition { name, end: state.ends.get(name) else fail UnknownPartition { name } }
+  end = state.ends.get(name) else fail UnknownPartition { name }
+  Partition { store: state.store, name, end }
 }
 
 fn print_messages(folder: io.Folder, name: Name, options: ReadOptions) {

@@ -761,6 +761,15 @@ test "a read works whichever of its recovery's changes fails" with scenarios {
   })
 }
 
+test "a store that is copied whole can be read and added to" with scenarios {
+  with_similar_segments(() => {
+    for name in io.list_names("log") { write_file("copy/{name}", io.read("log/{name}")) }
+    _ = run(["send shop/1/6 1 orders more", "commit shop/1/6 1"], "copy")
+    expect output("read copy orders") == "{similar_orders}5 more\n"
+    expect output("check copy") == "ok\n" and output("read log orders") == similar_orders
+  })
+}
+
 // The built program wrote these files, and was killed. They have every kind of frame.
 const sample = embed "sample/"
 

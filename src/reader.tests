@@ -121,9 +121,14 @@ fn previous(id: TransactionId) -> TransactionId? {
 
 fn open_folder() -> io.Folder { io.Folder.open_or_create("store") }
 
+fn open_partition(place: Place) -> Partition {
+  state = store.recover(open_folder())
+  Partition { store: state.store, name: place.name, end: state.ends[place.name] }
+}
+
 fn read_all(place: Place, range: Range = Range {}) -> List<(Int, Text)> {
   folder = open_folder()
-  partition = Partition { name: place.name, end: store.recover(folder).ends[place.name] }
+  partition = open_partition(place)
   var found = List<(Int, Text)>()
   read(folder, partition, range, (offset, text) => found.push((offset, text.utf8_lossy())))
   found
@@ -169,7 +174,7 @@ fn run_steps(segments: Segments, steps: [Step]) -> Model {
 // every message, and one marker after the last message of each decided transaction.
 fn check_records(model: Model, place: Place) {
   folder = open_folder()
-  partition = Partition { name: place.name, end: store.recover(folder).ends[place.name] }
+  partition = open_partition(place)
   var appended = List<Appended>(), marked = Set<TransactionId>()
   for number in 0..=partition.end.segment {
     contents = partition.contents(folder, number)

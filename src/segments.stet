@@ -9,7 +9,7 @@ import ./coordinator { End }
 import ./damage { Damaged }
 import ./frames
 import ./history { History }
-import ./ids { Count, Name, Outcome, TransactionId }
+import ./ids { Count, Name, Outcome, StoreId, TransactionId }
 import ./spans { Index }
 
 const trailer_bytes = 8
@@ -22,28 +22,45 @@ data Seal { index: Index }
 
 Seal is Bytes { is_saved = true }
 
-pub type Segment { pub readonly file_name: Text, salt: frames.Salt }
+pub type Segment {
+  pub readonly store: StoreId?,
+  pub readonly file_name: Text,
+  name_salt: frames.Salt,
+}
 
-pub fn Segment.new(partition: Name, number: Count) -> Segment {
-  file_name = "{partition}.{number.zero_pad(8)}.segment"
-  Segment { salt: crc.crc32c(0, file_name), file_name }
+pub fn Segment.new(store: StoreId?, partition: Name, number: Count) -> Segment {
+  file_name = file_name_of(partition, number)
+  Segment { store, name_salt: crc.crc32c(0, file_name), file_name }
+}
+
+fn file_name_of(partition: Name, number: Count) -> Text {
+  "{partition}.{number.zero_pad(8)}.segment"
+}
+
+// A frame only passes in the store, the file and the position that it was written for. In a store
+// with no id, it passes anywhere in a file of the same name.
+fn Segment.salt(self, at: Size) -> frames.Salt {
+  store = @store else return @name_salt
+  crc.crc32c(crc.crc32c(@name_salt, store.le_bytes()), u64(at).le_bytes())
 }
 
 // Returns none unless this is the file of some partition's first segment.
 pub fn partition_begun_by(file_name: Str) -> Name? {
   name = try Name.of(file_name.cut('.').0)
-  if Segment(name, 0).file_name == file_name { name } else { none }
+  if file_name_of(name, 0) == file_name { name } else { none }
 }
 
 pub fn Segment.damaged(self, problem: Str) -> Damaged { Damaged { file: @file_name, problem } }
 
-pub fn Segment.append_record(self, edit out: List<u8>, record: Record) {
-  frames.append(edit out, @salt, bytes.encode(record))
+// Here and in `append_seal`, `start` is the position in the file that `out` will be written at.
+pub fn Segment.append_record(self, edit out: List<u8>, start: Size, record: Record) {
+  salt = @salt(start + out.size)
+  frames.append(edit out, salt, bytes.encode(record))
 }
 
-// `at` is the position in the file that the seal will have.
-pub fn Segment.append_seal(self, edit out: List<u8>, at: Size, index: Index) {
-  frames.append(edit out, @salt, bytes.encode(Seal { index }))
+pub fn Segment.append_seal(self, edit out: List<u8>, start: Size, index: Index) {
+  at = start + out.size
+  frames.append(edit out, @salt(at), bytes.encode(Seal { index }))
   out.put_le64(u64(at))
 }
 
@@ -56,7 +73,9 @@ fn Segment.read_seal(self, file: io.File) -> (Index, Size) {
   if start >= end { fail unreadable }
 
   framed = file.read_exact(start, end - start) else fail unreadable
-  frame = frames.read_at(framed, 0, @salt) else fail unreadable
+  frame = frames.read_at(framed, 0, @salt(start)) else fail unreadable
+  if frame.end != framed.size { fail unreadable }
+
   seal = bytes.try_decode<Seal>(frame.payload) else fail unreadable
   (seal.index, start)
 }
@@ -71,7 +90,7 @@ pub type Contents { pub readonly segment: Segment, framed: List<u8> }
 pub fn Contents.records(self) -> List<Record> {
   var records = List<Record>(), at: Size = 0
   while at < @framed.size {
-    frame = frames.read_at(@framed, at, @segment.salt)
+    frame = frames.read_at(@framed, at, @segment.salt(at))
       else fail @segment.damaged("the record at byte {at} can't be read")
     record =
       bytes.try_decode<Record>(frame.payload) else fail @segment.damaged("its format is unknown")
@@ -89,7 +108,7 @@ pub spec fn Contents.is_segment_of(self, history: History, number: Int) -> Bool 
 }
 
 // A partition, as far as the coordinator has recorded it.
-pub data Partition { name: Name, end: End }
+pub data Partition { store: StoreId?, name: Name, end: End }
 
 // Whether every segment and seal that has been read so far agreed with this history. The claims
 // about reading assume this, and nothing else, of the files.
@@ -110,7 +129,7 @@ pub fn Partition.is_sealed(self, number: Count) -> Bool { number < @end.segment 
 pub fn Partition.contents(self, folder: io.Folder, number: Count) -> Contents {
   require number <= @end.segment
 
-  segment = Segment(@name, number)
+  segment = Segment(@store, @name, number)
 
   // The active segment gets its file along with its first record.
   if not @is_sealed(number) and @end.size == 0 { return Contents { segment, framed: [] } }
@@ -126,7 +145,7 @@ pub fn Partition.contents(self, folder: io.Folder, number: Count) -> Contents {
 pub fn Partition.unrecorded_markers(self, folder: io.Folder) -> List<TransactionId> {
   var found = List<TransactionId>(), end = @end
   loop {
-    segment = Segment(@name, end.segment)
+    segment = Segment(@store, @name, end.segment)
     stat = folder.stat(segment.file_name) else return found
     if stat.kind != :file or stat.size <= end.size { return found }
 
@@ -134,7 +153,7 @@ pub fn Partition.unrecorded_markers(self, folder: io.Folder) -> List<Transaction
     // text for a frame.
     rest = segment.open(folder).read_exact(end.size, stat.size - end.size) else return found
     var at: Size = 0
-    while frames.read_at(rest, at, segment.salt) is some(frame) {
+    while frames.read_at(rest, at, segment.salt(end.size + at)) is some(frame) {
       if bytes.try_decode<Record>(frame.payload) is some(:marker(id, _)) { found.push(id) }
       at = frame.end
     }
@@ -166,7 +185,7 @@ pub fn Partition.index_after(self, folder: io.Folder, number: Count) -> Index {
 }
 
 fn Partition.sealed_index(self, folder: io.Folder, number: Count) -> Index {
-  segment = Segment(@name, number)
+  segment = Segment(@store, @name, number)
   segment.read_seal(segment.open(folder)).0
 }
 

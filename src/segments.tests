@@ -1,11 +1,14 @@
 test "a whole frame that holds no record is damage, and not the end of the records" {
-  var contents = Contents { segment: Segment("orders", 0), framed: [] }
-  frames.append(edit contents.framed, contents.segment.salt, [0xff])
+  var contents = Contents { segment: Segment(7, "orders", 0), framed: [] }
+  frames.append(edit contents.framed, contents.segment.salt(0), [0xff])
   expect contents.records() fails Damaged { problem: "its format is unknown", .. }
 }
 
-// If this changed, every existing store would be reported as damaged.
-expect Segment("orders", 12).salt == crc.crc32c(0, "orders.00000012.segment")
+// If these changed, existing stores would be reported as damaged.
+expect Segment(none, "orders", 12).salt(each(0, 5)) == crc.crc32c(0, "orders.00000012.segment")
+
+expect Segment(7, "orders", 12).salt(5)
+  == crc.crc32c(0, concat(["orders.00000012.segment", u64(7).le_bytes(), u64(5).le_bytes()]))
 
 expect partition_begun_by("a-1.00000000.segment") == "a-1"
 

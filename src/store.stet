@@ -131,7 +131,7 @@ spec fn knows_ends(state: Coordinator, tails: Map<Name, Tail>) -> Bool {
 fn Session.load(folder: io.Folder, skips_unreadable: Bool = false) -> Session {
   (log, state) = journal.load(folder)
   for name, end in state.ends {
-    check_leftovers(folder, state, Partition { name, end }) catch io.Error(e) {
+    check_leftovers(folder, state, Partition { store: state.store, name, end }) catch io.Error(e) {
       if not skips_unreadable { fail e }
     }
   }
@@ -155,7 +155,7 @@ fn check_leftovers(folder: io.Folder, state: Coordinator, partition: Partition) 
 // the log has been put back.
 fn check_if_unknown(folder: io.Folder, state: Coordinator, name: Name) {
   if state.ends.has(name) { return }
-  markers = Partition { name, end: End {} }.unrecorded_markers(folder)
+  markers = Partition { store: state.store, name, end: End {} }.unrecorded_markers(folder)
   if not markers.is_empty() { fail journal.damaged("it has lost the partition {name}") }
 }
 
@@ -163,7 +163,7 @@ fn Session.load_tail(edit self, folder: io.Folder, name: Name) {
   claim identical(@coordinator, old @coordinator)
 
   if @tails.has(name) { return }
-  partition = Partition { name, end: @coordinator.ends[name] }
+  partition = Partition { store: @coordinator.store, name, end: @coordinator.ends[name] }
   @tails[name] = Tail.load(folder, partition)
 }
 

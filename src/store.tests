@@ -29,8 +29,10 @@ fn start(edit writer: Writer, segment_bytes: Ordinal = 4096) -> io.Folder {
 
 fn stable_offsets(folder: io.Folder) -> List<Int> {
   var offsets = List<Int>()
-  for name, end in recover(folder).ends {
-    offsets.push(Partition { name, end }.index_after(folder, end.segment).stable_offset())
+  state = recover(folder)
+  for name, end in state.ends {
+    partition = Partition { store: state.store, name, end }
+    offsets.push(partition.index_after(folder, end.segment).stable_offset())
   }
 
   offsets
@@ -102,7 +104,8 @@ test "a seal doesn't list the transactions that its own turn decided as open" {
   }
 
   _ = writer.apply(folder, requests)
-  partition = Partition { name: "a", end: recover(folder).ends["a"] }
+  state = recover(folder)
+  partition = Partition { store: state.store, name: "a", end: state.ends["a"] }
   expect partition.is_sealed(0) and partition.index_after(folder, 0).open.is_empty()
 }
 
@@ -220,13 +223,27 @@ test "a partition that can't be read doesn't hide a lost decision from readers" 
 test "an unfinished message that looks like a marker isn't taken for one" {
   var writer = Writer.new(), text = List<u8>()
   folder = start(edit writer)
-  Segment("a", 0).append_record(edit text, :marker(first, :committed))
+
+  // The marker is made for the very place where the message's text will be.
+  state = recover(folder)
+  segment = Segment(state.store, "a", 0)
+  text_size = 35
+  var like = List<u8>()
+  segment.append_record(
+    edit like,
+    state.ends["a"].size,
+    :message(first, List.filled(text_size, u8(0))),
+  )
+  text_start = state.ends["a"].size + like.size - text_size
+  segment.append_record(edit text, text_start, :marker(first, :committed))
   text.extend("end")
 
   older = copy Fs.files[log_path]
   _ = writer.apply(folder, [
     :send(Message { transaction: first, position: 3, partition: "a", text }),
   ])
+  expect Fs.files["store/a.00000000.segment"][text_start..] == text
+
   put_back(older)
   if each(true, false) { _ = Fs.files["store/a.00000000.segment"].pop() }
   expect stable_offsets(folder) == [0, 0]

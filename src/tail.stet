@@ -15,17 +15,17 @@ pub type Tail {
   claim every method { @name == old @name }
 
 pub fn Tail.load(folder: io.Folder, partition: Partition) -> Tail {
-  Partition { name, end } = partition
+  Partition { store, name, end } = partition
   Tail {
     name,
-    segment: Segment(name, end.segment),
+    segment: Segment(store, name, end.segment),
     index: partition.index_after(folder, end.segment),
     end,
   }
 }
 
 pub fn Tail.append_message(edit self, id: TransactionId, text: [u8]) -> Offset {
-  @segment.append_record(edit @waiting, :message(id, text))
+  @segment.append_record(edit @waiting, @end.size, :message(id, text))
   @index.add_message(id)
 }
 
@@ -37,7 +37,7 @@ pub fn Tail.append_marker(edit self, id: TransactionId, outcome: Outcome) -> Boo
   }
 
   if not @index.add_marker(id, outcome) { return false }
-  @segment.append_record(edit @waiting, :marker(id, outcome))
+  @segment.append_record(edit @waiting, @end.size, :marker(id, outcome))
   true
 }
 
@@ -80,11 +80,10 @@ pub fn Tail.seal(edit self, folder: io.Folder) {
     tail.end == old @end and tail.waiting.starts_with(old @waiting)
   }
 
-  at = @size()
-  @segment.append_seal(edit @waiting, at, @index)
+  @segment.append_seal(edit @waiting, @end.size, @index)
   @flush(folder)
 
   @index.start_segment()
   @end = End { segment: @end.segment + 1 }
-  @segment = Segment(@name, @end.segment)
+  @segment = Segment(@segment.store, @name, @end.segment)
 }

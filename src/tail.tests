@@ -7,7 +7,7 @@ with Fs, Disk, FileInfo, FileControl = FakeDisk.new()
 const shop = TransactionId { producer: "shop", epoch: 1, number: 1 }
 const bank = TransactionId { producer: "bank", epoch: 1, number: 1 }
 
-fn orders(end: End) -> Partition { Partition { name: "orders", end } }
+fn orders(end: End) -> Partition { Partition { store: 7, name: "orders", end } }
 
 // Appends four records, seals the segment after those in `seal_after`, and returns the end.
 fn write_sample(folder: io.Folder, seal_after: [Int]) -> End {
@@ -79,7 +79,7 @@ test "nothing is appended to a segment that was cut after it was loaded" {
 test "a marker for a transaction that isn't open is damage" {
   folder = io.Folder.open_or_create("store")
   var file = List<u8>()
-  Segment("orders", 0).append_record(edit file, :marker(shop, :committed))
+  Segment(7, "orders", 0).append_record(edit file, 0, :marker(shop, :committed))
   folder.save("orders.00000000.segment", file)
   expect Tail.load(folder, orders(End { size: file.size })) fails Damaged { .. }
 }
