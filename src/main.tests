@@ -568,6 +568,41 @@ test "any segment of a shorter or longer store is damage, and only to its partit
   })
 }
 
+test "another store's segment is damage even where nothing has been logged" with scenarios {
+  with_store(100, () => {
+    write_other_store(5)
+    for (name, contents) in sample { write_file("earlier/{name}", contents) }
+    if each(true, false) { _ = run(["create refunds"]) }
+    _ = run(["create refunds", "send bank/1/1 1 refunds wrong"], "other")
+
+    (store, file) = each(
+      ("other", "orders.00000000.segment"),
+      ("other", "orders.00000002.segment"),
+      ("other", "refunds.00000000.segment"),
+      ("earlier", "orders.00000000.segment"),
+      ("earlier", "orders.00000001.segment"),
+    )
+    write_file("log/{file}", io.read("./{store}/{file}"))
+    result = run_command("check log")
+    expect result.exit_code == 4 and result.stderr.contains(file)
+    expect output("read log stock") == ""
+  })
+}
+
+test "another store's log doesn't hide the messages, or get them written over" with scenarios {
+  with_similar_segments(() => {
+    write_other_store(0)
+    good = orders_segment("log", 0)
+    write_file("log/coordinator.log", io.read("other/coordinator.log"))
+    write_file("log/coordinator.receipt", "")
+    for command in reads + ["run log"] {
+      expect run_command(command, input: "send shop/1/1 1 orders over\n").exit_code == 4
+    }
+
+    expect orders_segment("log", 0) == good
+  })
+}
+
 test "a segment that is missing or cut anywhere is reported" with scenarios {
   set_time_limit(120s)
   with_similar_segments(() => {
