@@ -49,6 +49,9 @@
   read into memory whole.
 - A damaged segment stops only the reads and turns that need it. Nothing repairs it. A read needs
   the seal before its first segment, and the seals up to the markers that it has to wait for.
+- Bytes past a partition's logged end are taken for an unfinished turn, and are never read as
+  messages. But a whole segment of another store is damage even there, to `check` and to any command
+  that comes to it as the partition's active segment.
 - A transaction isn't decided while one of its partitions' active segments is missing or cut short.
 - Owed markers are delivered together. While one can't be, every transaction that its turn decided
   is undecided to readers, even one that's only in sound partitions.

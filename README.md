@@ -74,8 +74,9 @@ coordinator.receipt, so that a log that's later cut or replaced is noticed. src/
 place to start.
 
 `init` gives a store a random id. A record's checksum covers that id, its file's name and its position,
-so another store's segment is damage, and so is a record that has been moved. A whole store can be
-copied or renamed. Versions from before there were ids can't open a store that has one.
+and each segment begins with a label that has the id. So another store's segment is damage, and so is
+a record that has been moved. A whole store can be copied or renamed. Versions from before there were
+ids can't open a store that has one.
 
 On one four-core machine, 5 million messages of 100 bytes, in transactions of 10 over 8 partitions,
 took 8 s to write, and reading ran at 2 million a second. A producer that waited for each commit got

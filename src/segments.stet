@@ -1,5 +1,6 @@
 // A partition's files. A segment has a frame for each message or marker. A sealed one then has a
 // frame for its index, which lists the aborted spans, and 8 bytes that say where that frame starts.
+// In a store that has an id, a frame with a label comes before all of these.
 //
 // No byte before a partition's recorded end ever changes, so reading needs no lock.
 import bytes { Bytes }
@@ -22,15 +23,31 @@ data Seal { index: Index }
 
 Seal is Bytes { is_saved = true }
 
+// Says whose segment this is. Its checksum leaves the store out, so that another store can tell it
+// from a torn write.
+data Label { store: StoreId }
+
+Label is Bytes { is_saved = true }
+
 pub type Segment {
   pub readonly store: StoreId?,
   pub readonly file_name: Text,
   name_salt: frames.Salt,
+  pub readonly label: List<u8>,  // This is the whole frame, or is empty if the store has no id.
 }
 
 pub fn Segment.new(store: StoreId?, partition: Name, number: Count) -> Segment {
-  file_name = file_name_of(partition, number)
-  Segment { store, name_salt: crc.crc32c(0, file_name), file_name }
+  Segment.named(store, file_name_of(partition, number))
+}
+
+fn Segment.named(store: StoreId?, file_name: Str) -> Segment {
+  name_salt = crc.crc32c(0, file_name)
+  var label = List<u8>()
+  if store is some(id) {
+    frames.append(edit label, name_salt, bytes.encode(Label { store: id }))
+  }
+
+  Segment { store, file_name, name_salt, label }
 }
 
 fn file_name_of(partition: Name, number: Count) -> Text {
@@ -54,6 +71,7 @@ pub fn Segment.damaged(self, problem: Str) -> Damaged { Damaged { file: @file_na
 
 // Here and in `append_seal`, `start` is the position in the file that `out` will be written at.
 pub fn Segment.append_record(self, edit out: List<u8>, start: Size, record: Record) {
+  if start + out.size == 0 { out.extend(@label) }
   salt = @salt(start + out.size)
   frames.append(edit out, salt, bytes.encode(record))
 }
@@ -84,11 +102,28 @@ fn Segment.open(self, folder: io.Folder) -> io.File {
   folder.open(@file_name) catch io.Error { reason: :missing, .. } { fail @damaged("it's missing") }
 }
 
+// Fails if the file is another store's, even if the log has recorded none of it. Such a file isn't
+// needed, so it may also be missing, torn or unreadable.
+pub fn Segment.check_owner(self, folder: io.Folder) {
+  file = folder.read(@file_name) catch io.Error { .. } { return }
+  first = frames.read_at(file, 0, @name_salt) else return
+  if bytes.try_decode<Label>(first.payload)?.store != @store {
+    fail @damaged("it's another store's")
+  }
+}
+
+// Fails if any segment in the folder is another store's.
+pub fn check_owners(folder: io.Folder, store: StoreId?) {
+  for file_name in folder.list_names() {
+    if file_name.ends_with(".segment") { Segment.named(store, file_name).check_owner(folder) }
+  }
+}
+
 // A segment's records, still in their frames.
 pub type Contents { pub readonly segment: Segment, framed: List<u8> }
 
 pub fn Contents.records(self) -> List<Record> {
-  var records = List<Record>(), at: Size = 0
+  var records = List<Record>(), at: Size = @segment.label.size
   while at < @framed.size {
     frame = frames.read_at(@framed, at, @segment.salt(at))
       else fail @segment.damaged("the record at byte {at} can't be read")
@@ -132,11 +167,16 @@ pub fn Partition.contents(self, folder: io.Folder, number: Count) -> Contents {
   segment = Segment(@store, @name, number)
 
   // The active segment gets its file along with its first record.
-  if not @is_sealed(number) and @end.size == 0 { return Contents { segment, framed: [] } }
+  if not @is_sealed(number) and @end.size == 0 {
+    segment.check_owner(folder)
+    return Contents { segment, framed: [] }
+  }
 
   file = segment.open(folder)
   size = if @is_sealed(number) { segment.read_seal(file).1 } else { @end.size }
   framed = file.read_exact(0, size) else fail segment.damaged("it has been cut short")
+  if not framed.starts_with(segment.label) { fail segment.damaged("it lacks this store's label") }
+
   Contents { segment, framed }
 }
 
@@ -147,13 +187,14 @@ pub fn Partition.unrecorded_markers(self, folder: io.Folder) -> List<Transaction
   loop {
     segment = Segment(@store, @name, end.segment)
     stat = folder.stat(segment.file_name) else return found
-    if stat.kind != :file or stat.size <= end.size { return found }
+    start = max(end.size, segment.label.size)
+    if stat.kind != :file or stat.size <= start { return found }
 
     // The records stop at a seal or a torn write. Searching on from there could take a message's
     // text for a frame.
-    rest = segment.open(folder).read_exact(end.size, stat.size - end.size) else return found
+    rest = segment.open(folder).read_exact(start, stat.size - start) else return found
     var at: Size = 0
-    while frames.read_at(rest, at, segment.salt(end.size + at)) is some(frame) {
+    while frames.read_at(rest, at, segment.salt(start + at)) is some(frame) {
       if bytes.try_decode<Record>(frame.payload) is some(:marker(id, _)) { found.push(id) }
       at = frame.end
     }

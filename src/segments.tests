@@ -1,6 +1,7 @@
 test "a whole frame that holds no record is damage, and not the end of the records" {
-  var contents = Contents { segment: Segment(7, "orders", 0), framed: [] }
-  frames.append(edit contents.framed, contents.segment.salt(0), [0xff])
+  segment = Segment(7, "orders", 0)
+  var contents = Contents { segment, framed: segment.label }
+  frames.append(edit contents.framed, segment.salt(segment.label.size), [0xff])
   expect contents.records() fails Damaged { problem: "its format is unknown", .. }
 }
 

@@ -308,7 +308,7 @@ fn Session.persist(edit self, folder: io.Folder, may_seal: Bool) {
     // Each tail's end is set as soon as it moves.
     invariant knows_ends(@coordinator, @tails)
 
-    must_seal = may_seal and tail.size() >= @journal.segment_bytes()
+    must_seal = may_seal and tail.is_full(@journal.segment_bytes())
     if not must_seal and not tail.has_waiting() { continue }
 
     if must_seal { tail.seal(folder) } else { tail.flush(folder) }

@@ -1,7 +1,7 @@
 // Appends to a partition's active segment. Records wait in memory until `flush` or `seal`.
 import io
 import ./coordinator { End }
-import ./ids { Name, Offset, Outcome, TransactionId }
+import ./ids { Name, Offset, Ordinal, Outcome, TransactionId }
 import ./segments { Partition, Segment }
 import ./spans { Index }
 
@@ -43,12 +43,18 @@ pub fn Tail.append_marker(edit self, id: TransactionId, outcome: Outcome) -> Boo
 
 pub fn Tail.has_waiting(self) -> Bool { not @waiting.is_empty() }
 
-// The size of the segment's records, including those that are waiting.
-pub fn Tail.size(self) -> Size { @end.size + @waiting.size }
+// The size of the segment, including the records that are waiting.
+fn Tail.size(self) -> Size { @end.size + @waiting.size }
 
-// Fails if the segment has been removed or cut since it was loaded.
+// Only the records count, and not the label.
+pub fn Tail.is_full(self, segment_bytes: Ordinal) -> Bool {
+  @size() - @segment.label.size >= segment_bytes
+}
+
+// Fails if the segment has been removed or cut since it was loaded, or if another store's is in the
+// way of a new one.
 pub fn Tail.check_file(self, folder: io.Folder) {
-  if @end.size == 0 { return }
+  if @end.size == 0 { return @segment.check_owner(folder) }
   stat = folder.stat(@segment.file_name) else fail @segment.damaged("it's missing")
   if stat.size < @end.size { fail @segment.damaged("it has been cut short") }
 }

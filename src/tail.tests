@@ -76,6 +76,18 @@ test "nothing is appended to a segment that was cut after it was loaded" {
   expect tail.flush(folder) fails Damaged { problem: "it has been cut short", .. }
 }
 
+test "another store's segment isn't written over after a seal" {
+  folder = io.Folder.open_or_create("store")
+  var tail = Tail.load(folder, orders(End {})), file = List<u8>()
+  _ = tail.append_message(shop, "x")
+  tail.seal(folder)
+
+  Segment(8, "orders", 1).append_record(edit file, 0, :message(bank, "y".bytes))
+  folder.save("orders.00000001.segment", file)
+  _ = tail.append_message(shop, "z")
+  expect tail.flush(folder) fails Damaged { problem: "it's another store's", .. }
+}
+
 test "a marker for a transaction that isn't open is damage" {
   folder = io.Folder.open_or_create("store")
   var file = List<u8>()
