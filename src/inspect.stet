@@ -58,7 +58,7 @@ pub fn dump(folder: io.Folder, partition: Partition, print: fn([u8]) fails io.Er
 // Reads every byte of every partition. Fails unless each seal matches its segment's records, and
 // all the partitions have the same outcome for each transaction.
 pub fn check(folder: io.Folder, state: Coordinator) {
-  segments.check_owners(folder, state.store)
+  segments.check_strays(folder, state)
 
   var outcomes = Map<TransactionId, Outcome?>()
 

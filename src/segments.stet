@@ -6,7 +6,7 @@
 import bytes { Bytes }
 import crc
 import io
-import ./coordinator { End }
+import ./coordinator { Coordinator, End }
 import ./damage { Damaged }
 import ./frames
 import ./history { History }
@@ -33,6 +33,7 @@ pub type Segment {
   pub readonly store: StoreId?,
   pub readonly file_name: Text,
   name_salt: frames.Salt,
+  store_salt: frames.Salt,       // This covers the name too.
   pub readonly label: List<u8>,  // This is the whole frame, or is empty if the store has no id.
 }
 
@@ -42,12 +43,13 @@ pub fn Segment.new(store: StoreId?, partition: Name, number: Count) -> Segment {
 
 fn Segment.named(store: StoreId?, file_name: Str) -> Segment {
   name_salt = crc.crc32c(0, file_name)
-  var label = List<u8>()
+  var store_salt = name_salt, label = List<u8>()
   if store is some(id) {
+    store_salt = crc.crc32c(name_salt, id.le_bytes())
     frames.append(edit label, name_salt, bytes.encode(Label { store: id }))
   }
 
-  Segment { store, file_name, name_salt, label }
+  Segment { store, file_name, name_salt, store_salt, label }
 }
 
 fn file_name_of(partition: Name, number: Count) -> Text {
@@ -57,8 +59,7 @@ fn file_name_of(partition: Name, number: Count) -> Text {
 // A frame only passes in the store, the file and the position that it was written for. In a store
 // with no id, it passes anywhere in a file of the same name.
 fn Segment.salt(self, at: Size) -> frames.Salt {
-  store = @store else return @name_salt
-  crc.crc32c(crc.crc32c(@name_salt, store.le_bytes()), u64(at).le_bytes())
+  if @store is none { @name_salt } else { @store_salt ^ u32.wrap(at) ^ u32.wrap(at >> 32) }
 }
 
 // Returns none unless this is the file of some partition's first segment.
@@ -112,10 +113,17 @@ pub fn Segment.check_owner(self, folder: io.Folder) {
   }
 }
 
-// Fails if any segment in the folder is another store's.
-pub fn check_owners(folder: io.Folder, store: StoreId?) {
+// Fails if the folder has another store's segment that no partition has reached yet.
+pub fn check_strays(folder: io.Folder, state: Coordinator) {
+  var reached = Set<Text>()
+  for name, end in state.ends {
+    for number in 0..=end.segment { _ = reached.add(file_name_of(name, number)) }
+  }
+
   for file_name in folder.list_names() {
-    if file_name.ends_with(".segment") { Segment.named(store, file_name).check_owner(folder) }
+    if file_name.ends_with(".segment") and not reached.has(file_name) {
+      Segment.named(state.store, file_name).check_owner(folder)
+    }
   }
 }
 

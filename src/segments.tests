@@ -9,7 +9,7 @@ test "a whole frame that holds no record is damage, and not the end of the recor
 expect Segment(none, "orders", 12).salt(each(0, 5)) == crc.crc32c(0, "orders.00000012.segment")
 
 expect Segment(7, "orders", 12).salt(5)
-  == crc.crc32c(0, concat(["orders.00000012.segment", u64(7).le_bytes(), u64(5).le_bytes()]))
+  == crc.crc32c(0, concat(["orders.00000012.segment", u64(7).le_bytes()])) ^ 5
 
 expect partition_begun_by("a-1.00000000.segment") == "a-1"
 
