@@ -805,12 +805,14 @@ test "a store that is copied whole can be read and added to" with scenarios {
   })
 }
 
-// The built program wrote these files, and was killed. They have every kind of frame.
+// The built program wrote these stores, and was killed. They have every kind of frame.
 const sample = embed "sample/"
+const sample_with_id = embed "sample_with_id/"
 
 test "a store that an earlier version wrote can be read and added to" with scenarios {
   scenarios.run(main, autostart: false, () => {
-    for (name, contents) in sample { write_file("log/{name}", contents) }
+    files = if each(true, false) { sample[..] } else { sample_with_id[..] }
+    for (name, contents) in files { write_file("log/{name}", contents) }
     expect output("read log orders") == "1 paid\n" and output("read log stock") == "0 held\n"
     expect output("dump log orders").contains("  sealed\n    aborted shop/1/1 0-0\n")
     expect run(["commit shop/1/2 1", "register bank"])
