@@ -1,17 +1,10 @@
 # Notes
 
 ## Open questions
-- **Should a transaction time out?** The spec gives no limit, so there is none. An undecided
-  transaction survives a restart, and holds up the readers of its partitions until its producer
-  decides it or is registered again.
-- **Must a commit become readable in every partition at the same moment?** It can't, since a reader
-  may not pass another producer's undecided message. The outcome is the same everywhere, but one
-  partition may show a committed transaction while another still has it waiting.
-- **May old segments be removed?** The spec doesn't mention retention, so everything is kept.
-- **Should coordinator.receipt be synced?** It isn't, so a power cut may set it back. If
-  coordinator.log is also cut or replaced before the next turn, lost entries are only found if they
-  led to a marker. Otherwise rules 5 to 7 aren't kept: an undecided message, a registration or an
-  empty transaction may be undone. Closing that for power cuts costs another sync in each turn.
+- **Which is damaged, if a segment has a marker that the log has never heard of?** A segment from a
+  later copy of the same store, or from another store where neither has an id, looks just like a log
+  that has lost decisions. Reading on could leave out committed messages, so rule 7 wins over rule 9:
+  coordinator.log is reported, and that stops reads of every partition.
 
 ## Rules that must always hold
 1. Nobody sees half a batch: a transaction is committed in all of its partitions or in none,
@@ -36,6 +29,11 @@
 - A message is the rest of its line, byte for byte, and may be empty. It can't hold a newline.
 - A blank line gets no reply. A last line with no newline is refused, since it may have been cut off.
 - `run` carries on after a refusal.
+- A commit needn't become readable in all of its partitions at the same moment. One may show it while
+  another still has it waiting behind an undecided message.
+- No transaction times out. An undecided one survives a restart, and holds up the readers of its
+  partitions until its producer decides it or is registered again.
+- No segment is removed.
 - Aborted messages keep their offsets, so a reader sees gaps. Markers have no offsets.
 - `--from` doesn't get a reader past an undecided message that comes before that offset.
 - A duplicate is recognized by its ID and N alone. Its text and partition aren't compared, though
@@ -60,5 +58,8 @@
   disk may be coordinator.log.
 - If coordinator.log is behind coordinator.receipt, or has lost a decision whose marker remains,
   every command that opens the store reports damage and changes nothing.
+- The receipt isn't synced, so a power cut may set it back. If coordinator.log is also cut or replaced
+  before the next turn, lost entries are only found if they led to a marker. Otherwise rules 5 to 8
+  aren't kept: an undecided message, a registration or an empty transaction may be undone.
 - A receipt that's missing or unreadable is ignored. Without one, a marker in a partition that an
   older copy of the log doesn't know is only reported by `check` and by creating that partition.

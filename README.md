@@ -47,8 +47,9 @@ a damaged file themselves. Afterwards the next command delivers the markers, and
 
 A transaction's ID is `PRODUCER/EPOCH/NUMBER`. The epoch comes from `register`. The producer chooses
 rising numbers, and has one transaction open at a time, which starts with its first accepted
-request, or with a `commit` that's refused as `wrong-count`. So a batch whose messages were all refused
-still holds up the next one, until it's committed or aborted, or its producer registers again.
+request, or with a `commit` that's refused as `wrong-count`. So even if none of a batch's messages
+was stored, its refused `commit` holds up the next batch, until a `commit`, `abort` or `register`
+ends it.
 
 | Request | Reply |
 |-|-|
@@ -120,9 +121,10 @@ without failing, and that the command prints each delivered message and nothing 
   are flushed before the log is written again.
 
 **Only tested:** the files' formats, the locking, finding damage, and everything about what the files
-hold after a crash, which includes what readers get while markers can't be delivered. The tests use a simulated kill, power cut or disk failure at each file operation
-and during recovery, racing processes, changed, cut and swapped files, a simple model, and real
-processes under `kill -9`.
+hold after a crash, which includes what readers get while markers can't be delivered. The tests use
+a simulated kill, power cut or disk failure at each file operation and during recovery, racing
+processes, changed, cut and swapped files and records, a simple model, and real processes under
+`kill -9`.
 
 **Checked at run time:** every frame that's read has its checksum checked. Loading coordinator.log
 reports damage if it's behind the receipt, or if a marker past a partition's end shows that it has
@@ -133,3 +135,4 @@ This damage isn't found:
   another such store's segment of the same name. It can still be read and written, but gets no id.
 - A segment from a copy of the same store, since copies share their id.
 - Lost last entries of coordinator.log that led to no marker, if the receipt was lost or set back too.
+  It isn't synced, so a power cut can do that.

@@ -254,7 +254,7 @@ fn Session.finish_turn(edit self, folder: io.Folder) {
   }
 
   // Finding damage now just fails this turn. Once the decision is logged, it would stop every
-  // command until the file was repaired.
+  // writer until the file was repaired.
   decisions = copy @coordinator.undelivered
   var owed = Set<Name>()
   for decision in decisions { owed.add_all(decision.partitions) }
