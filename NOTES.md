@@ -1,10 +1,7 @@
 # Notes
 
 ## Open questions
-- **Which is damaged, if a segment has a marker that the log has never heard of?** A segment from a
-  later copy of the same store, or from another store where neither has an id, looks just like a log
-  that has lost decisions. Reading on could leave out committed messages, so rule 7 wins over rule 9:
-  coordinator.log is reported, and that stops reads of every partition.
+None.
 
 ## Rules that must always hold
 1. Nobody sees half a batch: a transaction is committed in all of its partitions or in none,
@@ -23,6 +20,11 @@
    aborted or undecided message.
 10. In a store that has an id, a misplaced record or another store's segment never turns into a wrong
     message.
+11. A position moves exactly when its batch commits, whatever crashes. It never moves without the
+    batch's messages, nor they without it.
+12. However workers race, a consumer's committed advances in a partition join end to end from 0, with
+    no overlap and no hole.
+13. A position never passes an undecided message, or its partition's end.
 
 ## Other rules
 - A name is 1 to 200 of a-z, 0-9, `-` and `_`, since a partition's name goes into file names.
@@ -32,17 +34,20 @@
 - A commit needn't become readable in all of its partitions at the same moment. One may show it while
   another still has it waiting behind an undecided message.
 - No transaction times out. An undecided one survives a restart, and holds up the readers of its
-  partitions until its producer decides it or is registered again.
+  partitions until its producer decides it or is registered again. It holds its positions as long.
 - No segment is removed.
 - Aborted messages keep their offsets, so a reader sees gaps. Markers have no offsets.
 - `--from` doesn't get a reader past an undecided message that comes before that offset.
 - A duplicate is recognized by its ID and N alone. Its text and partition aren't compared, though
-  the partition has to exist.
+  the partition has to exist. Nor is its kind, so a `send` can be an `advance`'s duplicate.
 - Only a producer's latest transaction is remembered. A request for an earlier one is `stale`.
 - A new epoch may reuse any number above `last-committed`, which is 0 before the first commit.
 - A transaction with no messages can be committed or aborted, and that uses up its number.
 - A transaction that a `wrong-count` started is open like any other. `status` shows it with
   `messages 0`, and while it's empty it holds up no reader.
+- A position may rest on an aborted message, or pass messages that nobody has read.
+- An `advance` only needs its partition's files once nothing but `past-stable` could refuse it.
+  `position` doesn't need them, and nor does deciding a transaction that only advanced there.
 - A segment is sealed at the end of a turn, so it can exceed its size by what that turn wrote. It's
   read into memory whole.
 - A damaged segment stops only the reads and turns that need it. Nothing repairs it. A read needs
@@ -52,14 +57,18 @@
   that comes to it as the partition's active segment.
 - A transaction isn't decided while one of its partitions' active segments is missing or cut short.
 - Owed markers are delivered together. While one can't be, every transaction that its turn decided
-  is undecided to readers, even one that's only in sound partitions.
+  is undecided to readers, even one that's only in sound partitions. Positions go by the logged
+  decisions, so one may then be past a message that readers are still waiting at.
 - A partition's file that can't be opened also holds up owed markers, since it might show that the
   log has lost entries. `read` and `dump` name the first file that got in the way, which on a full
   disk may be coordinator.log.
 - If coordinator.log is behind coordinator.receipt, or has lost a decision whose marker remains,
   every command that opens the store reports damage and changes nothing.
+- A marker that the log has never heard of is damage to coordinator.log, even if its segment really
+  came from another copy or another store. That stops every read, so there rule 7 wins over rule 9.
 - The receipt isn't synced, so a power cut may set it back. If coordinator.log is also cut or replaced
   before the next turn, lost entries are only found if they led to a marker. Otherwise rules 5 to 8
-  aren't kept: an undecided message, a registration or an empty transaction may be undone.
+  and 11 aren't kept: an undecided message or advance, a registration, an empty transaction or a
+  batch of advances alone may be undone.
 - A receipt that's missing or unreadable is ignored. Without one, a marker in a partition that an
   older copy of the log doesn't know is only reported by `check` and by creating that partition.
