@@ -10,7 +10,7 @@ pub fn is_name(word: [u8]) -> Bool {
   1 <= word.size <= max_name_bytes and word.skip(0, name_characters) == word.size
 }
 
-// The name of a producer or a partition.
+// The name of a producer, a consumer or a partition.
 pub type Name = Text where is_name(it), "must be 1 to 200 of a-z, 0-9, - and _"
 
 // A message's position in its partition. Markers don't have one, so there are no gaps.
@@ -28,6 +28,12 @@ pub TransactionId is Bytes
 pub TransactionId is Shown {
   fn text(self) -> Text { "{@producer}/{@epoch}/{@number}" }
 }
+
+// A consumer has one position in each partition.
+pub data PositionId { consumer: Name, partition: Name }
+
+pub PositionId is Bytes
+pub PositionId is Ordered
 
 // A random number that a store gets when it's made, and that its copies share. Stores from before
 // there were any have none.

@@ -12,6 +12,9 @@ pub table Refusal   | code: Str           | explanation: Str {
   already_aborted   | "already-aborted"   | "the transaction has been aborted"
   gap               | "gap"               | "an earlier message of the transaction is missing"
   wrong_count       | "wrong-count"       | "the transaction holds a different number of messages"
+  held              | "held"              | "another transaction is moving that position"
+  wrong_position    | "wrong-position"    | "the consumer is at a different offset"
+  past_stable       | "past-stable"       | "the offset is past the partition's stable offset"
 }
 
 pub data Transaction {
