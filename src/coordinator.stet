@@ -1,7 +1,9 @@
-// The coordinator's state: the producers, where each partition ends, and the decisions whose
-// markers are still to be delivered. It uses no files, and hands its changes over as entries.
+// The coordinator's state: the producers, the consumers' positions, where each partition ends, and
+// the decisions whose markers are still to be delivered. It uses no files, and hands its changes
+// over as entries.
 import bytes { Bytes }
-import ./ids { Count, Name, Ordinal, Outcome, StoreId, TransactionId }
+import ./ids { Count, Name, Offset, Ordinal, Outcome, PositionId, StoreId, TransactionId }
+import ./positions { Advance, Position, Positions, look_up }
 import ./producers { Effect, Producer, Refusal, Transaction, Verdict, follows }
 
 // A partition's active segment, and how many of its bytes count. Every earlier segment is sealed.
@@ -11,7 +13,13 @@ pub data End { segment: Count = 0, size: Size = 0 }
 pub data Decision { transaction: TransactionId, outcome: Outcome, partitions: Set<Name> }
 
 // A record in the coordinator's log. The maps hold only what has changed, and the list is whole.
-pub data Entry { producers: Map<Name, Producer>, ends: Map<Name, End>, undelivered: List<Decision> }
+// A position moves in the same entry as its batch's decision, so no crash can come between them.
+pub data Entry {
+  producers: Map<Name, Producer>,
+  ends: Map<Name, End>,
+  undelivered: List<Decision>,
+  positions: Map<PositionId, Position> = Map(),
+}
 
 pub Entry is Bytes { is_saved = true }
 
@@ -20,6 +28,7 @@ pub type Coordinator {
   pub readonly producers: Map<Name, Producer> = Map(),
   pub readonly ends: Map<Name, End> = Map(),
   pub readonly undelivered: List<Decision> = [],
+  pub readonly positions: Positions = Positions.new(),
   changed_producers: Set<Name> = Set(),
   changed_ends: Set<Name> = Set(),
 
@@ -64,15 +73,22 @@ spec fn is_same<T>(a: Map<Name, T>, b: Map<Name, T>) -> Bool {
   every name: Name { identical(a.get(name), b.get(name)) }
 }
 
+spec fn has_positions(coordinator: Coordinator, by_id: Map<PositionId, Position>) -> Bool {
+  every id: PositionId { coordinator.positions.get(id) == look_up(by_id, id) }
+}
+
 spec fn has_same_state(a: Coordinator, b: Coordinator) -> Bool {
   is_same(a.producers, b.producers)
     and is_same(a.ends, b.ends)
     and identical(a.undelivered, b.undelivered)
+    and has_positions(a, b.positions.by_id)
 }
 
 // Whether `loaded` has all that `live` has handed over, and nothing else.
 spec fn has_caught_up(loaded: Coordinator, live: Coordinator) -> Bool {
-  is_same(loaded.producers, live.logged_producers) and is_same(loaded.ends, live.logged_ends)
+  is_same(loaded.producers, live.logged_producers)
+    and is_same(loaded.ends, live.logged_ends)
+    and has_positions(loaded, live.positions.logged)
 }
 
 spec fn is_replaced(coordinator: Coordinator, id: TransactionId) -> Bool {
@@ -140,6 +156,7 @@ pub fn Coordinator.register(edit self, name: Name) -> Producer {
   epoch = producer.epoch
   if producer.replace() is some(abandoned) {
     transaction = TransactionId { producer: name, epoch, number: abandoned.number }
+    @positions.settle(transaction, :aborted)
     @undelivered.push(Decision { transaction, outcome: :aborted, partitions: abandoned.partitions })
   }
 
@@ -163,6 +180,37 @@ pub fn Coordinator.send(edit self, id: TransactionId, position: Ordinal, to: Nam
   effect
 }
 
+// Returns the committed position.
+pub fn Coordinator.position(self, id: PositionId) -> Offset {
+  if not @ends.has(id.partition) { fail Refusal.unknown_partition }
+  @positions.get(id).offset()
+}
+
+// Answers as `advance` would, except for `past_stable`, which takes the partition's files to tell.
+pub fn Coordinator.check_advance(self, advance: Advance) -> Effect {
+  id = advance.transaction
+  producer = @producers.get(id.producer) else fail Refusal.unknown_producer
+  if id.epoch >= producer.epoch and not @ends.has(advance.position.partition) {
+    fail Refusal.unknown_partition
+  }
+
+  if producer.check_message(id, advance.ordinal) == :repeated { return :repeated }
+  @positions.get(advance.position).check(advance)
+  :applied
+}
+
+// `stable` is the stable offset of the position's partition.
+pub fn Coordinator.advance(edit self, advance: Advance, stable: Offset) -> Effect {
+  claim if is_replaced(old self, advance.transaction) { fails Refusal.fenced }
+
+  if @check_advance(advance) == :repeated { return :repeated }
+  @positions.advance(advance, stable)
+
+  id = advance.transaction
+  _ = @changed_producers.add(id.producer)
+  @producers[id.producer].count_message(id, advance.ordinal)
+}
+
 pub fn Coordinator.decide(edit self, id: TransactionId, verdict: Verdict) {
   claim if is_replaced(old self, id) { fails Refusal.fenced }
   claim if fails { identical(@undelivered, old @undelivered) }
@@ -184,6 +232,7 @@ pub fn Coordinator.decide(edit self, id: TransactionId, verdict: Verdict) {
   if producer.decide(id, verdict) == :repeated { return }
 
   partitions = producer.latest?.partitions else panic("a decided transaction is the latest")
+  @positions.settle(id, verdict.outcome())
   @undelivered.push(Decision { transaction: id, outcome: verdict.outcome(), partitions })
 }
 
@@ -203,14 +252,19 @@ pub fn Coordinator.take_changes(edit self) -> Entry {
   @changed_ends.clear()
   @logged_producers = proof_only(@producers)
   @logged_ends = proof_only(@ends)
-  Entry { producers, ends, undelivered: @undelivered }
+  Entry { producers, ends, undelivered: @undelivered, positions: @positions.take_changes() }
 }
 
 // Returns one entry that stands for all of them so far.
 pub fn Coordinator.snapshot(self) -> Entry {
   claim identical(result.undelivered, @undelivered)
 
-  Entry { producers: @producers, ends: @ends, undelivered: @undelivered }
+  Entry {
+    producers: @producers,
+    ends: @ends,
+    undelivered: @undelivered,
+    positions: @positions.by_id,
+  }
 }
 
 pub fn Coordinator.replay(edit self, entry: Entry) {
@@ -221,12 +275,13 @@ pub fn Coordinator.replay(edit self, entry: Entry) {
   for name, producer in entry.producers { @producers[name] = producer }
   for name, end in entry.ends { @ends[name] = end }
   @undelivered = entry.undelivered
+  @positions.replay(entry.positions)
   @logged_producers = proof_only(@producers)
   @logged_ends = proof_only(@ends)
 }
 
-// Replaying a snapshot restores every outcome, every end and every queued decision. This function
-// and the next are only here for their claims.
+// Replaying a snapshot restores every outcome, end, position and queued decision. This function and
+// the next are only here for their claims.
 pub fn snapshot_restores(live: Coordinator) -> ProofOnly<Bool> {
   claim result
 

@@ -35,7 +35,46 @@ test "unknown names are refused" {
   expect coordinator.decide(stranger, :abort) fails Refusal.unknown_producer
 }
 
-type Step = create | grow | register | send | commit | abort | deliver
+const billing = PositionId { consumer: "billing", partition: "unused" }
+
+fn advance(take transaction: TransactionId, ordinal: Ordinal, from: Offset, to: Offset) -> Advance {
+  Advance { transaction, ordinal, position: billing, from, to }
+}
+
+test "an advance counts as a message, moves with the commit, and is owed no marker" {
+  var coordinator = with_open_transaction()
+  expect coordinator.advance(advance(first, 2, 0, 4), 9) == :repeated
+  expect coordinator.advance(advance(first, 3, 0, 4), 9) == :applied
+  expect coordinator.decide(first, :commit(2)) fails Refusal.wrong_count
+  expect coordinator.position(billing) == 0
+
+  coordinator.decide(first, :commit(3))
+  expect coordinator.position(billing) == 4 and coordinator.undelivered == [decision(:committed)]
+}
+
+test "a hold survives a reload, until an abort or a replacement frees it unmoved" {
+  var live = with_open_transaction(), loaded = Coordinator.new(7)
+  _ = live.register("bank")
+  _ = live.advance(advance(first, 3, 0, 4), 9)
+  loaded.replay(live.snapshot())
+
+  rival = advance(TransactionId { ..first, producer: "bank" }, 1, 0, 1)
+  expect loaded.advance(rival, 9) fails Refusal.held
+  if each(true, false) { loaded.decide(first, :abort) } else { _ = loaded.register("shop") }
+  expect loaded.advance(rival, 9) == :applied
+}
+
+test "a refused advance doesn't start its transaction" {
+  var coordinator = with_open_transaction()
+  coordinator.decide(first, :abort)
+  before = coordinator.snapshot()
+  second = TransactionId { ..first, number: 2 }
+  expect coordinator.advance(advance(second, 1, 1, 1), 9) fails Refusal.wrong_position
+  expect coordinator.advance(advance(second, 1, 0, 10), 9) fails Refusal.past_stable
+  expect coordinator.snapshot() == before
+}
+
+type Step = create | grow | register | send | advance | commit | commit_more | abort | deliver
 
 test "replaying the entries gives the same state" (steps: List<Step>) {
   var live = with_open_transaction(), replayed = Coordinator.new(7)
@@ -46,7 +85,9 @@ test "replaying the entries gives the same state" (steps: List<Step>) {
         :grow => live.set_end("orders", End { size: at })
         :register => _ = live.register("shop")
         :send => _ = live.send(first, 3, "refunds")
+        :advance => _ = live.advance(advance(first, 3, 0, 4), 9)
         :commit => live.decide(first, :commit(2))
+        :commit_more => live.decide(first, :commit(3))
         :abort => live.decide(first, :abort)
         :deliver => live.mark_delivered()
       }

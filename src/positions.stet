@@ -55,9 +55,22 @@ pub type Positions {
 
   // This saves a search at each decision. After a replay it may also list holds that have ended.
   held_by: Map<TransactionId, Set<PositionId>> = Map(),
+  changed: Set<PositionId> = Set(),
+
+  // What the changes that have been taken or replayed add up to.
+  pub readonly logged: ProofOnly<Map<PositionId, Position>> = proof_only(Map()),
 }
   // A decision misses none of its transaction's holds.
   claim lists_holds(@held_by, @by_id)
+
+  // No change is left out of the next entry.
+  claim every id: PositionId {
+    @changed.has(id) or look_up(@by_id, id) == look_up(@logged, id)
+  }
+
+pub spec fn look_up(by_id: Map<PositionId, Position>, id: PositionId) -> Position {
+  by_id.get(id) else Position {}
+}
 
 spec fn lists_holds(
   held_by: Map<TransactionId, Set<PositionId>>,
@@ -112,11 +125,32 @@ pub fn Positions.settle(edit self, transaction: TransactionId, outcome: Outcome)
   _ = @held_by.swap_remove(transaction)
 }
 
+// Returns the positions that have changed since the last call.
+pub fn Positions.take_changes(edit self) -> Map<PositionId, Position> {
+  claim every id: PositionId { @get(id) == (result.get(id) else look_up(old @logged, id)) }
+  claim identical(@by_id, old @by_id) and identical(@logged, @by_id)
+
+  changes = Map.of(@changed.keys(), id => (id, @get(id)))
+  @changed.clear()
+  @logged = proof_only(@by_id)
+  changes
+}
+
+pub fn Positions.replay(edit self, changes: Map<PositionId, Position>) {
+  claim every id: PositionId { @get(id) == (changes.get(id) else (old self).get(id)) }
+  claim identical(@logged, @by_id)
+
+  for id, position in changes { @put(id, position) }
+  @changed.clear()
+  @logged = proof_only(@by_id)
+}
+
 fn Positions.put(edit self, id: PositionId, take position: Position) {
   claim every other: PositionId {
     @get(other) == if other == id { old position } else { (old self).get(other) }
   }
 
+  _ = @changed.add(id)
   if position.hold is some(hold) { _ = @held_by.get_or_insert(hold.transaction, Set()).add(id) }
   if position == (Position {}) { _ = @by_id.swap_remove(id) } else { @by_id[id] = position }
 }

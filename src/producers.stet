@@ -115,16 +115,30 @@ pub fn Producer.send(edit self, id: TransactionId, position: Ordinal, partition:
 
   claim if succeeds and result == :repeated { position <= accepted(self, id) }
 
+  if @count_message(id, position) == :repeated { return :repeated }
+
+  edit transaction = @latest else panic("the transaction has just been started")
+  if not transaction.partitions.has(partition) { _ = transaction.partitions.add(partition) }
+  :applied
+}
+
+// Like `send`, but owes no partition a marker. That's all that an advance is to its producer.
+pub fn Producer.count_message(edit self, id: TransactionId, position: Ordinal) -> Effect {
+  if @check_message(id, position) == :repeated { return :repeated }
+
+  if @latest?.number != id.number { @latest = Transaction { number: id.number } }
+  edit transaction = @latest else panic("the transaction has just been started")
+  transaction.messages = position
+  :applied
+}
+
+// Answers as `send` would, and changes nothing.
+pub fn Producer.check_message(self, id: TransactionId, position: Ordinal) -> Effect {
   (messages, outcome) = @progress(id)
   if outcome == :aborted { fail Refusal.already_aborted }
   if position <= messages { return :repeated }
   if outcome == :committed { fail Refusal.already_committed }
   if position - 1 > messages { fail Refusal.gap }
-
-  if @latest?.number != id.number { @latest = Transaction { number: id.number } }
-  edit transaction = @latest else panic("the transaction has just been started")
-  transaction.messages = position
-  if not transaction.partitions.has(partition) { _ = transaction.partitions.add(partition) }
   :applied
 }
 
