@@ -154,6 +154,55 @@ test "a batch whose every request was refused holds up the next, until it's deci
   })
 }
 
+test "an advance first gets what a send would" with scenarios {
+  with_store(4096, () => {
+    expect_replies([
+      ("advance nobody/1/1 1 billing refunds 7 9", "refused unknown-producer"),
+      ("advance shop/2/1 1 billing refunds 7 9", "refused unknown-partition"),
+      ("advance shop/2/1 1 billing orders 7 9", "refused unknown-producer"),
+      ("send shop/1/2 1 orders a", "stored 0"),
+      ("advance shop/1/2 1 billing orders 7 9", "duplicate"),
+      ("advance shop/1/2 1 billing orders 9 7", "refused malformed"),
+      ("advance shop/1/2 3 billing orders 7 9", "refused gap"),
+      ("advance shop/1/1 1 billing orders 7 9", "refused stale"),
+      ("advance shop/1/3 1 billing orders 7 9", "refused still-open"),
+      ("advance shop/1/2 2 billing orders 0 1", "refused past-stable"),
+      ("advance shop/1/2 2 billing orders 0 0", "advanced"),
+      ("send shop/1/2 2 orders b", "duplicate"),
+      ("commit shop/1/2 2", "committed"),
+      ("advance shop/1/2 2 billing orders 0 0", "duplicate"),
+      ("advance shop/1/2 3 billing orders 7 9", "refused already-committed"),
+      ("abort shop/1/3", "aborted"),
+      ("advance shop/1/3 1 billing orders 7 9", "refused already-aborted"),
+      ("register shop", "registered epoch 2 last-committed 2"),
+      ("advance shop/1/4 1 billing refunds 7 9", "refused fenced"),
+    ])
+  })
+}
+
+test "an advance counts the decisions that arrived with it, and holds up no reader" with scenarios {
+  with_store(each(1, 4096), () => {
+    _ = run(["register bill", "send shop/1/1 1 orders a"])
+    expect_replies([
+      ("advance bill/1/1 1 billing orders 0 1", "refused past-stable"),
+      ("send bank/1/1 1 orders b", "stored 1"),
+      ("commit shop/1/1 1", "committed"),
+      ("advance bill/1/1 1 billing orders 0 2", "refused past-stable"),
+      ("advance bill/1/1 1 billing orders 0 1", "advanced"),
+      ("register bank", "registered epoch 2 last-committed 0"),
+      ("advance bill/1/1 2 billing orders 1 3", "refused past-stable"),
+      ("advance bill/1/1 2 billing orders 1 2", "advanced"),
+      ("send shop/1/2 1 orders c", "stored 2"),
+      ("commit shop/1/2 1", "committed"),
+    ])
+
+    expect output("read log orders") == "0 a\n2 c\n"
+    expect run(["position billing orders", "commit bill/1/1 2", "position billing orders"])
+      == ["position 0", "committed", "position 2"]
+    expect not output("dump log orders").contains("bill") and output("check log") == "ok\n"
+  })
+}
+
 test "each kind of failure has its exit code" with scenarios {
   with_store(4096, () => {
     expect run_command("read log refunds")
@@ -628,6 +677,21 @@ test "a running writer doesn't commit a batch whose segment has been cut" with s
     writer.type_text("commit shop/1/1 2\n")
     expect writer.wait_for_exit(5s) == 4
     expect output("read log orders") == ""
+  })
+}
+
+test "a damaged segment only stops an advance that needs its stable offset" with scenarios {
+  with_similar_segments(() => {
+    _ = run(["advance bank/1/1 1 billing orders 0 5"])
+    write_file(segment_path("orders", 2), "")
+    expect run_command("run log", input: "advance bank/1/1 2 audit orders 0 5\n").exit_code == 4
+    expect_replies([
+      ("advance bank/1/1 1 billing orders 0 5", "duplicate"),
+      ("advance shop/1/6 1 billing orders 0 5", "refused held"),
+      ("advance shop/1/6 1 audit orders 1 5", "refused wrong-position"),
+      ("commit bank/1/1 1", "committed"),
+      ("position billing orders", "position 5"),
+    ])
   })
 }
 

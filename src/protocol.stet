@@ -1,7 +1,8 @@
 // The lines that `run` reads and prints.
 must only panic explicitly
 
-import ./ids { Count, Name, Ordinal, TransactionId }
+import ./ids { Count, Name, Offset, Ordinal, PositionId, TransactionId }
+import ./positions { Advance }
 import ./store { Message, Reply, Request }
 
 pub const malformed_reply = "refused malformed: the line isn't a request\n"
@@ -14,6 +15,11 @@ pub fn parse_request(line: [u8]) -> Request? {
     "create" => :create(try parse_name(operands))
     "register" => :register(try parse_name(operands))
     "send" => :send(try parse_message(operands))
+    "position" => {
+      (consumer, some(partition)) = operands.cut(' ') else return none
+      :position(try parse_position(consumer, partition))
+    }
+    "advance" => :advance(try parse_advance(operands))
     "commit" => {
       (id, some(count)) = operands.cut(' ') else return none
       :decide(try parse_id(id), :commit(try Count.of(try count.parse_digits(10))))
@@ -36,6 +42,25 @@ fn parse_message(operands: [u8]) -> Message? {
   }
 }
 
+fn parse_advance(operands: [u8]) -> Advance? {
+  [id, ordinal, consumer, partition, first, last] = operands.split(' ').list() else return none
+  from = try parse_offset(first)
+  to = try parse_offset(last)
+  if to < from { return none }
+
+  Advance {
+    transaction: try parse_id(id),
+    ordinal: try parse_ordinal(ordinal),
+    position: try parse_position(consumer, partition),
+    from,
+    to,
+  }
+}
+
+fn parse_position(consumer: [u8], partition: [u8]) -> PositionId? {
+  PositionId { consumer: try parse_name(consumer), partition: try parse_name(partition) }
+}
+
 fn parse_id(word: [u8]) -> TransactionId? {
   (producer, some(numbers)) = word.cut('/') else return none
   (epoch, some(number)) = numbers.cut('/') else return none
@@ -50,11 +75,15 @@ fn parse_name(word: [u8]) -> Name? { Name.of(try word.utf8()) }
 
 fn parse_ordinal(word: [u8]) -> Ordinal? { Ordinal.of(try word.parse_digits(10)) }
 
+fn parse_offset(word: [u8]) -> Offset? { Offset.of(try word.parse_digits(10)) }
+
 pub fn add_reply(edit out: Text, reply: Reply) {
   match reply {
     :created => out.add("created\n")
     :registered(epoch, last) => out.add("registered epoch {epoch} last-committed {last}\n")
     :stored(offset) => out.add("stored {offset}\n")
+    :position(offset) => out.add("position {offset}\n")
+    :advanced => out.add("advanced\n")
     :duplicate => out.add("duplicate\n")
     :decided(outcome) => out.add("{outcome.name}\n")
     :refused(reason) => out.add("refused {reason.code}: {reason.explanation}\n")

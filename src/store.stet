@@ -2,8 +2,8 @@
 // by taking turns under a lock. A turn handles any number of requests, and then:
 //
 // 1. appends the new messages to their partitions, and syncs them;
-// 2. logs the decisions and the partitions' new ends. From here on, the turn has happened, and it
-//    leaves a receipt that says so;
+// 2. logs the decisions, the consumers' positions and the partitions' new ends. From here on, the
+//    turn has happened, and it leaves a receipt that says so;
 // 3. appends the markers, seals the segments that are full, and syncs them;
 // 4. logs that the markers are delivered, with the ends again.
 //
@@ -12,10 +12,12 @@
 // No crash leaves a marker without its decision.
 import file_trees
 import io
+import ./backlog { Backlog }
 import ./coordinator { Coordinator, Decision, End }
 import ./damage { Damaged }
-import ./ids { Count, Name, Offset, Ordinal, Outcome, TransactionId }
+import ./ids { Count, Name, Offset, Ordinal, Outcome, PositionId, TransactionId }
 import ./journal { Journal }
+import ./positions { Advance }
 import ./producers { Refusal, Verdict }
 import ./receipt
 import ./segments { Partition }
@@ -23,12 +25,20 @@ import ./tail { Tail }
 
 pub data Message { transaction: TransactionId, position: Ordinal, partition: Name, text: [u8] }
 
-pub type Request = create(Name) | register(Name) | send(Message) | decide(TransactionId, Verdict)
+pub type Request =
+  | create(Name)
+  | register(Name)
+  | send(Message)
+  | position(PositionId)
+  | advance(Advance)
+  | decide(TransactionId, Verdict)
 
 pub type Reply =
   | created
   | registered(epoch: Ordinal, last_committed: Count)
   | stored(Offset)
+  | position(Offset)
+  | advanced
   | duplicate
   | decided(Outcome)
   | refused(Refusal)
@@ -96,9 +106,13 @@ pub fn Writer.apply(edit self, folder: io.Folder, requests: [Request]) -> List<R
 
   _lock = folder.lock()
   var session = @take_session(folder) else Session.load(folder)
-  var replies = List<Reply>()
+  var replies = List<Reply>(), backlogs = Map<Name, Backlog>()
   for request in requests {
-    replies.push(session.handle(folder, request) catch Refusal(reason) { :refused(reason) })
+    reply = session.handle(folder, edit backlogs, request) catch Refusal(reason) {
+      :refused(reason)
+    }
+
+    replies.push(reply)
   }
 
   session.finish_turn(folder)
@@ -117,7 +131,7 @@ fn Writer.take_session(edit self, folder: io.Folder) -> Session? {
   if session.journal.is_still_own(folder) { session } else { none }
 }
 
-// A partition's tail is only loaded once something is appended to it.
+// A partition's tail is only loaded once a message, a marker or an advance needs it.
 type Session { journal: Journal, coordinator: Coordinator, tails: Map<Name, Tail> = Map() }
   // The ends that get logged take in all that has been flushed, and so every marker.
   claim knows_ends(@coordinator, @tails)
@@ -167,7 +181,25 @@ fn Session.load_tail(edit self, folder: io.Folder, name: Name) {
   @tails[name] = Tail.load(folder, partition)
 }
 
-fn Session.handle(edit self, folder: io.Folder, request: Request) -> Reply {
+// Counts every decision so far, even those of this turn.
+fn Session.stable_offset(
+  edit self,
+  folder: io.Folder,
+  edit backlogs: Map<Name, Backlog>,
+  name: Name,
+) -> Offset {
+  @load_tail(folder, name)
+  index = @tails[name].index
+  backlogs.get_or_insert_by(name, () => Backlog.new(index)).stable_offset(index, @coordinator)
+}
+
+// A partition only has a backlog once an advance of this turn has needed its stable offset.
+fn Session.handle(
+  edit self,
+  folder: io.Folder,
+  edit backlogs: Map<Name, Backlog>,
+  request: Request,
+) -> Reply {
   // A message is only appended if the coordinator has just accepted it as new, for that partition.
   claim before Tail.append_message(tail, id, _) {
     Coordinator.send(id: id, to: tail.name) returned :applied
@@ -213,7 +245,21 @@ fn Session.handle(edit self, folder: io.Folder, request: Request) -> Reply {
       if effect == :repeated { return :duplicate }
 
       @load_tail(folder, message.partition)
-      :stored(@tails[message.partition].append_message(message.transaction, message.text))
+      offset = @tails[message.partition].append_message(message.transaction, message.text)
+      if edit backlogs.get(message.partition) is some(backlog) {
+        backlog.add_message(message.transaction, offset)
+      }
+
+      :stored(offset)
+    }
+    :position(id) => :position(@coordinator.position(id))
+    :advance(advance) => {
+      // Only `past_stable` needs the partition, so damage there changes no other answer.
+      if @coordinator.check_advance(advance) == :repeated { return :duplicate }
+
+      stable = @stable_offset(folder, edit backlogs, advance.position.partition)
+      _ = @coordinator.advance(advance, stable)
+      :advanced
     }
     :decide(id, verdict) => {
       @coordinator.decide(id, verdict)
