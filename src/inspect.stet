@@ -5,8 +5,8 @@ import ./ids { Outcome, TransactionId }
 import ./segments { Partition }
 import ./spans { Span }
 
-// Says where each partition stands, which transactions hold up its readers, and what each producer
-// has done.
+// Says where each partition stands, which transactions hold up its readers, what each producer has
+// done, and how far each consumer has got.
 pub fn status(folder: io.Folder, state: Coordinator) -> Text {
   var out = ""
   for name, end in state.ends {
@@ -22,6 +22,12 @@ pub fn status(folder: io.Folder, state: Coordinator) -> Text {
     if producer.latest is some(latest) and latest.outcome is none {
       out.add("  undecided {name}/{producer.epoch}/{latest.number} messages {latest.messages}\n")
     }
+  }
+
+  for id in state.positions.by_id.keys().sorted() {
+    position = state.positions.get(id)
+    out.add("consumer {id.consumer} {id.partition} position {position.offset()}\n")
+    if position.hold is some(hold) { out.add("  undecided {hold.transaction} to {hold.to}\n") }
   }
 
   out

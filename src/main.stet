@@ -3,7 +3,7 @@ import cli
 import io
 import ./coordinator { Coordinator }
 import ./damage { Damaged }
-import ./ids { Count, Name, Offset, Ordinal }
+import ./ids { Count, Name, Offset, Ordinal, PositionId }
 import ./inspect
 import ./journal { Journal }
 import ./reader
@@ -23,7 +23,7 @@ type Command =
   | init(store: cli.File, InitOptions)  // make an empty store
   | run(store: cli.File)  // handle the requests on standard input
   | read(store: cli.File, partition: Name, ReadOptions)  // print committed messages
-  | status(store: cli.File)  // show partitions, producers and undecided transactions
+  | status(store: cli.File)  // show partitions, producers, consumers and undecided transactions
   | dump(store: cli.File, partition: Name)  // list a partition's records and seals
   | check(store: cli.File)  // look for damage and disagreement
 
@@ -32,9 +32,10 @@ data InitOptions {
 }
 
 data ReadOptions {
-  from: Offset = 0,  // start at this offset
-  limit: Count?,     // print at most this many
-}
+  from: Offset?,    // start at this offset, and not at 0
+  consumer: Name?,  // start at this consumer's committed position
+  limit: Count?,    // print at most this many
+} where from is none or consumer is none, "--from can't be given with --consumer"
 
 Command is cli.Cli
 InitOptions is cli.Cli
@@ -46,16 +47,26 @@ const exit_damaged: u8 = 4
 
 data UnknownPartition { name: Name }
 
-fn find_partition(folder: io.Folder, name: Name) -> Partition {
+fn state_for_reading(folder: io.Folder) -> Coordinator {
   (state, trouble) = store.recover_for_reading(folder)
   if trouble is some(reason) { Log.line("batchlog: {reason}, so recovery can't finish") }
+  state
+}
+
+fn find_partition(state: Coordinator, name: Name) -> Partition {
   end = state.ends.get(name) else fail UnknownPartition { name }
   Partition { store: state.store, name, end }
 }
 
 fn print_messages(folder: io.Folder, name: Name, options: ReadOptions) {
-  partition = find_partition(folder, name)
-  range = reader.Range { from: options.from, limit: options.limit }
+  state = state_for_reading(folder)
+  partition = find_partition(state, name)
+  from = match options.consumer {
+    some(consumer) => state.positions.get(PositionId { consumer, partition: name }).offset()
+    none => options.from else 0
+  }
+
+  range = reader.Range { from, limit: options.limit }
   io.with_stdout(print => {
     reader.read(folder, partition, range, (offset, text) => {
       print("{offset} ")
@@ -79,7 +90,7 @@ fn perform(command: Command) -> u8 {
     }
     :dump(path, name) => {
       folder = open(path)
-      partition = find_partition(folder, name)
+      partition = find_partition(state_for_reading(folder), name)
       io.with_stdout(print => inspect.dump(folder, partition, print))
     }
     :check(path) => {

@@ -1,3 +1,5 @@
+import ./producers { Refusal }
+
 const id = TransactionId { producer: "shop", epoch: 2, number: 7 }
 
 expect parse_request("create orders") == :create("orders")
@@ -21,6 +23,19 @@ test "an advance may stay where it is, but not go back" (
   } else {
     expect request == :advance(Advance { transaction: id, ordinal, position: billing, from, to })
   }
+}
+
+test "each refusal of an advance is explained" {
+  var out = ""
+  for reason in [Refusal.held, :wrong_position, :past_stable] {
+    add_reply(edit out, :refused(reason))
+  }
+
+  expect out.lines() == [
+    "refused held: another transaction is moving that position",
+    "refused wrong-position: the consumer is at a different offset",
+    "refused past-stable: the offset is past the partition's stable offset",
+  ]
 }
 
 test "a message's text is kept byte for byte" (text: List<u8>, position: Ordinal) {
