@@ -1,8 +1,10 @@
 // Compares the whole engine with a model that has no segments, markers or spans.
+import random
 import system { FakeDisk }
 import ./damage { Damaged }
-import ./ids { Name, Ordinal, TransactionId }
+import ./ids { Name, Ordinal, PositionId, TransactionId }
 import ./inspect
+import ./positions { Advance }
 import ./store { Message, Reply, Request, Writer }
 
 with Fs, Disk, FileInfo, FileControl = FakeDisk.new()
@@ -10,8 +12,17 @@ with Fs, Disk, FileInfo, FileControl = FakeDisk.new()
 type Who = ann | bob | cat
 type Place = orders | stock
 
+// One has a producer's name, which makes no difference.
+type Consumer = billing | ann
+
+// An advance starts at the right offset or just after it, and ends by the stable offset or past it.
+type Start = right | wrong
+type Stop = in_place | one_on | at_stable | past_stable
+
 type Action =
   | send(Place)
+  | advance(Consumer, Place, Start, Stop)
+  | ask(Consumer, Place)
   | resend
   | commit
   | miscount
@@ -42,6 +53,7 @@ data Client {
 
 type Model {
   appended: List<Appended> = [],
+  advances: List<Advance> = [],
   committed: List<TransactionId> = [],
   aborted: List<TransactionId> = [],
 }
@@ -55,6 +67,42 @@ fn Model.readable(self, place: Place) -> List<(Int, Text)> {
   }
 
   found
+}
+
+fn Model.is_decided(self, id: TransactionId) -> Bool { @committed.has(id) or @aborted.has(id) }
+
+fn Model.stable(self, place: Place) -> Int {
+  messages = @appended.filter(each => each.place == place)
+  messages.find_where(each => not @is_decided(each.id)) else messages.size
+}
+
+fn Model.committed_advances(self, id: PositionId) -> List<Advance> {
+  @advances.filter(each => each.position == id and @committed.has(each.transaction))
+}
+
+fn Model.position(self, id: PositionId) -> Int { @committed_advances(id).last()?.to else 0 }
+
+fn Model.hold(self, id: PositionId) -> Advance? {
+  @advances.last_where(each => each.position == id and not @is_decided(each.transaction))
+}
+
+fn position_id(consumer: Consumer, place: Place) -> PositionId {
+  PositionId { consumer: consumer.name, partition: place.name }
+}
+
+// Returns what `status` should say after the producers.
+fn Model.consumer_lines(self) -> Text {
+  var out = ""
+  for consumer in [Consumer.ann, :billing] {
+    for place in Place.all {
+      id = position_id(consumer, place)
+      if @hold(id) is none and @committed_advances(id).is_empty() { continue }
+      out.add("consumer {consumer.name} {place.name} position {@position(id)}\n")
+      if @hold(id) is some(hold) { out.add("  undecided {hold.transaction} to {hold.to}\n") }
+    }
+  }
+
+  out
 }
 
 const texts = ["zero", "", "two\nlines", "three"]
@@ -77,6 +125,34 @@ fn Model.act(edit self, edit client: Client, action: Action) -> (Request, Reply)
       client.sent += 1
       @appended.push(Appended { id, place, text: texts[client.sent % 4] })
       (message(id, client.sent, place), :stored(offset))
+    }
+    :advance(consumer, place, start, stop) => {
+      position = position_id(consumer, place)
+      hold = @hold(position)
+      stable = @stable(place)
+      from = (hold?.to else @position(position)) + Int(start)
+      to = match stop {
+        :in_place => from
+        :one_on => from + 1
+        :at_stable => max(from, stable)
+        :past_stable => max(from, stable + 1)
+      }
+
+      advance = Advance { transaction: id, ordinal: client.sent + 1, position, from, to }
+      if hold is some(held) and held.transaction != id {
+        return (:advance(advance), :refused(:held))
+      }
+
+      if start == :wrong { return (:advance(advance), :refused(:wrong_position)) }
+      if to > stable { return (:advance(advance), :refused(:past_stable)) }
+
+      client.sent += 1
+      @advances.push(advance)
+      (:advance(advance), :advanced)
+    }
+    :ask(consumer, place) => {
+      position = position_id(consumer, place)
+      (:position(position), :position(@position(position)))
     }
     :resend => if client.sent > 0 { (message(id, client.sent, :orders), :duplicate) } else { none }
     :commit => {
@@ -163,6 +239,8 @@ fn run_steps(segments: Segments, steps: [Step]) -> Model {
     }
 
     for place in Place.all { expect read_all(place) == model.readable(place) }
+    status = inspect.status(open_folder(), store.recover(open_folder()))
+    expect status[status.find_bytes("consumer") else status.size..] == model.consumer_lines()
   }
 
   inspect.check(open_folder(), store.recover(open_folder()))
@@ -211,6 +289,39 @@ type Steps = List<Step> where it.size <= 30
 test "replies and reads agree with the model" (segments: Segments, steps: Steps) {
   set_time_limit(120s)
   check_ranges(run_steps(segments, steps))
+}
+
+fn random_step(edit rng: random.Rng) -> Step {
+  consumer = Consumer.all[rng.below(2)]
+  place = Place.all[rng.below(2)]
+  action: Action = match rng.below(12) {
+    0..=2 => :send(place)
+    3..=5 => :advance(consumer, place, :right, Stop.all[rng.below(4)])
+    6 => :advance(consumer, place, :wrong, Stop.all[rng.below(4)])
+    7..=9 => :commit
+    10 => :abort
+    else => :replace
+  }
+
+  then = if rng.below(4) == 0 { Then.all[rng.below(4)] } else { Then.same_turn }
+  Step { who: Who.all[rng.below(3)], action, then }
+}
+
+// Generated steps seldom get a position far, so these are long, and mostly advance and commit.
+test "racing workers' committed advances join end to end from 0" {
+  set_time_limit(120s)
+  var rng = random.new(u64(each(0..20))), steps = List<Step>()
+  for _ in 0..1000 { steps.push(random_step(edit rng)) }
+  model = run_steps(:few_records, steps)
+  for place in Place.all {
+    var reached = 0
+    for advance in model.committed_advances(position_id(:billing, place)) {
+      expect advance.from == reached
+      reached = advance.to
+    }
+
+    expect 0 < reached <= model.stable(place)
+  }
 }
 
 test "a log that loses its end is damaged, or else changes no read" (
