@@ -443,6 +443,87 @@ test "whatever fails, a replacement learns where to resume, and the old producer
   })
 }
 
+// Two orders are waiting to be billed, into stock, by the producer bank or spare.
+fn with_unbilled_orders(segment_bytes: Int, scene: fn()) {
+  with_store(segment_bytes, () => {
+    _ = run([
+      "register spare",
+      "send shop/1/1 1 orders a",
+      "send shop/1/1 2 orders b",
+      "commit shop/1/1 2",
+    ])
+    scene()
+  })
+}
+
+fn billing_batch(id: Str) -> Text {
+  "advance {id} 1 billing orders 0 2\nsend {id} 2 stock billed\ncommit {id} 2\n"
+}
+
+// Returns whether the position has moved, and expects the batch's message to agree.
+fn is_billed() -> Bool {
+  unbilled = output("read log orders --consumer billing")
+  expect unbilled == "" or unbilled == "0 a\n1 b\n"
+  expect output("read log stock").lines().size == if unbilled == "" { 1 } else { 0 }
+  unbilled == ""
+}
+
+test "whatever fails, even during recovery, a position moves with its batch or not at all"
+    with scenarios {
+  set_time_limit(300s)
+  with_unbilled_orders(each(1, 4096), () => {
+    input = if each(true, false) {
+      billing_batch("bank/1/1")
+    } else {
+      "advance bank/1/1 1 billing orders 0 2\nadvance bank/1/1 2 audit orders 0 1\ncommit bank/1/1 2\n"
+    }
+
+    check_all_or_nothing(
+      "run log",
+      input: input,
+      reads: reads + ["read log orders --consumer billing"],
+      ignored_files: ["log/coordinator.receipt"],
+    )
+  })
+}
+
+test "whatever fails, a position that has been seen stays, and a replacement bills only once"
+    with scenarios {
+  set_time_limit(300s)
+  with_unbilled_orders(4096, () => {
+    _ = run(["advance bank/1/1 1 billing orders 0 2"])
+    first_try = simulate(() => run_command("run log", input: billing_batch("bank/1/1")))
+    was_billed = is_billed()
+    if first_try.stdout.contains("committed") { expect was_billed }
+
+    power_loss()
+    expect is_billed() == was_billed
+    retry = run_command("run log", input: "register bank\n" + billing_batch("bank/2/2"))
+    expect retry.stdout.ends_with("committed\n") == not was_billed
+
+    power_loss()
+    expect is_billed() and output("check log") == "ok\n"
+  })
+}
+
+test "whatever fails, only one of two racing workers moves the position" with scenarios {
+  set_time_limit(300s)
+  with_unbilled_orders(4096, () => {
+    results = simulate(() => tasks.map_index(2, racer => {
+      run_command(
+        "run log",
+        input: billing_batch(if racer == 0 { "bank/1/1" } else { "spare/1/1" }),
+      )
+    }))
+
+    power_loss()
+    winners = results.count(result => result.stdout.ends_with("committed\n"))
+    expect winners <= Int(is_billed())
+    if results.all(result => result.exit_code <= 1) { expect winners == 1 }
+    expect output("check log") == "ok\n"
+  })
+}
+
 test "whatever fails, init makes a whole store or none" with scenarios {
   scenarios.run(main, autostart: false, () => {
     first_try = simulate(() => run_command("init log"))

@@ -303,7 +303,7 @@ test "a forgotten partition isn't written over once its producer has registered 
   }
 }
 
-type Step = create_a | register | send_a | send_b | commit | abort
+type Step = create_a | register | send_a | send_b | advance | commit | abort
 
 fn Step.request(self) -> Request {
   match self {
@@ -311,6 +311,10 @@ fn Step.request(self) -> Request {
     :register => :register("shop")
     :send_a => send(1, "a")
     :send_b => send(1, "b")
+    :advance => {
+      position = PositionId { consumer: "billing", partition: "b" }
+      :advance(Advance { transaction: first, ordinal: 1, position, from: 0, to: 0 })
+    }
     :commit => :decide(first, :commit(1))
     :abort => :decide(first, :abort)
   }
