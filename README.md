@@ -1,8 +1,8 @@
 # batchlog
 
 A partitioned message log, kept in a folder, in which a producer's writes to several partitions
-commit or abort together. Readers get only committed messages, once each and in order. Any number of
-processes can use a store at once.
+commit or abort together. Readers get only committed messages, once each and in order, and a
+consumer's position can be part of a batch. Any number of processes can use a store at once.
 
 Build it with `stet build -o tmp/batchlog`, and put tmp/batchlog on your PATH.
 
@@ -29,8 +29,8 @@ batchlog status log         # shows that shop/1/3 is undecided
 |-|-|
 | `init STORE [--segment-bytes N]` | Makes a store in a new or empty folder. Segments are 1 MiB by default. |
 | `run STORE` | Answers each line of standard input as it arrives, once its effect is on the disk. |
-| `read STORE PARTITION [--from OFFSET] [--limit N]` | Prints `OFFSET TEXT` for each committed message, up to the first undecided one. To resume, pass the last offset plus 1. |
-| `status STORE` | Shows the partitions, the producers and the undecided transactions. |
+| `read STORE PARTITION [--from OFFSET \| --consumer NAME] [--limit N]` | Prints `OFFSET TEXT` for each committed message, up to the first undecided one. To resume, pass the last offset plus 1. `--consumer` starts at that consumer's committed position, held or not, and moves nothing. |
+| `status STORE` | Shows the partitions, the producers, the undecided transactions, and each position that is held or has had an advance committed. |
 | `dump STORE PARTITION` | Lists each segment's messages, markers and aborted spans. |
 | `check STORE` | Reads everything, and prints `ok` if nothing is damaged and the partitions agree. |
 
@@ -40,8 +40,9 @@ closed.
 
 A failed write or a damaged segment can keep a logged decision's markers from being delivered. Until
 that's put right, `run`, `status` and `check` fail. `read` and `dump` name the file on standard error
-and go on, with those transactions undecided in all of their partitions. They only fail if they need
-a damaged file themselves. Afterwards the next command delivers the markers, and the decision stands.
+and go on, with those transactions undecided in all of their partitions. `--consumer` starts where the
+logged decisions put it. They only fail if they need a damaged file themselves. Afterwards the next
+command delivers the markers, and the decision stands.
 
 ## Requests
 
@@ -56,7 +57,9 @@ ends it.
 | `create PARTITION` | `created`, even if it already exists |
 | `register PRODUCER` | `registered epoch E last-committed NUMBER`. This shuts out the earlier epochs, and aborts their open transaction. |
 | `send ID N PARTITION TEXT` | `stored OFFSET`, or `duplicate` if message N is already there. N counts the transaction's messages from 1. |
-| `commit ID COUNT` | `committed`, if the transaction holds exactly COUNT messages |
+| `position CONSUMER PARTITION` | `position OFFSET`, the committed position |
+| `advance ID N CONSUMER PARTITION FROM TO` | `advanced`, or `duplicate` as for `send`. The position becomes TO if and when the transaction commits. TO can't be below FROM. |
+| `commit ID COUNT` | `committed`, if the transaction holds exactly COUNT messages, counting its advances |
 | `abort ID` | `aborted` |
 
 Any request may instead get `refused CODE: why`. It has then changed nothing, except that a
@@ -64,20 +67,76 @@ Any request may instead get `refused CODE: why`. It has then changed nothing, ex
 and it's safe to send again. A producer that has lost its place registers again, and resumes after
 `last-committed`.
 
+## Consumers
+
+A consumer is a name, spelled like a producer's but unrelated to it, and needs no registering. In each
+partition it has a position: the offset to read from next, 0 at first. An `advance` is numbered among
+its transaction's messages, but takes no offset, holds up no reader and isn't shown by `dump`. A
+transaction may advance several consumers and partitions, with or without sending anything. It holds
+those positions until it's decided, even across restarts. An `abort`, or a `register` of its producer,
+frees them unmoved.
+
+This worker bills each order in the store above exactly once, however often it's killed and started
+again. Save it as worker.sh, and run `sh worker.sh`. It stops when there's nothing left to read.
+Several can run at once, each with its own producer's name as its argument.
+
+```sh
+set -e
+producer=${1:-bill}
+ask() { echo "$1" | batchlog run log; }
+
+ask "create invoices"
+registered=$(ask "register $producer")  # registered epoch E last-committed NUMBER
+epoch=$(echo "$registered" | cut -d ' ' -f 3)
+number=${registered##* }
+
+while :; do
+  position=$(ask "position billing orders")
+  from=${position#position }
+  orders=$(batchlog read log orders --from "$from" --limit 100)
+  [ -n "$orders" ] || break
+  last=$(printf '%s\n' "$orders" | tail -n 1)
+  to=$((${last%% *} + 1))
+
+  number=$((number + 1))
+  id=$producer/$epoch/$number
+  printf '%s\n' "$orders" | {
+    echo "advance $id 1 billing orders $from $to"
+    count=1
+    while IFS= read -r order; do
+      count=$((count + 1))
+      printf 'send %s %d invoices invoice for %s\n' "$id" "$count" "${order#* }"
+    done
+    echo "commit $id $count"
+  } | batchlog run log || { ask "abort $id"; sleep 1; }
+done
+```
+
+An `advance` first gets whatever refusal a `send` would, and then the first of these that applies:
+
+| Refusal | Why | What to do |
+|-|-|-|
+| `held` | Another undecided transaction has advanced that position. | Abort, wait, and ask the position again. If it lasts, `status` names the holder. If that worker is dead, `register` its producer. |
+| `wrong-position` | FROM isn't the committed position, or this transaction's latest TO if it already holds it. Usually another worker got there first. | Abort, drop what you read, and ask the position again. |
+| `past-stable` | TO is above the partition's `stable`, so it would pass an undecided message or the end. | Use the last offset that `read` printed plus 1, which is never too far. Send that with the same N, or abort. |
+
+A refused advance isn't counted, so the sends behind it get `gap` and the commit gets `wrong-count`.
+That leaves the transaction open, which is why the worker aborts it.
+
 ## How it works
 
 Processes take turns under a lock, and each turn handles all the requests that have arrived. It syncs
-the new messages, logs the decisions and each partition's new end in coordinator.log, appends the
-markers, and logs that they're delivered. Only then does it reply. After a crash, bytes past a logged
-end don't count, and the next command delivers any markers that are owed. A sealed segment ends with
-the spans whose abort markers it holds, and those still open. Each turn also notes the log's length in
-coordinator.receipt, so that a log that's later cut or replaced is noticed. src/store.stet is the
-place to start.
+the new messages, logs the decisions, the positions and each partition's new end in one entry of
+coordinator.log, appends the markers, and logs that they're delivered. Only then does it reply. After
+a crash, bytes past a logged end don't count, and the next command delivers any markers that are owed.
+A sealed segment ends with the spans whose abort markers it holds, and those still open. Each turn
+also notes the log's length in coordinator.receipt, so that a log that's later cut or replaced is
+noticed. src/store.stet is the place to start.
 
 `init` gives a store a random id. A record's checksum covers that id, its file's name and its position,
 and each segment begins with a label that has the id. So another store's segment is damage, and so is
-a record that has been moved. A whole store can be copied or renamed. Versions from before there were
-ids can't open a store that has one.
+a record that has been moved. A whole store can be copied or renamed. Every earlier version's store
+can be used, but versions from before there were consumers can't open one that this has written to.
 
 On one four-core machine, 5 million messages of 100 bytes, in transactions of 10 over 8 partitions,
 took 8 s to write, and reading ran at 2 million a second. A producer that waited for each commit got
@@ -135,4 +194,5 @@ This damage isn't found:
   another such store's segment of the same name. It can still be read and written, but gets no id.
 - A segment from a copy of the same store, since copies share their id.
 - Lost last entries of coordinator.log that led to no marker, if the receipt was lost or set back too.
-  It isn't synced, so a power cut can do that.
+  It isn't synced, so a power cut can do that. A batch of advances alone has no marker, so like an
+  empty transaction it may then be undone.

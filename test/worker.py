@@ -1,0 +1,71 @@
+#!/usr/bin/env python3
+"""Runs README.md's example and its worker as shown. Then two workers race, and keep getting killed.
+
+Each committed order has to be billed once, in order.
+"""
+import os
+import random
+import re
+import signal
+import subprocess
+from concurrent.futures import ThreadPoolExecutor
+from pathlib import Path
+
+ORDERS = 10_000
+MISTAKES = range(7, ORDERS, 7)
+
+readme = (Path(__file__).resolve().parent.parent / "README.md").read_text()
+example, worker = re.findall(r"```sh\n(.*?)```", readme, re.DOTALL)
+Path("worker.sh").write_text(worker)
+os.mkdir("bin")
+os.symlink(os.path.abspath(os.environ["PROGRAM"]), "bin/batchlog")
+os.environ["PATH"] = os.path.abspath("bin") + os.pathsep + os.environ["PATH"]
+
+
+def shell(script, requests=""):
+    return subprocess.run(
+        ["sh", "-ec", script], input=requests, text=True, stdout=subprocess.PIPE, check=True
+    ).stdout
+
+
+def invoices():
+    return [line.split(" ", 1)[1] for line in shell("batchlog read log invoices").splitlines()]
+
+
+def publish_orders():
+    requests = ["register shop"]
+    for order in range(2, ORDERS + 1):
+        batch = f"shop/2/{order}"
+        requests.append(f"send {batch} 1 orders order {order} placed")
+        requests.append(f"abort {batch}" if order in MISTAKES else f"commit {batch} 1")
+    shell("batchlog run log", "\n".join(requests) + "\n")
+
+
+def keep_killing(producer):
+    for kills in range(500):
+        process = subprocess.Popen(
+            ["sh", "worker.sh", producer], stdout=subprocess.DEVNULL, start_new_session=True
+        )
+        try:
+            # Each one may live a little longer than the last, so that a slow disk finishes too.
+            assert process.wait(random.uniform(0, 0.05 + 0.001 * kills**1.5)) == 0
+            return kills
+        except subprocess.TimeoutExpired:
+            os.killpg(process.pid, signal.SIGKILL)
+            process.wait()
+    raise AssertionError(f"{producer} never finished")
+
+
+shell(example)
+for _ in range(2):
+    shell("sh worker.sh")
+    assert invoices() == ["invoice for order 1 placed"]
+
+publish_orders()
+with ThreadPoolExecutor(2) as pool:
+    print(sum(pool.map(keep_killing, ["bill", "spare"])), "kills")
+
+billed = [order for order in range(1, ORDERS + 1) if order not in MISTAKES]
+assert invoices() == [f"invoice for order {order} placed" for order in billed]
+assert shell("batchlog read log orders --consumer billing") == ""
+assert shell("batchlog check log") == "ok\n"
