@@ -23,17 +23,9 @@ data Header {
 
 Header is Bytes { is_saved = true }
 
-// Versions from before there were ids refuse a `store` field, even if it's none. This reads back as
-// a Header.
-data EarlyHeader { generation: Ordinal, salt: frames.Salt, segment_bytes: Ordinal }
-
-EarlyHeader is Bytes { is_saved = true }
-
 fn Header.frame(self) -> List<u8> {
-  early = EarlyHeader { generation: @generation, salt: @salt, segment_bytes: @segment_bytes }
-  payload = if @store is none { bytes.encode(early) } else { bytes.encode(self) }
   var out = List<u8>()
-  frames.append(edit out, header_salt, payload)
+  frames.append(edit out, header_salt, bytes.encode(self))
   out
 }
 

@@ -89,17 +89,13 @@ test "a whole frame that holds no entry is damage, and not a torn write" {
   expect load(folder) fails Damaged { problem: "its format is unknown", .. }
 }
 
-test "a rewritten log keeps its store's id, and only one without an id suits earlier versions" {
+test "a rewritten log keeps its store's id, or its lack of one" {
   folder = io.Folder.open_or_create("store")
   store: StoreId? = each(none, some(7))
   _ = save(folder, 1, 4096, Coordinator.new(store))
   var (log, state) = load(folder)
   log.record(folder, edit state)
   expect load(folder).1.store == store
-
-  file = folder.read(file_name)
-  header = frames.read_at(file, 0, header_salt) else panic("there's no header")
-  expect (bytes.try_decode<EarlyHeader>(header.payload) is not none) == (store is none)
 }
 
 test "a process notices that its own log has been cut" {
