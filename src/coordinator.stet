@@ -3,8 +3,10 @@
 // over as entries.
 import bytes { Bytes }
 import ./ids { Count, Name, Offset, Ordinal, Outcome, PositionId, StoreId, TransactionId }
-import ./positions { Advance, Position, Positions, look_up }
-import ./producers { Effect, Producer, Refusal, Transaction, Verdict, follows }
+import ./positions { Advance, Hold, Position, Positions, look_up }
+import ./producers {
+  Effect, Producer, Refusal, Transaction, Verdict, accepted, follows, is_writable,
+}
 
 // A partition's active segment, and how many of its bytes count. Every earlier segment is sealed.
 // Whatever lies past the end is left over from a turn that didn't finish.
@@ -45,6 +47,12 @@ pub type Coordinator {
     every name, was in old @producers { @producers.get(name) is some(now) and follows(was, now) }
   }
 
+  claim every method except [replay] {
+    every id: TransactionId {
+      if (old self).is_past(id) { @is_past(id) }
+    }
+  }
+
   // A queued decision stays as it is until it's marked as delivered.
   claim every method except [replay, mark_delivered] {
     every at, decision in old @undelivered { identical(@undelivered.get(at), some(decision)) }
@@ -55,6 +63,48 @@ pub type Coordinator {
   claim every method except [replay, decide, register] {
     @undelivered.size <= old @undelivered.size
   }
+
+  // Only a decision moves a position, and only these requests touch one.
+  claim every method except [replay, decide] {
+    every id: PositionId {
+      @positions.get(id).committed == (old @positions).get(id).committed
+    }
+  }
+
+  claim every method except [replay, advance, decide, register] {
+    identical(@positions.by_id, old @positions.by_id)
+  }
+
+  // No consumer is sent back over what it has done.
+  claim every method except [replay] {
+    every id: PositionId {
+      @positions.get(id).offset() >= (old @positions).get(id).offset()
+    }
+  }
+
+  // Nobody else can take or change a hold, and none outlasts its transaction.
+  claim every method except [replay] {
+    every id: PositionId {
+      if (old @positions).get(id).hold is some(hold) and not @is_past(hold.transaction) {
+        @positions.get(id).is_held_by(hold.transaction)
+      }
+    }
+  }
+
+  claim every method except [replay] {
+    if holds_are_open(old self) { holds_are_open(self) }
+  }
+
+spec fn holds_are_open(coordinator: Coordinator) -> Bool {
+  every id: PositionId {
+    if coordinator.positions.get(id).hold is some(hold) { is_open(coordinator, hold.transaction) }
+  }
+}
+
+spec fn is_open(coordinator: Coordinator, id: TransactionId) -> Bool {
+  coordinator.producers.get(id.producer)?.epoch == id.epoch
+    and open_transaction(coordinator, id.producer)?.number == id.number
+}
 
 spec fn differs_only_at<T>(names: Set<Name>, was: Map<Name, T>, now: Map<Name, T>) -> Bool {
   every name: Name {
@@ -112,7 +162,11 @@ spec fn is_owed(
     and identical(decision.partitions, decided.partitions)
 }
 
-pub fn Coordinator.new(store: StoreId?) -> Coordinator { Coordinator { store } }
+pub fn Coordinator.new(store: StoreId?) -> Coordinator {
+  claim every id: PositionId { result.positions.get(id) == (Position {}) }
+
+  Coordinator { store }
+}
 
 // This is true of every transaction that has been decided, and of none that still can be.
 pub fn Coordinator.is_past(self, id: TransactionId) -> Bool {
@@ -182,6 +236,12 @@ pub fn Coordinator.send(edit self, id: TransactionId, position: Ordinal, to: Nam
 
 // Returns the committed position.
 pub fn Coordinator.position(self, id: PositionId) -> Offset {
+  claim if @ends.has(id.partition) {
+    succeeds and result == (@positions.get(id).committed else 0)
+  } else {
+    fails Refusal.unknown_partition
+  }
+
   if not @ends.has(id.partition) { fail Refusal.unknown_partition }
   @positions.get(id).offset()
 }
@@ -202,6 +262,27 @@ pub fn Coordinator.check_advance(self, advance: Advance) -> Effect {
 // `stable` is the stable offset of the position's partition.
 pub fn Coordinator.advance(edit self, advance: Advance, stable: Offset) -> Effect {
   claim if is_replaced(old self, advance.transaction) { fails Refusal.fenced }
+
+  // It's accepted just when it's its transaction's next message, and leaves no overlap or hole.
+  claim (succeeds and result == :applied)
+    == ((old @producers).get(advance.transaction.producer) is some(producer)
+      and is_writable(producer, advance.transaction)
+      and advance.ordinal == accepted(producer, advance.transaction) + 1
+      and (old @ends).has(advance.position.partition)
+      and (old @positions).get(advance.position).is_continued_by(advance)
+      and advance.to <= stable)
+  claim if succeeds and result == :applied {
+    is_open(self, advance.transaction)
+      and accepted(@producers[advance.transaction.producer], advance.transaction) == advance.ordinal
+      and @positions.get(advance.position).hold
+        == (Hold { transaction: advance.transaction, to: advance.to })
+  } else {
+    identical(@snapshot(), (old self).snapshot())
+  }
+
+  claim every id: PositionId {
+    id == advance.position or @positions.get(id) == (old @positions).get(id)
+  }
 
   if @check_advance(advance) == :repeated { return :repeated }
   @positions.advance(advance, stable)
@@ -227,6 +308,16 @@ pub fn Coordinator.decide(edit self, id: TransactionId, verdict: Verdict) {
   claim if (old self).is_past(id) { identical(@undelivered, old @undelivered) }
   claim if succeeds { @is_past(id) }
 
+  // The positions that it holds get that same outcome, and no others change.
+  claim every position: PositionId {
+    @positions.get(position)
+      == if succeeds and not (old self).is_past(id) {
+        (old @positions).get(position).after(id, verdict.outcome())
+      } else {
+        (old @positions).get(position)
+      }
+  }
+
   edit producer = @producers.get(id.producer) else fail Refusal.unknown_producer
   _ = @changed_producers.add(id.producer)  // Even a refusal may start the transaction.
   if producer.decide(id, verdict) == :repeated { return }
@@ -244,6 +335,10 @@ pub fn Coordinator.take_changes(edit self) -> Entry {
   claim identical(result.undelivered, old @undelivered)
   claim is_updated(old @logged_producers, result.producers, @producers)
   claim is_updated(old @logged_ends, result.ends, @ends)
+  claim every id: PositionId {
+    @positions.get(id) == (result.positions.get(id) else look_up(old @positions.logged, id))
+  }
+
   claim identical(@snapshot(), (old self).snapshot()) and has_caught_up(self, self)
 
   producers = Map.of(@changed_producers.keys(), name => (name, @producers[name]))
@@ -270,6 +365,10 @@ pub fn Coordinator.snapshot(self) -> Entry {
 pub fn Coordinator.replay(edit self, entry: Entry) {
   claim is_updated(old @producers, entry.producers, @producers)
   claim is_updated(old @ends, entry.ends, @ends)
+  claim every id: PositionId {
+    @positions.get(id) == (entry.positions.get(id) else (old @positions).get(id))
+  }
+
   claim identical(@undelivered, entry.undelivered) and has_caught_up(self, self)
 
   for name, producer in entry.producers { @producers[name] = producer }
@@ -280,8 +379,26 @@ pub fn Coordinator.replay(edit self, entry: Entry) {
   @logged_ends = proof_only(@ends)
 }
 
-// Replaying a snapshot restores every outcome, end, position and queued decision. This function and
-// the next are only here for their claims.
+// An advance first gets whichever refusal a send would, or is a duplicate if that would be. This
+// function and the next two are only here for their claims.
+pub fn advance_answers_as_send(take state: Coordinator, advance: Advance, stable: Offset) -> Bool {
+  claim result
+
+  var other = copy state
+  advanced: (Effect?, Refusal?) = (other.advance(advance, stable), none) catch reason {
+    (none, reason)
+  }
+
+  effect = state.send(
+    advance.transaction, advance.ordinal, advance.position.partition,
+  ) catch reason {
+    return advanced.1 == reason
+  }
+
+  (effect == :repeated) == (advanced.0 == :repeated)
+}
+
+// Replaying a snapshot restores every outcome, end, position and queued decision.
 pub fn snapshot_restores(live: Coordinator) -> ProofOnly<Bool> {
   claim result
 

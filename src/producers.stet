@@ -66,12 +66,12 @@ pub spec fn follows(before: Producer, after: Producer) -> Bool {
 }
 
 // How many messages have been accepted for this transaction.
-spec fn accepted(producer: Producer, id: TransactionId) -> Int {
+pub spec fn accepted(producer: Producer, id: TransactionId) -> Int {
   if producer.latest is some(latest) and latest.number == id.number { latest.messages } else { 0 }
 }
 
 // Whether the id is of the producer's open transaction, or of one that it may start now.
-spec fn is_writable(producer: Producer, id: TransactionId) -> Bool {
+pub spec fn is_writable(producer: Producer, id: TransactionId) -> Bool {
   if id.epoch != producer.epoch or id.number <= producer.last_committed { return false }
   latest = producer.latest else return true
   if latest.outcome is none { id.number == latest.number } else { id.number > latest.number }
