@@ -114,7 +114,12 @@ pub fn Positions.settle(edit self, transaction: TransactionId, outcome: Outcome)
   claim every id: PositionId { @get(id) == (old self).get(id).after(transaction, outcome) }
 
   ids = @held_by.get(transaction) else return
-  for id in copy ids {
+  for id in ids {
+    invariant every other: PositionId {
+      was = (old self).get(other)
+      @get(other) == if _rest.has(other) { was } else { was.after(transaction, outcome) }
+    }
+
     position = @get(id)
     if position.hold is some(hold) and hold.transaction == transaction {
       committed = if outcome == :committed { hold.to } else { position.committed }

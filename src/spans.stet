@@ -72,6 +72,13 @@ spec fn lists_aborted(aborted: [Span], history: History, start: Int, end: Int) -
   has_all and every span in aborted { history.is_aborted_by(span.transaction, span.last) }
 }
 
+// Whether this is the index `was`, with one more message of this transaction.
+pub spec fn Index.follows(self, was: Index, id: TransactionId) -> Bool {
+  @next_offset == was.next_offset + 1
+    and @open.get(id)?.first == (was.open.get(id)?.first else was.next_offset)
+    and every other: TransactionId { other == id or @open.get(other) == was.open.get(other) }
+}
+
 pub fn Index.new() -> Index {
   claim every history: History { result.sums_up(history, 0, 0) }
 
@@ -86,7 +93,7 @@ pub fn Index.add_message(edit self, id: TransactionId) -> Offset {
     if is_undecided(old self, other, offset) { is_undecided(self, other, offset) }
   }
 
-  claim @aborted == old @aborted
+  claim @aborted == old @aborted and @follows(old self, id)
   claim every history: History, start: Int, at: Int {
     if (old self).sums_up(history, start, at)
         and history.records.get(at) is some(:message(sender, _))

@@ -12,7 +12,7 @@
 // No crash leaves a marker without its decision.
 import file_trees
 import io
-import ./backlog { Backlog }
+import ./backlog { Backlog, is_stable }
 import ./coordinator { Coordinator, Decision, End }
 import ./damage { Damaged }
 import ./ids { Count, Name, Offset, Ordinal, Outcome, PositionId, TransactionId }
@@ -108,6 +108,8 @@ pub fn Writer.apply(edit self, folder: io.Folder, requests: [Request]) -> List<R
   var session = @take_session(folder) else Session.load(folder)
   var replies = List<Reply>(), backlogs = Map<Name, Backlog>()
   for request in requests {
+    invariant session.keeps_up(backlogs)
+
     reply = session.handle(folder, edit backlogs, request) catch Refusal(reason) {
       :refused(reason)
     }
@@ -181,6 +183,18 @@ fn Session.load_tail(edit self, folder: io.Folder, name: Name) {
   @tails[name] = Tail.load(folder, partition)
 }
 
+spec fn Session.keeps_up(self, backlogs: Map<Name, Backlog>) -> Bool {
+  every name, backlog in backlogs {
+    @tails.get(name) is some(tail)
+      and backlog.matches(tail.index)
+      and backlog.is_behind(@coordinator)
+  }
+}
+
+spec fn Session.is_stable(self, name: Name, offset: Int) -> Bool {
+  @tails.get(name) is some(tail) and is_stable(offset, tail.index, @coordinator)
+}
+
 // Counts every decision so far, even those of this turn.
 fn Session.stable_offset(
   edit self,
@@ -188,6 +202,12 @@ fn Session.stable_offset(
   edit backlogs: Map<Name, Backlog>,
   name: Name,
 ) -> Offset {
+  proved require @keeps_up(backlogs)
+  claim @keeps_up(backlogs) and identical(@coordinator, old @coordinator)
+  claim if succeeds {
+    @is_stable(name, result) and not @is_stable(name, result + 1)
+  }
+
   @load_tail(folder, name)
   index = @tails[name].index
   backlogs.get_or_insert_by(name, () => Backlog.new(index)).stable_offset(index, @coordinator)
@@ -200,6 +220,9 @@ fn Session.handle(
   edit backlogs: Map<Name, Backlog>,
   request: Request,
 ) -> Reply {
+  proved require @keeps_up(backlogs)
+  claim if succeeds or fails Refusal(_) { @keeps_up(backlogs) }
+
   // A message is only appended if the coordinator has just accepted it as new, for that partition.
   claim before Tail.append_message(tail, id, _) {
     Coordinator.send(id: id, to: tail.name) returned :applied
@@ -228,6 +251,25 @@ fn Session.handle(
     request is :decide(_, verdict)
       and outcome == verdict.outcome()
       and Coordinator.decide returned _
+  }
+
+  claim before Coordinator.advance(_, advance, _) { request == :advance(advance) }
+  claim if succeeds {
+    (result == :advanced) == (Coordinator.advance returned :applied)
+  }
+
+  claim if succeeds and result is :position(offset) {
+    request is :position(id) and offset == (@coordinator.positions.get(id).committed else 0)
+  }
+
+  // No position is taken past an undecided message or its partition's end, or stopped short of
+  // them.
+  claim if request is :advance(advance) {
+    if succeeds and result == :advanced { @is_stable(advance.position.partition, advance.to) }
+  }
+
+  claim if request is :advance(advance) and fails Refusal.past_stable {
+    not @is_stable(advance.position.partition, advance.to)
   }
 
   match request {
