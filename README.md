@@ -157,7 +157,7 @@ active segment's index is then proved right. That the writer leaves such files i
 without failing, and that the command prints each delivered message and nothing else.
 
 **Proved, about the coordinator's state in memory:**
-- A replaced producer's sends, commits and aborts are refused.
+- A replaced producer's sends, advances, commits and aborts are refused.
 - A transaction's messages are accepted once each and in order, and a commit only when none is
   missing. A request that keeps to the rules is accepted by its producer's state.
 - A commit that's refused as `wrong-count` leaves an undecided transaction open, and its producer can
@@ -165,13 +165,24 @@ without failing, and that the command prints each delivered message and nothing 
 - No request changes a decision, or uses a transaction's ID again.
 - Deciding an open transaction, or replacing its producer, queues one outcome for all of the
   partitions that it wrote to. Repeating a commit or an abort queues nothing.
-- Replaying a snapshot, and then each entry in turn, restores every producer, outcome, partition end
-  and queued decision. That coordinator.log gives back those entries is only tested.
+- Replaying a snapshot, and then each entry in turn, restores every producer, outcome, position, hold,
+  partition end and queued decision. That coordinator.log gives back those entries is only tested.
+
+**Proved, about positions in memory** (src/positions.stet and src/coordinator.stet):
+- An advance first gets the refusal or `duplicate` that a send would. It's accepted just when it's its
+  transaction's next message, nobody else holds the position, FROM is where the advances before it end,
+  and TO isn't past the stable offset. Otherwise it changes nothing.
+- A commit moves each position that its transaction holds to its latest TO. Nothing else moves one,
+  and none ever goes back.
+- A hold lasts until its transaction is decided or its producer is replaced, and no longer.
 
 **Proved, about a turn:**
 - It appends a message just when the coordinator has accepted it as new.
-- It replies `stored`, `committed` or `aborted` only if the coordinator accepted that very request.
-  Parsing requests and printing replies are only tested.
+- It replies `stored`, `advanced`, `committed` or `aborted` only if the coordinator accepted that very
+  request, and `position` with the committed one. Parsing requests and printing replies are only tested.
+- By the partition's index, and counting the turn's own messages and decisions, no accepted advance
+  passes an undecided message or the end, and one that gets `past-stable` would have. That a writer's
+  index matches its files is only tested.
 - It flushes partitions before it writes the coordinator's log, and ends before its replies are
   printed. A flush starts at the segment's previous end, and the coordinator gets the new end.
 - It leaves a receipt and appends markers only after that write, and each marker is for a queued
@@ -179,11 +190,12 @@ without failing, and that the command prints each delivered message and nothing 
 - It clears a decision only once it has appended the marker to each of its partitions. Those markers
   are flushed before the log is written again.
 
-**Only tested:** the files' formats, the locking, finding damage, and everything about what the files
-hold after a crash, which includes what readers get while markers can't be delivered. The tests use
-a simulated kill, power cut or disk failure at each file operation and during recovery, racing
-processes, changed, cut and swapped files and records, a simple model, and real processes under
-`kill -9`.
+**Only tested:** the files' formats, the locking, finding damage, `status`, where `--consumer` starts,
+and everything about what the files hold after a crash. That includes what readers get while markers
+can't be delivered, and that a position and its batch survive together. The tests use a simulated
+kill, power cut or disk failure at each file operation and during recovery, racing processes, changed,
+cut and swapped files and records, a simple model, and real processes under `kill -9`, including the
+worker above.
 
 **Checked at run time:** every frame that's read has its checksum checked. Loading coordinator.log
 reports damage if it's behind the receipt, or if a marker past a partition's end shows that it has

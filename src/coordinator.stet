@@ -201,6 +201,13 @@ pub fn Coordinator.register(edit self, name: Name) -> Producer {
     )
   }
 
+  // A position only changes by losing a hold of this producer's.
+  claim every id: PositionId {
+    was = (old @positions).get(id)
+    @positions.get(id) == was
+      or (was.hold?.transaction.producer == name and @positions.get(id).hold is none)
+  }
+
   _ = @changed_producers.add(name)
   edit producer = @producers.get(name) else {
     @producers[name] = Producer.new()
