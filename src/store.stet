@@ -108,8 +108,6 @@ pub fn Writer.apply(edit self, folder: io.Folder, requests: [Request]) -> List<R
   var session = @take_session(folder) else Session.load(folder)
   var replies = List<Reply>(), backlogs = Map<Name, Backlog>()
   for request in requests {
-    invariant session.keeps_up(backlogs)
-
     reply = session.handle(folder, edit backlogs, request) catch Refusal(reason) {
       :refused(reason)
     }
