@@ -46,8 +46,9 @@ None.
 - A transaction that a `wrong-count` started is open like any other. `status` shows it with
   `messages 0`, and while it's empty it holds up no reader.
 - A position may rest on an aborted message, or pass messages that nobody has read.
-- An `advance` only needs its partition's files once nothing but `past-stable` could refuse it.
-  `position` doesn't need them, and nor does deciding a transaction that only advanced there.
+- An `advance` needs its partition's active segment, and the seal before it, but only once nothing
+  but `past-stable` could refuse it. Damage there doesn't stop `position`, or the decision on a
+  transaction that only advanced there.
 - A segment is sealed at the end of a turn, so it can exceed its size by what that turn wrote. It's
   read into memory whole.
 - A damaged segment stops only the reads and turns that need it. Nothing repairs it. A read needs

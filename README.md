@@ -74,11 +74,15 @@ partition it has a position: the offset to read from next, 0 at first. An `advan
 its transaction's messages, but takes no offset, holds up no reader and isn't shown by `dump`. A
 transaction may advance several consumers and partitions, with or without sending anything. It holds
 those positions until it's decided, even across restarts. An `abort`, or a `register` of its producer,
-frees them unmoved.
+frees them unmoved. `status` lists positions last, by consumer and then partition, and shows a held
+one with its holder and latest TO:
 
-This worker bills each order in the store above exactly once, however often it's killed and started
-again. Save it as worker.sh, and run `sh worker.sh`. It stops when there's nothing left to read.
-Several can run at once, each with its own producer's name as its argument.
+    consumer billing orders position 0
+      undecided bill/1/1 to 2
+
+This worker bills each order in the first example's store exactly once, however often it's killed
+and started again. Save it as worker.sh, and run `sh worker.sh`. It stops when there's nothing left
+to read. Several can run at once, each with its own producer's name as its argument.
 
 ```sh
 set -e
