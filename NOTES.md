@@ -10,7 +10,8 @@ None.
 3. A reader never receives an aborted message.
 4. A committed message is read exactly once, in the order that it was appended, even if it was sent
    twice.
-5. A producer that has been replaced can't write, commit or abort any more.
+5. A producer that has been replaced or forgotten can't write, commit or abort any more, even once
+   its name is in use again.
 6. What I was told stays true: a reply is only given once it would survive a power cut, and a
    decision never changes.
 7. Damaged files are reported. They never turn into wrong or missing messages.
@@ -25,6 +26,9 @@ None.
 12. However workers race, a consumer's committed advances in a partition join end to end from 0, with
     no overlap and no hole.
 13. A position never passes an undecided message, or its partition's end.
+14. Forgetting a producer never changes a committed message or a committed position.
+15. Once I'm told `forgotten`, nothing that the producer left undecided holds up a reader or a
+    consumer, whatever crashes.
 
 ## Other rules
 - A name is 1 to 200 of a-z, 0-9, `-` and `_`, since a partition's name goes into file names.
@@ -34,7 +38,13 @@ None.
 - A commit needn't become readable in all of its partitions at the same moment. One may show it while
   another still has it waiting behind an undecided message.
 - No transaction times out. An undecided one survives a restart, and holds up the readers of its
-  partitions until its producer decides it or is registered again. It holds its positions as long.
+  partitions until its producer decides it, is registered again or is forgotten. It holds its
+  positions as long.
+- A forgotten name's epochs are never given out again. Its next producer gets the one after, and
+  from then on the earlier ones are `fenced`. Starting again at 1 would let the forgotten producer
+  back in, and give two transactions one ID, against rules 3 to 5 and 14.
+- So coordinator.log keeps a small record of each forgotten name for ever.
+- `forget` goes by the name alone. Sent again after a new `register`, it forgets the new producer.
 - No segment is removed.
 - Aborted messages keep their offsets, so a reader sees gaps. Markers have no offsets.
 - `--from` doesn't get a reader past an undecided message that comes before that offset.
@@ -68,8 +78,8 @@ None.
 - A marker that the log has never heard of is damage to coordinator.log, even if its segment really
   came from another copy or another store. That stops every read, so there rule 7 wins over rule 9.
 - The receipt isn't synced, so a power cut may set it back. If coordinator.log is also cut or replaced
-  before the next turn, lost entries are only found if they led to a marker. Otherwise rules 5 to 8
-  and 11 aren't kept: an undecided message or advance, a registration, an empty transaction or a
-  batch of advances alone may be undone.
+  before the next turn, lost entries are only found if they led to a marker. Otherwise rules 5 to 8,
+  11 and 15 aren't kept: an undecided message or advance, a registration, an empty transaction, a
+  batch of advances alone, or a `forget` that aborted no message may be undone.
 - A receipt that's missing or unreadable is ignored. Without one, a marker in a partition that an
   older copy of the log doesn't know is only reported by `check` and by creating that partition.
