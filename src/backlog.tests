@@ -1,7 +1,7 @@
 import ./ids { Name }
 
 type Who = ann | bob | cat
-type Action = send | commit | abort | replace | look | end_turn
+type Action = send | commit | abort | replace | forget | look | end_turn
 
 fn next_id(state: Coordinator, take producer: Name, step: Int) -> (TransactionId, Int) {
   known = state.producers[producer]
@@ -33,6 +33,10 @@ test "it gives the stable offset that the turn's markers will" (steps: List<(Who
       :commit => state.decide(id, :commit(messages))
       :abort => state.decide(id, :abort)
       :replace => _ = state.register(who.name)
+      :forget => {
+        state.forget(who.name)
+        _ = state.register(who.name)
+      }
       :look => if backlog is none { backlog = Backlog.new(index) }
       :end_turn => {
         index = with_markers(index, state)

@@ -58,9 +58,9 @@ pub type Coordinator {
     every at, decision in old @undelivered { identical(@undelivered.get(at), some(decision)) }
   }
 
-  // Only deciding and registering queue a decision, and never a second one beside it.
+  // Only deciding, registering and forgetting queue a decision, and never a second one beside it.
   claim every method except [replay] { @undelivered.size <= old @undelivered.size + 1 }
-  claim every method except [replay, decide, register] {
+  claim every method except [replay, decide, register, forget] {
     @undelivered.size <= old @undelivered.size
   }
 
@@ -71,7 +71,7 @@ pub type Coordinator {
     }
   }
 
-  claim every method except [replay, advance, decide, register] {
+  claim every method except [replay, advance, decide, register, forget] {
     identical(@positions.by_id, old @positions.by_id)
   }
 
@@ -142,7 +142,7 @@ spec fn has_caught_up(loaded: Coordinator, live: Coordinator) -> Bool {
 }
 
 spec fn is_replaced(coordinator: Coordinator, id: TransactionId) -> Bool {
-  coordinator.producers.get(id.producer) is some(producer) and id.epoch < producer.epoch
+  coordinator.is_registered(id.producer) and id.epoch < coordinator.producers[id.producer].epoch
 }
 
 spec fn open_transaction(coordinator: Coordinator, name: Name) -> Transaction? {
@@ -173,6 +173,10 @@ pub fn Coordinator.is_past(self, id: TransactionId) -> Bool {
   @producers.get(id.producer) is some(producer) and producer.is_past(id)
 }
 
+fn Coordinator.is_registered(self, name: Name) -> Bool {
+  @producers.get(name) is some(producer) and not producer.is_forgotten
+}
+
 // Does nothing if the partition exists.
 pub fn Coordinator.create(edit self, partition: Name) {
   if not @ends.has(partition) { @set_end(partition, End {}) }
@@ -186,8 +190,8 @@ pub fn Coordinator.set_end(edit self, partition: Name, end: End) {
 // Gives the name to a new producer, and aborts what the one before it left open.
 pub fn Coordinator.register(edit self, name: Name) -> Producer {
   claim every id: TransactionId {
-    if id.producer == name and (old @producers).get(name) is some(was) and id.epoch <= was.epoch {
-      is_replaced(self, id)
+    if id.producer == name and (old self).is_registered(name) {
+      if id.epoch <= (old @producers)[name].epoch { is_replaced(self, id) }
     }
   }
 
@@ -209,11 +213,13 @@ pub fn Coordinator.register(edit self, name: Name) -> Producer {
   }
 
   _ = @changed_producers.add(name)
-  edit producer = @producers.get(name) else {
-    @producers[name] = Producer.new()
-    return Producer.new()
+  if not @is_registered(name) {
+    producer = Producer.new(@producers.get(name)?.epoch else 1)
+    @producers[name] = producer
+    return producer
   }
 
+  edit producer = @producers[name]
   epoch = producer.epoch
   if producer.replace() is some(abandoned) {
     transaction = TransactionId { producer: name, epoch, number: abandoned.number }
@@ -222,6 +228,20 @@ pub fn Coordinator.register(edit self, name: Name) -> Producer {
   }
 
   copy producer
+}
+
+// Frees the name, and aborts what its producer left open. Does nothing if it has no producer.
+pub fn Coordinator.forget(edit self, name: Name) {
+  if not @is_registered(name) { return }
+
+  _ = @changed_producers.add(name)
+  edit producer = @producers[name]
+  epoch = producer.epoch
+  if producer.forget() is some(abandoned) {
+    transaction = TransactionId { producer: name, epoch, number: abandoned.number }
+    @positions.settle(transaction, :aborted)
+    @undelivered.push(Decision { transaction, outcome: :aborted, partitions: abandoned.partitions })
+  }
 }
 
 // If this returns `:applied`, the caller has to append the message.
@@ -234,6 +254,7 @@ pub fn Coordinator.send(edit self, id: TransactionId, position: Ordinal, to: Nam
   }
 
   edit producer = @producers.get(id.producer) else fail Refusal.unknown_producer
+  if producer.is_forgotten { fail Refusal.unknown_producer }
   if id.epoch >= producer.epoch and not @ends.has(to) { fail Refusal.unknown_partition }
 
   effect = producer.send(id, position, to)
@@ -257,6 +278,7 @@ pub fn Coordinator.position(self, id: PositionId) -> Offset {
 pub fn Coordinator.check_advance(self, advance: Advance) -> Effect {
   id = advance.transaction
   producer = @producers.get(id.producer) else fail Refusal.unknown_producer
+  if producer.is_forgotten { fail Refusal.unknown_producer }
   if id.epoch >= producer.epoch and not @ends.has(advance.position.partition) {
     fail Refusal.unknown_partition
   }

@@ -74,7 +74,54 @@ test "a refused advance doesn't start its transaction" {
   expect coordinator.snapshot() == before
 }
 
-type Step = create | grow | register | send | advance | commit | commit_more | abort | deliver
+test "forgetting aborts the open transaction once, and frees its positions unmoved" {
+  var coordinator = with_open_transaction()
+  _ = coordinator.advance(advance(first, 3, 0, 4), 9)
+  for _ in 0..2 { coordinator.forget("shop") }
+  expect coordinator.undelivered == [decision(:aborted)] and coordinator.is_past(first)
+  expect coordinator.positions.by_id.is_empty()
+}
+
+test "a forgotten name is unknown, whatever the epoch or the partition" {
+  var coordinator = with_open_transaction()
+  coordinator.forget("shop")
+  before = coordinator.snapshot()
+  id = TransactionId { ..first, epoch: each(1..=3) }
+  position = PositionId { ..billing, partition: each("orders", "refunds") }
+  expect coordinator.send(id, 1, position.partition) fails Refusal.unknown_producer
+  expect coordinator.advance(
+    Advance { ..advance(id, 1, 0, 0), position },
+    9,
+  ) fails Refusal.unknown_producer
+  expect coordinator.decide(id, each(Verdict.abort, :commit(2))) fails Refusal.unknown_producer
+
+  coordinator.forget(each("shop", "nobody"))
+  expect coordinator.snapshot() == before
+}
+
+test "a forgotten name's next producer starts afresh, but not with the same ids" {
+  var live = with_open_transaction(), loaded = Coordinator.new(7)
+  live.decide(first, :commit(2))
+  live.forget("shop")
+  loaded.replay(live.snapshot())
+
+  producer = loaded.register("shop")
+  expect producer.epoch == 2 and producer.last_committed == 0
+  expect loaded.send(first, 1, "orders") fails Refusal.fenced
+  expect loaded.send(TransactionId { ..first, epoch: 2 }, 1, "orders") == :applied
+}
+
+type Step =
+  | create
+  | grow
+  | register
+  | forget
+  | send
+  | advance
+  | commit
+  | commit_more
+  | abort
+  | deliver
 
 test "replaying the entries gives the same state" (steps: List<Step>) {
   var live = with_open_transaction(), replayed = Coordinator.new(7)
@@ -84,6 +131,7 @@ test "replaying the entries gives the same state" (steps: List<Step>) {
         :create => live.create("refunds")
         :grow => live.set_end("orders", End { size: at })
         :register => _ = live.register("shop")
+        :forget => live.forget("shop")
         :send => _ = live.send(first, 3, "refunds")
         :advance => _ = live.advance(advance(first, 3, 0, 4), 9)
         :commit => live.decide(first, :commit(2))

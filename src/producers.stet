@@ -31,11 +31,17 @@ pub type Verdict = commit(messages: Count) | abort
 pub type Effect = applied | repeated
 
 // A producer has one transaction at a time, so only the latest one of its epoch is kept.
+//
+// A forgotten one is only kept for `epoch`, which is then the one that its name's next producer
+// gets. Readers and markers go by a transaction's id, so that mustn't be used again.
 pub type Producer {
   pub readonly epoch: Ordinal,
   pub readonly last_committed: Count,  // The number is 0 until the first commit.
   pub readonly latest: Transaction?,
+  pub readonly is_forgotten: Bool = false,
 }
+  claim if @is_forgotten { @latest is none and @last_committed == 0 }
+
   // A replacement that resumes after `last_committed` neither repeats nor skips a commit.
   claim if @latest is some(latest) {
     if latest.outcome == :committed {
@@ -52,6 +58,7 @@ pub type Producer {
 pub Producer is Bytes
 
 pub spec fn follows(before: Producer, after: Producer) -> Bool {
+  if after.is_forgotten and not before.is_forgotten { return after.epoch > before.epoch }
   if after.epoch < before.epoch or after.last_committed < before.last_committed { return false }
   if after.epoch > before.epoch { return after.last_committed == before.last_committed }
 
@@ -72,12 +79,15 @@ pub spec fn accepted(producer: Producer, id: TransactionId) -> Int {
 
 // Whether the id is of the producer's open transaction, or of one that it may start now.
 pub spec fn is_writable(producer: Producer, id: TransactionId) -> Bool {
+  if producer.is_forgotten { return false }
   if id.epoch != producer.epoch or id.number <= producer.last_committed { return false }
   latest = producer.latest else return true
   if latest.outcome is none { id.number == latest.number } else { id.number > latest.number }
 }
 
-pub fn Producer.new() -> Producer { Producer { epoch: 1, last_committed: 0, latest: none } }
+pub fn Producer.new(epoch: Ordinal = 1) -> Producer {
+  Producer { epoch, last_committed: 0, latest: none }
+}
 
 // Whether it's too late for the transaction to get a decision, if it hasn't got one.
 pub fn Producer.is_past(self, id: TransactionId) -> Bool {
@@ -99,9 +109,17 @@ pub fn Producer.replace(edit self) -> Transaction? {
   if latest.outcome is none { latest } else { none }
 }
 
+// Like `replace`, but nobody gets the new epoch yet.
+pub fn Producer.forget(edit self) -> Transaction? {
+  abandoned = @replace()
+  @last_committed = 0
+  @is_forgotten = true
+  abandoned
+}
+
 // Accepts the transaction's message number `position`, counting from 1 across its partitions.
 pub fn Producer.send(edit self, id: TransactionId, position: Ordinal, partition: Name) -> Effect {
-  claim if id.epoch < old @epoch { fails Refusal.fenced }
+  claim if id.epoch < old @epoch and not old @is_forgotten { fails Refusal.fenced }
   claim (succeeds and result == :applied)
     == (is_writable(old self, id) and position == accepted(old self, id) + 1)
   claim if succeeds and result == :applied {
@@ -149,7 +167,7 @@ pub fn Verdict.outcome(self) -> Outcome {
 }
 
 pub fn Producer.decide(edit self, id: TransactionId, verdict: Verdict) -> Effect {
-  claim if id.epoch < old @epoch { fails Refusal.fenced }
+  claim if id.epoch < old @epoch and not old @is_forgotten { fails Refusal.fenced }
   claim (succeeds and result == :applied)
     == (is_writable(old self, id) and (verdict is not :commit(n) or n == accepted(old self, id)))
   claim (fails Refusal.wrong_count and not (old self).is_past(id))
@@ -192,6 +210,7 @@ pub fn Producer.decide(edit self, id: TransactionId, verdict: Verdict) -> Effect
 // Returns the transaction's count of messages and its outcome, or fails unless it's the latest one
 // or may start now.
 fn Producer.progress(self, id: TransactionId) -> (Count, Outcome?) {
+  if @is_forgotten { fail Refusal.unknown_producer }
   if id.epoch < @epoch { fail Refusal.fenced }
   if id.epoch > @epoch { fail Refusal.unknown_producer }
   if @latest is some(latest) {
