@@ -31,6 +31,7 @@ pub type Coordinator {
   pub readonly ends: Map<Name, End> = Map(),
   pub readonly undelivered: List<Decision> = [],
   pub readonly positions: Positions = Positions.new(),
+  last_rank: Count = 0,
   changed_producers: Set<Name> = Set(),
   changed_ends: Set<Name> = Set(),
 
@@ -177,6 +178,19 @@ fn Coordinator.is_registered(self, name: Name) -> Bool {
   @producers.get(name) is some(producer) and not producer.is_forgotten
 }
 
+pub data Listed { name: Str, producer: read Producer }
+
+// Lists the producers that haven't been forgotten, from the oldest to the newest.
+pub fn Coordinator.list_producers(self) -> List<Listed> {
+  var listed = List<Listed>()
+  for name, producer in @producers {
+    if not producer.is_forgotten { listed.push(Listed { name, producer }) }
+  }
+
+  listed.sort_by_int(each => each.producer.rank)
+  listed
+}
+
 // Does nothing if the partition exists.
 pub fn Coordinator.create(edit self, partition: Name) {
   if not @ends.has(partition) { @set_end(partition, End {}) }
@@ -214,7 +228,8 @@ pub fn Coordinator.register(edit self, name: Name) -> Producer {
 
   _ = @changed_producers.add(name)
   if not @is_registered(name) {
-    producer = Producer.new(@producers.get(name)?.epoch else 1)
+    @last_rank += 1
+    producer = Producer.new(@producers.get(name)?.epoch else 1, @last_rank)
     @producers[name] = producer
     return producer
   }
@@ -400,7 +415,11 @@ pub fn Coordinator.replay(edit self, entry: Entry) {
 
   claim identical(@undelivered, entry.undelivered) and has_caught_up(self, self)
 
-  for name, producer in entry.producers { @producers[name] = producer }
+  for name, producer in entry.producers {
+    @producers[name] = producer
+    @last_rank = max(@last_rank, producer.rank)
+  }
+
   for name, end in entry.ends { @ends[name] = end }
   @undelivered = entry.undelivered
   @positions.replay(entry.positions)

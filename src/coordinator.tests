@@ -111,6 +111,20 @@ test "a forgotten name's next producer starts afresh, but not with the same ids"
   expect loaded.send(TransactionId { ..first, epoch: 2 }, 1, "orders") == :applied
 }
 
+test "a new producer is listed last, and the others keep their order" {
+  var live = Coordinator.new(7), loaded = Coordinator.new(7)
+  for name in ["a", "b", "c", "d"] { _ = live.register(name) }
+  loaded.replay(live.take_changes())
+
+  for name in ["a", "b", "c"] { live.forget(name) }
+  for name in ["e", "b", "a", "d"] { _ = live.register(name) }
+  loaded.replay(live.take_changes())
+  expect live.list_producers().map(each => each.name) == ["d", "e", "b", "a"]
+
+  _ = loaded.register("c")
+  expect loaded.list_producers().map(each => each.name) == ["d", "e", "b", "a", "c"]
+}
+
 type Step =
   | create
   | grow

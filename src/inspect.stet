@@ -1,6 +1,6 @@
 // Shows an operator what a store holds, and checks it.
 import io
-import ./coordinator { Coordinator }
+import ./coordinator { Coordinator, Listed }
 import ./ids { Outcome, TransactionId }
 import ./segments { Partition }
 import ./spans { Span }
@@ -17,7 +17,8 @@ pub fn status(folder: io.Folder, state: Coordinator) -> Text {
     }
   }
 
-  for name, producer in state.producers {
+  for listed in state.list_producers() {
+    Listed { name, producer } = listed
     out.add("producer {name} epoch {producer.epoch} last-committed {producer.last_committed}\n")
     if producer.latest is some(latest) and latest.outcome is none {
       out.add("  undecided {name}/{producer.epoch}/{latest.number} messages {latest.messages}\n")

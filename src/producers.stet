@@ -39,6 +39,7 @@ pub type Producer {
   pub readonly last_committed: Count,  // The number is 0 until the first commit.
   pub readonly latest: Transaction?,
   pub readonly is_forgotten: Bool = false,
+  pub readonly rank: Count = 0,  // Producers are listed by rising rank. Earlier versions gave none.
 }
   claim if @is_forgotten { @latest is none and @last_committed == 0 }
 
@@ -85,8 +86,8 @@ pub spec fn is_writable(producer: Producer, id: TransactionId) -> Bool {
   if latest.outcome is none { id.number == latest.number } else { id.number > latest.number }
 }
 
-pub fn Producer.new(epoch: Ordinal = 1) -> Producer {
-  Producer { epoch, last_committed: 0, latest: none }
+pub fn Producer.new(epoch: Ordinal = 1, rank: Count = 0) -> Producer {
+  Producer { epoch, last_committed: 0, latest: none, rank }
 }
 
 // Whether it's too late for the transaction to get a decision, if it hasn't got one.
