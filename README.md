@@ -56,6 +56,7 @@ ends it.
 |-|-|
 | `create PARTITION` | `created`, even if it already exists |
 | `register PRODUCER` | `registered epoch E last-committed NUMBER`. This shuts out the earlier epochs, and aborts their open transaction. |
+| `forget PRODUCER` | `forgotten`, even if there's no such producer. This aborts its open transaction, and frees its name. |
 | `send ID N PARTITION TEXT` | `stored OFFSET`, or `duplicate` if message N is already there. N counts the transaction's messages from 1. |
 | `position CONSUMER PARTITION` | `position OFFSET`, the committed position |
 | `advance ID N CONSUMER PARTITION FROM TO` | `advanced`, or `duplicate` as for `send`. The position becomes TO if and when the transaction commits. TO can't be below FROM. |

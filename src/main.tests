@@ -87,10 +87,11 @@ test "a refused or cut-off message keeps its batch from committing" with scenari
   })
 }
 
-// Runs the requests, some of which are refused. Each has its reply beside it, up to any colon.
+// Runs the requests, some of which may be refused. Each has its reply beside it, up to any colon.
 fn expect_replies(dialogue: [(Str, Str)]) {
   result = run_command("run log", input: dialogue.map(line => line.0).join("\n") + "\n")
-  expect result.exit_code == 1 and result.stderr == ""
+  has_refusal = dialogue.any(line => line.1.starts_with("refused"))
+  expect result.exit_code == u8(has_refusal) and result.stderr == ""
   expect result.stdout.lines().map(reply => reply.cut(':').0) == dialogue.map(line => line.1)
 }
 
@@ -320,6 +321,125 @@ test "an advance counts the decisions that arrived with it, and holds up no read
     expect run(["position billing orders", "commit bill/1/1 2", "position billing orders"])
       == ["position 0", "committed", "position 2"]
     expect not output("dump log orders").contains("bill") and output("check log") == "ok\n"
+  })
+}
+
+test "a forgotten producer is gone, and what it committed stays" with scenarios {
+  scenarios.run(main, autostart: false, () => {
+    expect output("init log") == ""
+    expect_replies([
+      ("create orders", "created"),
+      ("create invoices", "created"),
+      ("register bill-1", "registered epoch 1 last-committed 0"),
+      ("register shop", "registered epoch 1 last-committed 0"),
+      ("register billing", "registered epoch 1 last-committed 0"),
+      ("register bill-2", "registered epoch 1 last-committed 0"),
+      ("register audit", "registered epoch 1 last-committed 0"),
+      ("send shop/1/1 1 orders order 1", "stored 0"),
+      ("send shop/1/1 2 orders order 2", "stored 1"),
+      ("commit shop/1/1 2", "committed"),
+      ("advance bill-1/1/1 1 billing orders 0 1", "advanced"),
+      ("send bill-1/1/1 2 invoices for order 1", "stored 0"),
+      ("commit bill-1/1/1 2", "committed"),
+      ("advance bill-1/1/2 1 billing orders 1 2", "advanced"),
+      ("send bill-1/1/2 2 invoices never finished", "stored 1"),
+      ("send audit/1/1 1 invoices checked", "stored 2"),
+      ("commit audit/1/1 1", "committed"),
+    ])
+
+    expect_replies([
+      ("forget bill-1", "forgotten"),
+      ("forget bill-1", "forgotten"),
+      ("forget nobody", "forgotten"),
+      ("forget billing", "forgotten"),
+      ("position billing orders", "position 1"),
+    ])
+
+    expect output("status log").lines() == [
+      "partition orders stable 2 end 2",
+      "partition invoices stable 3 end 3",
+      "producer shop epoch 1 last-committed 1",
+      "producer bill-2 epoch 1 last-committed 0",
+      "producer audit epoch 1 last-committed 1",
+      "consumer billing orders position 1",
+    ]
+
+    expect_replies([
+      ("send bill-1/1/2 3 invoices late", "refused unknown-producer"),
+      ("advance bill-1/1/2 3 billing orders 2 2", "refused unknown-producer"),
+      ("commit bill-1/1/2 2", "refused unknown-producer"),
+      ("abort bill-1/1/2", "refused unknown-producer"),
+      ("forget", "refused malformed"),
+      ("forget Shop", "refused malformed"),
+      ("forget shop audit", "refused malformed"),
+      ("forget shop/1", "refused malformed"),
+      ("register nobody", "registered epoch 1 last-committed 0"),
+    ])
+
+    expect_replies([
+      ("advance bill-2/1/1 1 billing orders 1 2", "advanced"),
+      ("send bill-2/1/1 2 invoices for order 2", "stored 3"),
+      ("commit bill-2/1/1 2", "committed"),
+      ("send bill-2/1/2 1 invoices dropped", "stored 4"),
+      ("forget bill-2", "forgotten"),
+      ("commit bill-2/1/2 1", "refused unknown-producer"),
+      ("position billing orders", "position 2"),
+      ("advance audit/1/2 1 books invoices 0 5", "advanced"),
+      ("send audit/1/2 2 invoices checked again", "stored 5"),
+      ("commit audit/1/2 2", "committed"),
+    ])
+
+    expect output("read log invoices")
+      == "0 for order 1\n2 checked\n3 for order 2\n5 checked again\n"
+    expect output("check log") == "ok\n"
+  })
+}
+
+test "a name that's used again is a new producer, and no batch is taken for an earlier one's"
+    with scenarios {
+  with_store(each(1, 4096), () => {
+    dialogue = [
+      ("send shop/1/1 1 orders first", "stored 0"),
+      ("commit shop/1/1 1", "committed"),
+      ("send shop/1/2 1 orders dropped", "stored 1"),
+      ("forget shop", "forgotten"),
+      ("register shop", "registered epoch 2 last-committed 0"),
+      ("register late", "registered epoch 1 last-committed 0"),
+      ("send shop/2/1 1 orders a mistake", "stored 2"),
+      ("commit shop/1/2 1", "refused fenced"),
+      ("advance bank/1/1 1 billing orders 0 3", "refused past-stable"),
+      ("advance bank/1/1 1 billing orders 0 2", "advanced"),
+      ("abort shop/2/1", "aborted"),
+      ("send shop/2/2 1 orders second", "stored 3"),
+      ("commit shop/2/2 1", "committed"),
+    ]
+
+    size = each(1, dialogue.size)
+    for turn in dialogue.chunks(size) { expect_replies(turn) }
+    expect output("read log orders") == "0 first\n3 second\n" and output("check log") == "ok\n"
+    expect output("dump log orders").contains("  message 0 shop/1/1 5 bytes\n")
+    expect output("status log").lines().filter(line => line.starts_with("producer")) == [
+      "producer bank epoch 1 last-committed 0",
+      "producer shop epoch 2 last-committed 2",
+      "producer late epoch 1 last-committed 0",
+    ]
+  })
+}
+
+test "a producer that is still running stays out once it's forgotten" with scenarios {
+  with_store(4096, () => {
+    zombie = start_command("run log")
+    ask(zombie, "send shop/1/1 1 orders first try", "stored 0")
+    expect run(["forget shop"]) == ["forgotten"]
+    ask(
+      zombie,
+      "commit shop/1/1 1",
+      "refused unknown-producer: no producer was registered with that name and epoch",
+    )
+
+    _ = run(["register shop"])
+    ask(zombie, "send shop/1/2 1 orders late", "refused fenced: the producer has been replaced")
+    expect output("read log orders") == ""
   })
 }
 
@@ -1109,5 +1229,21 @@ test "a store that an earlier version wrote can be read and added to" with scena
 
     _ = run(["advance bank/2/2 1 billing orders 0 2", "commit bank/2/2 1"])
     expect output("read log orders --consumer billing") == "2 undecided\n"
+  })
+}
+
+test "a store that an earlier version wrote can forget a producer" with scenarios {
+  scenarios.run(main, autostart: false, () => {
+    files = if each(true, false) { sample[..] } else { sample_with_id[..] }
+    for (name, contents) in files { write_file("log/{name}", contents) }
+    expect run(["forget shop", "register shop"])
+      == ["forgotten", "registered epoch 2 last-committed 0"]
+    expect output("status log").lines() == [
+      "partition orders stable 3 end 3",
+      "partition stock stable 1 end 1",
+      "producer bank epoch 1 last-committed 1",
+      "producer shop epoch 2 last-committed 0",
+    ]
+    expect output("read log orders") == "1 paid\n" and output("check log") == "ok\n"
   })
 }

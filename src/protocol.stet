@@ -14,6 +14,7 @@ pub fn parse_request(line: [u8]) -> Request? {
   match try verb.utf8() {
     "create" => :create(try parse_name(operands))
     "register" => :register(try parse_name(operands))
+    "forget" => :forget(try parse_name(operands))
     "send" => :send(try parse_message(operands))
     "position" => {
       (consumer, some(partition)) = operands.cut(' ') else return none
@@ -81,6 +82,7 @@ pub fn add_reply(edit out: Text, reply: Reply) {
   match reply {
     :created => out.add("created\n")
     :registered(epoch, last) => out.add("registered epoch {epoch} last-committed {last}\n")
+    :forgotten => out.add("forgotten\n")
     :stored(offset) => out.add("stored {offset}\n")
     :position(offset) => out.add("position {offset}\n")
     :advanced => out.add("advanced\n")

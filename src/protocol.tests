@@ -4,6 +4,7 @@ const id = TransactionId { producer: "shop", epoch: 2, number: 7 }
 
 expect parse_request("create orders") == :create("orders")
 expect parse_request("register shop") == :register("shop")
+expect parse_request("forget shop") == :forget("shop")
 expect parse_request("commit shop/2/7 0") == :decide(id, :commit(0))
 expect parse_request("abort shop/2/7") == :decide(id, :abort)
 expect parse_request("send shop/2/7 1 orders") is some(:send(message)) and message.text.is_empty()
@@ -49,6 +50,9 @@ test "lines that are nearly requests aren't taken for one" {
     "create",
     "create ../orders",
     "create a b",
+    "forget ",
+    "forget shop ",
+    "forget {"a".repeat(201)}",
     "commit shop/2/7",
     "commit shop/2/7 -1",
     "commit shop/2/7 1 more",

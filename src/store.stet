@@ -28,6 +28,7 @@ pub data Message { transaction: TransactionId, position: Ordinal, partition: Nam
 pub type Request =
   | create(Name)
   | register(Name)
+  | forget(Name)
   | send(Message)
   | position(PositionId)
   | advance(Advance)
@@ -36,6 +37,7 @@ pub type Request =
 pub type Reply =
   | created
   | registered(epoch: Ordinal, last_committed: Count)
+  | forgotten
   | stored(Offset)
   | position(Offset)
   | advanced
@@ -279,6 +281,10 @@ fn Session.handle(
     :register(name) => {
       producer = @coordinator.register(name)
       :registered(producer.epoch, producer.last_committed)
+    }
+    :forget(name) => {
+      @coordinator.forget(name)
+      :forgotten
     }
     :send(message) => {
       effect = @coordinator.send(message.transaction, message.position, message.partition)
