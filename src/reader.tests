@@ -29,6 +29,7 @@ type Action =
   | skip_ahead
   | abort
   | replace
+  | forget
   | late_send
   | late_commit
 
@@ -56,6 +57,7 @@ type Model {
   advances: List<Advance> = [],
   committed: List<TransactionId> = [],
   aborted: List<TransactionId> = [],
+  producers: List<Name> = Who.all.map(who => who.name),  // These haven't been forgotten.
 }
 
 fn Model.readable(self, place: Place) -> List<(Int, Text)> {
@@ -90,6 +92,20 @@ fn position_id(consumer: Consumer, place: Place) -> PositionId {
   PositionId { consumer: consumer.name, partition: place.name }
 }
 
+// Returns what `status` should say after the partitions.
+fn Model.producer_lines(self, clients: [Client]) -> Text {
+  var out = ""
+  for name in @producers {
+    client = clients.first_where(each => each.id.producer == name) else panic("it has a client")
+    out.add("producer {name} epoch {client.id.epoch} last-committed {client.last_committed}\n")
+    if client.sent > 0 or client.has_miscounted {
+      out.add("  undecided {client.id} messages {client.sent}\n")
+    }
+  }
+
+  out
+}
+
 // Returns what `status` should say after the producers.
 fn Model.consumer_lines(self) -> Text {
   var out = ""
@@ -119,6 +135,13 @@ fn message(take id: TransactionId, position: Ordinal, place: Place) -> Request {
 // Returns the client's request, and the reply that it should get.
 fn Model.act(edit self, edit client: Client, action: Action) -> (Request, Reply)? {
   id = copy client.id
+  if not @producers.has(id.producer) and action is not :ask(_, _) | :replace | :forget {
+    // It asks as if it had never been forgotten.
+    var unaware = Model { ..self, producers: [id.producer] }, same = copy client
+    (request, _) = try unaware.act(edit same, action)
+    return (request, :refused(:unknown_producer))
+  }
+
   match action {
     :send(place) => {
       offset = @appended.count(each => each.place == place)
@@ -181,10 +204,17 @@ fn Model.act(edit self, edit client: Client, action: Action) -> (Request, Reply)
     }
     :replace => {
       @aborted.push(id)
+      @producers.push_unique(id.producer)
       client.id = TransactionId { ..id, epoch: id.epoch + 1, number: client.last_committed + 1 }
       client.sent = 0
       client.has_miscounted = false
       (:register(id.producer), :registered(id.epoch + 1, client.last_committed))
+    }
+    :forget => {
+      @aborted.push(id)
+      @producers.retain(name => name != id.producer)
+      client.last_committed = 0
+      (:forget(id.producer), :forgotten)
     }
     :late_send => (message(try previous(id), client.sent + 1, :orders), :refused(:fenced))
     :late_commit => (:decide(try previous(id), :commit(client.sent)), :refused(:fenced))
@@ -240,7 +270,8 @@ fn run_steps(segments: Segments, steps: [Step]) -> Model {
 
     for place in Place.all { expect read_all(place) == model.readable(place) }
     status = inspect.status(open_folder(), store.recover(open_folder()))
-    expect status[status.find_bytes("consumer") else status.size..] == model.consumer_lines()
+    start = status.find_bytes("producer") else status.find_bytes("consumer") else status.size
+    expect status[start..] == model.producer_lines(clients) + model.consumer_lines()
   }
 
   inspect.check(open_folder(), store.recover(open_folder()))
@@ -322,6 +353,17 @@ test "racing workers' committed advances join end to end from 0" {
 
     expect 0 < reached <= model.stable(place)
   }
+}
+
+test "names that are forgotten and used again many times agree with the model" {
+  set_time_limit(120s)
+  var rng = random.new(u64(each(0..20))), steps = List<Step>()
+  for _ in 0..500 {
+    step = random_step(edit rng)
+    steps.push(if rng.below(20) == 0 { Step { ..step, action: :forget } } else { step })
+  }
+
+  expect not run_steps(Segments.all[rng.below(3)], steps).readable(:orders).is_empty()
 }
 
 test "a log that loses its end is damaged, or else changes no read" (
