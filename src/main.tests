@@ -504,6 +504,7 @@ fn with_open_transaction(segment_bytes: Int, scene: fn()) {
 table Ending | requests: Str {
   commit     | "send shop/1/1 3 orders d\ncommit shop/1/1 3\n"
   abort      | "abort shop/1/1\n"
+  forget     | "forget shop\n"
 }
 
 test "whatever fails, even during recovery, a decision reaches both partitions or neither"
@@ -644,6 +645,67 @@ test "whatever fails, only one of two racing workers moves the position" with sc
   })
 }
 
+// The bank has billed the first order. Its next batch holds the position, and holds up stock.
+fn with_dead_worker(segment_bytes: Int, scene: fn()) {
+  with_unbilled_orders(segment_bytes, () => {
+    _ = run([
+      "advance bank/1/1 1 billing orders 0 1",
+      "send bank/1/1 2 stock billed a",
+      "commit bank/1/1 2",
+      "advance bank/1/2 1 billing orders 1 2",
+      "send bank/1/2 2 stock billed b",
+      "send shop/1/2 1 stock waiting",
+      "commit shop/1/2 1",
+    ])
+    scene()
+  })
+}
+
+test "whatever fails, nothing is held up once I'm told `forgotten`, and no commit is undone"
+    with scenarios {
+  set_time_limit(300s)
+  with_dead_worker(each(1, 4096), () => {
+    first_try = simulate(() => run_command("run log", input: "forget bank\n"))
+    if first_try.stdout != "forgotten\n" { expect run(["forget bank"]) == ["forgotten"] }
+
+    // The markers are there already, so nothing is left to recovery.
+    power_loss()
+    expect journal.load(io.Folder.open_to_edit("log")).1.undelivered.is_empty()
+    expect output("read log stock") == "0 billed a\n2 waiting\n"
+    expect not output("status log").contains("bank") and output("check log") == "ok\n"
+    expect run([
+      "position billing orders",
+      "advance spare/1/1 1 billing orders 1 2",
+      "register bank",
+    ]) == ["position 1", "advanced", "registered epoch 2 last-committed 0"]
+  })
+}
+
+test "whatever fails, a commit that races with forget happens whole or not at all" with scenarios {
+  set_time_limit(300s)
+  with_dead_worker(4096, () => {
+    results = simulate(() => tasks.map_index(2, racer => {
+      run_command(
+        "run log",
+        input: if racer == 0 { "commit bank/1/2 2\n" } else { "forget bank\n" },
+      )
+    }))
+
+    power_loss()
+    if results[1].stdout != "forgotten\n" { _ = run(["forget bank"]) }
+    has_committed = output("read log orders --consumer billing") == ""
+    if results[0].stdout != "" { expect has_committed == (results[0].stdout == "committed\n") }
+    expect output("read log stock")
+      == if has_committed {
+        "0 billed a\n1 billed b\n2 waiting\n"
+      } else {
+        "0 billed a\n2 waiting\n"
+      }
+
+    expect not output("status log").contains("bank") and output("check log") == "ok\n"
+  })
+}
+
 test "whatever fails, init makes a whole store or none" with scenarios {
   scenarios.run(main, autostart: false, () => {
     first_try = simulate(() => run_command("init log"))
@@ -674,6 +736,7 @@ test "check doesn't take a turn in progress for a log that has lost its end" wit
 table Racer | arguments: Str    | input: Str {
   commit    | "run log"         | "commit shop/1/1 2\n"
   replace   | "run log"         | "register shop\n"
+  forget    | "run log"         | "forget shop\n"
   send      | "run log"         | "send bank/1/2 1 orders d\ncommit bank/1/2 1\n"
   read      | "read log orders" | ""
 }
@@ -1112,6 +1175,7 @@ table Decider | request: Str          | orders: Str {
   commit      | "commit shop/1/2 2\n" | "0 old\n1 new\n2 later\n"
   abort       | "abort shop/1/2\n"    | "0 old\n2 later\n"
   replace     | "register shop\n"     | "0 old\n2 later\n"
+  forget      | "forget shop\n"       | "0 old\n2 later\n"
 }
 
 // The bank's message waits behind the shop's batch, which is then decided by a turn that fails at

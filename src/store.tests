@@ -132,6 +132,7 @@ test "a lost segment is damage to any writer, and stops only the turns that need
     :decide(first, :commit(2)),
     :decide(first, :abort),
     :register("shop"),
+    :forget("shop"),
   ]
   request = requests[each(0..requests.size)]
   expect writer.apply(folder, [request]) fails Damaged { file: "b.00000000.segment", .. }
@@ -207,6 +208,19 @@ test "a running writer finds a lost decision some segments on, and writes over n
   files = copy Fs.files
   expect writer.apply(folder, [send(3, "a")]) fails Damaged { file: "coordinator.log", .. }
   expect Fs.files == files
+}
+
+test "a forgotten name doesn't hide a lost decision of its next producer" {
+  var writer = Writer.new()
+  folder = start(edit writer)
+  _ = writer.apply(folder, [:forget("shop")])
+  older = copy Fs.files[log_path]
+  next = TransactionId { ..first, epoch: 2 }
+  message = Message { transaction: next, position: 1, partition: "a", text: [] }
+  _ = writer.apply(folder, [:register("shop"), :send(message), :decide(next, :commit(1))])
+
+  put_back(older)
+  expect recover(folder) fails Damaged { problem: "it has lost the decision on shop/2/1", .. }
 }
 
 test "a partition that can't be read doesn't hide a lost decision from readers" {
@@ -303,12 +317,13 @@ test "a forgotten partition isn't written over once its producer has registered 
   }
 }
 
-type Step = create_a | register | send_a | send_b | advance | commit | abort
+type Step = create_a | register | forget | send_a | send_b | advance | commit | abort
 
 fn Step.request(self) -> Request {
   match self {
     :create_a => :create("a")
     :register => :register("shop")
+    :forget => :forget("shop")
     :send_a => send(1, "a")
     :send_b => send(1, "b")
     :advance => {
