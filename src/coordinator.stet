@@ -43,7 +43,9 @@ pub type Coordinator {
   claim differs_only_at(@changed_producers, @logged_producers, @producers)
   claim differs_only_at(@changed_ends, @logged_ends, @ends)
 
-  // No request drops a producer, or takes back its decision.
+  claim every _, producer in @producers { producer.rank <= @last_rank }
+
+  // No request drops a producer's record, or takes back its decision.
   claim every method except [replay] {
     every name, was in old @producers { @producers.get(name) is some(now) and follows(was, now) }
   }
@@ -52,6 +54,11 @@ pub type Coordinator {
     every id: TransactionId {
       if (old self).is_past(id) { @is_past(id) }
     }
+  }
+
+  // No other request forgets a producer, or brings one back.
+  claim every method except [replay, register, forget] {
+    every name: Name { @is_registered(name) == (old self).is_registered(name) }
   }
 
   // A queued decision stays as it is until it's marked as delivered.
@@ -163,6 +170,28 @@ spec fn is_owed(
     and identical(decision.partitions, decided.partitions)
 }
 
+// Whether the producer's open transaction has been aborted, and other producers left alone. A
+// position may only change by losing a hold of this producer's.
+spec fn has_dismissed(before: Coordinator, after: Coordinator, name: Name) -> Bool {
+  has_aborted = if open_transaction(before, name) is some(abandoned) {
+    epoch = before.producers[name].epoch
+    id = TransactionId { producer: name, epoch, number: abandoned.number }
+    is_owed(after, id, :aborted, abandoned)
+  } else {
+    identical(after.undelivered, before.undelivered)
+  }
+
+  keeps_others = every other: Name {
+    other == name or identical(after.producers.get(other), before.producers.get(other))
+  }
+
+  has_aborted and keeps_others and every id: PositionId {
+    was = before.positions.get(id)
+    after.positions.get(id) == was
+      or (was.hold?.transaction.producer == name and after.positions.get(id).hold is none)
+  }
+}
+
 pub fn Coordinator.new(store: StoreId?) -> Coordinator {
   claim every id: PositionId { result.positions.get(id) == (Position {}) }
 
@@ -209,25 +238,25 @@ pub fn Coordinator.register(edit self, name: Name) -> Producer {
     }
   }
 
-  claim if open_transaction(old self, name) is some(abandoned) {
-    epoch = (old @producers)[name].epoch
-    is_owed(
-      self,
-      TransactionId { producer: name, epoch, number: abandoned.number },
-      :aborted,
-      abandoned,
-    )
+  claim @is_registered(name) and identical(result, @producers[name])
+
+  // Even if the name has been forgotten, none of its past transactions is in the new epoch.
+  claim every id: TransactionId {
+    if id.producer == name and (old self).is_past(id) { is_replaced(self, id) }
   }
 
-  // A position only changes by losing a hold of this producer's.
-  claim every id: PositionId {
-    was = (old @positions).get(id)
-    @positions.get(id) == was
-      or (was.hold?.transaction.producer == name and @positions.get(id).hold is none)
+  // A free name gets a new producer, which comes after all of the others.
+  claim if not (old self).is_registered(name) {
+    result.last_committed == 0
+      and result.latest is none
+      and every _, other in old @producers { other.rank < result.rank }
   }
 
+  claim has_dismissed(old self, self, name)
+
+  is_new = not @is_registered(name)
   _ = @changed_producers.add(name)
-  if not @is_registered(name) {
+  if is_new {
     @last_rank += 1
     producer = Producer.new(@producers.get(name)?.epoch else 1, @last_rank)
     @producers[name] = producer
@@ -247,6 +276,22 @@ pub fn Coordinator.register(edit self, name: Name) -> Producer {
 
 // Frees the name, and aborts what its producer left open. Does nothing if it has no producer.
 pub fn Coordinator.forget(edit self, name: Name) {
+  claim not @is_registered(name) and has_dismissed(old self, self, name)
+  claim identical(@ends, old @ends)
+  claim if not (old self).is_registered(name) { identical(self, old self) }
+
+  // Every id that the producer could have used is past, and so stays past.
+  claim every id: TransactionId {
+    if id.producer == name and (old self).is_registered(name) {
+      if id.epoch <= (old @producers)[name].epoch { @is_past(id) }
+    }
+  }
+
+  // It holds up no consumer.
+  claim every id: PositionId {
+    if holds_are_open(old self) { @positions.get(id).hold?.transaction.producer != name }
+  }
+
   if not @is_registered(name) { return }
 
   _ = @changed_producers.add(name)
@@ -262,6 +307,7 @@ pub fn Coordinator.forget(edit self, name: Name) {
 // If this returns `:applied`, the caller has to append the message.
 pub fn Coordinator.send(edit self, id: TransactionId, position: Ordinal, to: Name) -> Effect {
   claim if is_replaced(old self, id) { fails Refusal.fenced }
+  claim if not (old self).is_registered(id.producer) { fails Refusal.unknown_producer }
   claim if succeeds and result == :applied {
     open_transaction(self, id.producer) is some(open)
       and open.number == id.number
@@ -306,6 +352,9 @@ pub fn Coordinator.check_advance(self, advance: Advance) -> Effect {
 // `stable` is the stable offset of the position's partition.
 pub fn Coordinator.advance(edit self, advance: Advance, stable: Offset) -> Effect {
   claim if is_replaced(old self, advance.transaction) { fails Refusal.fenced }
+  claim if not (old self).is_registered(advance.transaction.producer) {
+    fails Refusal.unknown_producer
+  }
 
   // It's accepted just when it's its transaction's next message, and leaves no overlap or hole.
   claim (succeeds and result == :applied)
@@ -338,6 +387,7 @@ pub fn Coordinator.advance(edit self, advance: Advance, stable: Offset) -> Effec
 
 pub fn Coordinator.decide(edit self, id: TransactionId, verdict: Verdict) {
   claim if is_replaced(old self, id) { fails Refusal.fenced }
+  claim if not (old self).is_registered(id.producer) { fails Refusal.unknown_producer }
   claim if fails { identical(@undelivered, old @undelivered) }
   claim if fails Refusal.wrong_count and not (old self).is_past(id) {
     open_transaction(self, id.producer) is some(open) and open.number == id.number

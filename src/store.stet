@@ -253,6 +253,9 @@ fn Session.handle(
       and Coordinator.decide returned _
   }
 
+  claim before Coordinator.forget(_, name) { request == :forget(name) }
+  claim if succeeds { (result == :forgotten) == (Coordinator.forget returned _) }
+
   claim before Coordinator.advance(_, advance, _) { request == :advance(advance) }
   claim if succeeds {
     (result == :advanced) == (Coordinator.advance returned :applied)
