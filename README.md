@@ -49,8 +49,8 @@ command delivers the markers, and the decision stands.
 A transaction's ID is `PRODUCER/EPOCH/NUMBER`. The epoch comes from `register`. The producer chooses
 rising numbers, and has one transaction open at a time, which starts with its first accepted
 request, or with a `commit` that's refused as `wrong-count`. So even if none of a batch's messages
-was stored, its refused `commit` holds up the next batch, until a `commit`, `abort` or `register`
-ends it.
+was stored, its refused `commit` holds up the next batch, until a `commit`, `abort`, `register` or
+`forget` ends it.
 
 | Request | Reply |
 |-|-|
@@ -68,15 +68,25 @@ Any request may instead get `refused CODE: why`. It has then changed nothing, ex
 and it's safe to send again. A producer that has lost its place registers again, and resumes after
 `last-committed`.
 
+To clear up after a worker that's gone for good, forget its producer:
+
+    echo 'forget bill' | batchlog run log
+
+Once that replies, nothing that it left undecided holds up a reader or a consumer, and `status` no
+longer lists it. Its committed messages and positions stay, and so does a consumer of the same name.
+Requests under the name get `unknown-producer` until someone registers it. That makes a new producer,
+with `last-committed 0`, which is listed last. So don't forget a producer that has to resume. The
+epochs carry on from the forgotten one's, which stays shut out, so always use the epoch in the reply.
+
 ## Consumers
 
 A consumer is a name, spelled like a producer's but unrelated to it, and needs no registering. In each
 partition it has a position: the offset to read from next, 0 at first. An `advance` is numbered among
 its transaction's messages, but takes no offset, holds up no reader and isn't shown by `dump`. A
 transaction may advance several consumers and partitions, with or without sending anything. It holds
-those positions until it's decided, even across restarts. An `abort`, or a `register` of its producer,
-frees them unmoved. `status` lists positions last, by consumer and then partition, and shows a held
-one with its holder and latest TO:
+those positions until it's decided, even across restarts. An `abort`, or a `register` or `forget` of
+its producer, frees them unmoved. `status` lists positions last, by consumer and then partition, and
+shows a held one with its holder and latest TO:
 
     consumer billing orders position 0
       undecided bill/1/1 to 2
@@ -121,7 +131,7 @@ An `advance` first gets whatever refusal a `send` would, and then the first of t
 
 | Refusal | Why | What to do |
 |-|-|-|
-| `held` | Another undecided transaction has advanced that position. | Abort, wait, and ask the position again. If it lasts, `status` names the holder. If that worker is dead, `register` its producer. |
+| `held` | Another undecided transaction has advanced that position. | Abort, wait, and ask the position again. If it lasts, `status` names the holder. If that worker is dead, start it again, or `forget` its producer if it's gone for good. |
 | `wrong-position` | FROM isn't the committed position, or this transaction's latest TO if it already holds it. Usually another worker got there first. | Abort, drop what you read, and ask the position again. |
 | `past-stable` | TO is above the partition's `stable`, so it would pass an undecided message or the end. | Use the last offset that `read` printed plus 1, which is never too far. Send that with the same N, or abort. |
 
@@ -141,7 +151,7 @@ noticed. src/store.stet is the place to start.
 `init` gives a store a random id. A record's checksum covers that id, its file's name and its position,
 and each segment begins with a label that has the id. So another store's segment is damage, and so is
 a record that has been moved. A whole store can be copied or renamed. Every earlier version's store
-can be used, but versions from before there were consumers can't open one that this has written to.
+can be used, but versions from before there was `forget` can't open one that this has written to.
 
 On one four-core machine, 5 million messages of 100 bytes, in transactions of 10 over 8 partitions,
 took 8 s to write, and reading ran at 2 million a second. A producer that waited for each commit got
@@ -162,14 +172,18 @@ active segment's index is then proved right. That the writer leaves such files i
 without failing, and that the command prints each delivered message and nothing else.
 
 **Proved, about the coordinator's state in memory:**
-- A replaced producer's sends, advances, commits and aborts are refused.
+- A replaced or forgotten producer's sends, advances, commits and aborts are refused, even once its
+  name is in use again.
 - A transaction's messages are accepted once each and in order, and a commit only when none is
   missing. A request that keeps to the rules is accepted by its producer's state.
 - A commit that's refused as `wrong-count` leaves an undecided transaction open, and its producer can
   write no other in that epoch until it's decided.
 - No request changes a decision, or uses a transaction's ID again.
-- Deciding an open transaction, or replacing its producer, queues one outcome for all of the
-  partitions that it wrote to. Repeating a commit or an abort queues nothing.
+- Deciding an open transaction, or replacing or forgetting its producer, queues one outcome for all of
+  the partitions that it wrote to. Repeating a commit or an abort queues nothing.
+- Forgetting a producer aborts its open transaction and frees its holds. It changes no committed
+  position, queued decision, partition end or other producer, and nothing at all if there's no such
+  producer. The name's next producer has `last-committed 0`. The order in `status` is only tested.
 - Replaying a snapshot, and then each entry in turn, restores every producer, outcome, position, hold,
   partition end and queued decision. That coordinator.log gives back those entries is only tested.
 
@@ -179,12 +193,13 @@ without failing, and that the command prints each delivered message and nothing 
   and TO isn't past the stable offset. Otherwise it changes nothing.
 - A commit moves each position that its transaction holds to its latest TO. Nothing else moves one,
   and none ever goes back.
-- A hold lasts until its transaction is decided or its producer is replaced, and no longer.
+- A hold lasts until its transaction is decided or its producer is replaced or forgotten, and no longer.
 
 **Proved, about a turn:**
 - It appends a message just when the coordinator has accepted it as new.
-- It replies `stored`, `advanced`, `committed` or `aborted` only if the coordinator accepted that very
-  request, and `position` with the committed one. Parsing requests and printing replies are only tested.
+- It replies `stored`, `advanced`, `committed`, `aborted` or `forgotten` only if the coordinator
+  accepted that very request, and `position` with the committed one. Parsing requests and printing
+  replies are only tested.
 - By the partition's index, and counting the turn's own messages and decisions, no accepted advance
   passes an undecided message or the end, and one that gets `past-stable` would have. That a writer's
   index matches its files is only tested.
@@ -197,10 +212,10 @@ without failing, and that the command prints each delivered message and nothing 
 
 **Only tested:** the files' formats, the locking, finding damage, `status`, where `--consumer` starts,
 and everything about what the files hold after a crash. That includes what readers get while markers
-can't be delivered, and that a position and its batch survive together. The tests use a simulated
-kill, power cut or disk failure at each file operation and during recovery, racing processes, changed,
-cut and swapped files and records, a simple model, and real processes under `kill -9`, including the
-worker above.
+can't be delivered, that a position and its batch survive together, and that after `forgotten` readers
+go on and get the same committed messages. The tests use a simulated kill, power cut or disk failure at
+each file operation and during recovery, racing processes, changed, cut and swapped files and records,
+a simple model, and real processes under `kill -9`, including the worker above.
 
 **Checked at run time:** every frame that's read has its checksum checked. Loading coordinator.log
 reports damage if it's behind the receipt, or if a marker past a partition's end shows that it has
@@ -212,4 +227,4 @@ This damage isn't found:
 - A segment from a copy of the same store, since copies share their id.
 - Lost last entries of coordinator.log that led to no marker, if the receipt was lost or set back too.
   It isn't synced, so a power cut can do that. A batch of advances alone has no marker, so like an
-  empty transaction it may then be undone.
+  empty transaction, or a `forget` that aborted no message, it may then be undone.
