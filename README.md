@@ -159,33 +159,38 @@ took 8 s to write, and reading ran at 2 million a second. A producer that waited
 
 ## What's proved, and what's tested
 
+The proofs cover reading one partition, the coordinator's state in memory, and the order of a turn's
+steps. That a batch ends up in all of its partitions or in none, whatever crashes, also depends on the
+files, and is only tested.
+
 **Proved, about reading** (src/reader.stet, in the terms of src/history.stet):
 - The reader delivers only committed messages, each with its own offset and text, and none that comes
   after an undecided message.
 - Offsets rise, so nothing comes twice or out of order. It keeps to `--from` and `--limit`.
 - It leaves out no message that it may deliver, until it reaches the limit or fails.
 
-The first and third assume that a segment has the same records each time that it's read, that no
-record follows its transaction's marker, and that each seal is right for the records before it. The
-active segment's index is then proved right. That the writer leaves such files is only tested, and
-`check` compares each seal with its records. It's also only tested that a sound store can be read
-without failing, and that the command prints each delivered message and nothing else.
+Here "committed" means that the partition has the transaction's commit marker, and the partition ends
+where coordinator.log says. The first and third rules assume sound files: records don't change, none
+follows its transaction's marker, and each seal is right. It's only tested that the writer leaves such
+files, that reading them doesn't fail, and that the command prints just the delivered messages.
 
-**Proved, about the coordinator's state in memory:**
+**Proved, about producers in memory** (src/producers.stet and src/coordinator.stet):
 - A replaced or forgotten producer's sends, advances, commits and aborts are refused, even once its
   name is in use again.
 - A transaction's messages are accepted once each and in order, and a commit only when none is
-  missing. A request that keeps to the rules is accepted by its producer's state.
+  missing. A request that keeps to the rules is accepted. This is proved of the code that checks N and
+  COUNT. That the coordinator hands it the request's own N and COUNT is only tested.
 - A commit that's refused as `wrong-count` leaves an undecided transaction open, and its producer can
   write no other in that epoch until it's decided.
 - No request changes a decision, or uses a transaction's ID again.
 - Deciding an open transaction, or replacing or forgetting its producer, queues one outcome for all of
   the partitions that it wrote to. Repeating a commit or an abort queues nothing.
-- Forgetting a producer aborts its open transaction and frees its holds. It changes no committed
-  position, queued decision, partition end or other producer, and nothing at all if there's no such
-  producer. The name's next producer has `last-committed 0`. The order in `status` is only tested.
-- Replaying a snapshot, and then each entry in turn, restores every producer, outcome, position, hold,
-  partition end and queued decision. That coordinator.log gives back those entries is only tested.
+- Forgetting a producer aborts its open transaction and frees the positions that it held. It changes no
+  committed position, queued decision, partition end or other producer, and nothing at all if there's no
+  such producer. The name's next producer has `last-committed 0`.
+- Replaying the coordinator's entries, once each and in order, restores every producer, outcome,
+  position, hold, partition end and queued decision. That coordinator.log gives them back that way is
+  only tested.
 
 **Proved, about positions in memory** (src/positions.stet and src/coordinator.stet):
 - An advance first gets the refusal or `duplicate` that a send would. It's accepted just when it's its
@@ -195,20 +200,22 @@ without failing, and that the command prints each delivered message and nothing 
   and none ever goes back.
 - A hold lasts until its transaction is decided or its producer is replaced or forgotten, and no longer.
 
-**Proved, about a turn:**
+**Proved, about a turn** (src/store.stet):
 - It appends a message just when the coordinator has accepted it as new.
 - It replies `stored`, `advanced`, `committed`, `aborted` or `forgotten` only if the coordinator
-  accepted that very request, and `position` with the committed one. Parsing requests and printing
-  replies are only tested.
-- By the partition's index, and counting the turn's own messages and decisions, no accepted advance
-  passes an undecided message or the end, and one that gets `past-stable` would have. That a writer's
-  index matches its files is only tested.
-- It flushes partitions before it writes the coordinator's log, and ends before its replies are
-  printed. A flush starts at the segment's previous end, and the coordinator gets the new end.
-- It leaves a receipt and appends markers only after that write, and each marker is for a queued
-  decision.
-- It clears a decision only once it has appended the marker to each of its partitions. Those markers
-  are flushed before the log is written again.
+  accepted that very request, and `position` with the committed one.
+- No accepted advance passes an undecided message or the end, and one that gets `past-stable` would
+  have. This counts the turn's own messages and decisions. It goes by what the writer remembers of the
+  partition, and it's only tested that the files match that.
+- It saves its work in a safe order. Messages are synced before coordinator.log is written, the receipt
+  and the markers come after that, and the markers are synced before the log is written again.
+- New records go at their segment's previous end, and the coordinator gets the new end.
+- Each marker is for a queued decision, which is only cleared once all of its partitions have theirs.
+- No reply is printed until the turn has saved. That the save comes after all of the turn's requests,
+  and so that what you're told is on the disk, is only tested.
+
+It's only tested that each line is parsed rightly and gets its own reply. So is the rest of what replies
+say, including the offset in `stored`, and the epoch and `last-committed` in `registered`.
 
 **Only tested:** the files' formats, the locking, finding damage, `status`, where `--consumer` starts,
 and everything about what the files hold after a crash. That includes what readers get while markers
