@@ -104,3 +104,85 @@ README.md or NOTES.md names each of these. I tried them, and they could hurt a u
   `duplicate`, and the batch committed without it.
 - **Forgotten names still cost time.** After 300,000 of them, coordinator.log had 9.7 MB, each `read`
   took 0.1 s, and a `run` of one `position` took 0.24 s.
+
+## 2027-01-07, a second review, at 4ae6a9d
+
+The code hasn't changed since the review above, so I looked where that one didn't. I tried these on the
+built program, and found nothing wrong:
+- 11,000 runs of `run`, `read`, `status`, `dump` and `check` in which one file operation got a read or
+  write error, a denial, a full disk, an interruption or a kill, with and without owed markers. A turn
+  always happened whole or not at all, and no answer was silently wrong.
+- 20,000 stores as a power cut could leave them, rebuilt from the program's system calls with unsynced
+  sectors and file names kept or lost at random, even after a kill. No reply was taken back, and no
+  batch was split or parted from its position.
+- 468 stores from six earlier versions, most of them killed in mid-turn, then read and added to.
+- Names that look like options, odd option values, a closed standard input, 20,000 partitions made one
+  request at a time (43 s), and up to 16 steady producers beside a reader.
+
+The errors and the slow disk came from `strace`, and the power cuts were modelled. Neither bug below
+needs a harmed file.
+
+### Bugs, worst first
+
+**1. On a slow disk, one steady producer shuts out every other command for minutes.** This one commits
+50 small batches a second for three minutes, and doesn't wait for its replies. `strace` only makes each
+of its syncs take 10 ms, as a spinning or network disk might:
+
+```sh
+batchlog init s
+{ seq -f 'create a%g' 0 31; printf 'create quiet\nregister p\n'; } | batchlog run s >/dev/null
+python3 -uc "
+import time
+for n in range(1, 9001):
+    print(f'send p/1/{n} 1 a{n%16} x\nsend p/1/{n} 2 a{n%16+16} y\ncommit p/1/{n} 2'); time.sleep(.02)
+" | strace -f --seccomp-bpf -o /dev/null -e trace=fsync -e inject=fsync:delay_enter=10ms \
+    batchlog run s >/dev/null &
+sleep 5; for i in 1 2 3 4 5 6 7 8; do time batchlog read s quiet; done    # in bash
+```
+
+- Right: each read of the empty partition waits for a turn or two, so a second or two. README.md says
+  that any number of processes can use a store at once, and that they take turns.
+- Seen: the first four reads took 7, 1, 8 and 164 s, and the fourth only ended when the producer did.
+  In place of the read, `status` waited 176 s and `echo 'forget dead' | batchlog run s` 167 s, also
+  until the end. So consumers and other producers stall too. A stalled command prints "waiting for the
+  lock on s: end the run that has it".
+- The wait is a matter of chance, but all four runs at this rate had one of over 160 s. With 100 batches
+  a second over 8 partitions, the longest was 100 s in one run and 13 s in another. Without the delay,
+  on this machine's fast disk, the longest that I saw under any load was 7 s.
+
+**2. Where `sh` is bash, README.md's worker can skip an order for good.** It needs a UTF-8 locale, and
+an order that ends in the first byte of a UTF-8 character, as Latin-1 `café` does. I used bash 5.2:
+
+```sh
+batchlog init log; ln -s /bin/bash sh
+printf 'create orders\nregister s\nsend s/1/1 1 orders caf\351\nsend s/1/1 2 orders tea\ncommit s/1/1 2\n' |
+  batchlog run log
+LC_ALL=C.UTF-8 ./sh worker.sh; LC_ALL=C.UTF-8 ./sh worker.sh
+batchlog read log invoices; batchlog status log
+```
+
+- Right: two invoices, as under dash. README.md says that the worker bills each order exactly once, and
+  NOTES.md lets a message hold any byte but a newline.
+- Seen: `tea` gets no invoice, yet the position is committed at 2. The first run prints `refused
+  malformed` and then `committed`, and exits 1. The second finds nothing to do, and exits 0. The engine
+  did as it was asked, so this is a bug in the example, which people will copy.
+- Under dash too, the worker drops a NUL byte without a word: the order `a\0b` was billed as `ab`.
+
+### Gaps, for the owner to decide
+
+- **A copy of a store that's being written to is often useless.** README.md says that a whole store can
+  be copied, and doesn't say when. With a 32 MB store and up to 100 commits a second, `cp -r` succeeded
+  40 times, and 31 of the copies gave "coordinator.log is damaged" to `check` and `read`. All 40 made by
+  `flock STORE cp -r STORE COPY` were sound. Nothing repairs a store, so should README.md say how to
+  back one up?
+- **One bad byte can stop all writing for good.** I killed a writer with markers owed to `a` and `b`,
+  and changed a byte in `a`'s active segment. After that `status`, `forget`, and even a `send` or a
+  `position` in a third partition exit 4, and `b`'s committed message stays unread. README.md says
+  "until that's put right", but only a good copy of that segment can do it.
+- **A store from before there were ids never gains their protection.** In one that this version had
+  written to, I swapped two records. `read` gave `0 close` and `1 debit` for `debit` and then `close`,
+  and `check` said `ok`. README.md names this, but no command tells a user that their store has no id.
+- **An unfinished turn's bytes cost every reader.** After a kill while writing 600 MB to `a`, a read of
+  one message from `b` took 574 MB of memory and 0.3 s, in place of 3 ms. Turns that didn't write to `a`
+  left it so. With `a`'s segment padded to 4 GB, that read took 4 GB, so on a small machine this could
+  break rule 9.
