@@ -1,0 +1,62 @@
+#!/usr/bin/env python3
+"""A producer keeps the store busy on a disk whose syncs take 10 ms. Other commands still get in."""
+import itertools
+import os
+import subprocess
+import sys
+import threading
+import time
+
+PROGRAM = os.environ["PROGRAM"]
+SLOW_DISK = "strace -f --seccomp-bpf -o /dev/null -e trace=fsync -e inject=fsync:delay_enter=10ms"
+
+
+def command(*arguments, requests=""):
+    return subprocess.run(
+        arguments, input=requests, text=True, stdout=subprocess.PIPE, check=True, timeout=5
+    ).stdout
+
+
+def feed(producer, stop):
+    for n in itertools.count(1):
+        batch = f"p/1/{n}"
+        sends = f"send {batch} 1 a{n % 16} x\nsend {batch} 2 a{n % 16 + 16} y\n"
+        producer.stdin.write(f"{sends}commit {batch} 2\n".encode())
+        if stop.wait(0.02):
+            return producer.stdin.close()
+
+
+if subprocess.run(f"{SLOW_DISK} true", shell=True).returncode != 0:
+    with open(os.environ["SKIP_FILE"], "w") as reason:
+        reason.write("strace is needed to slow the disk")
+    sys.exit()
+
+command(PROGRAM, "init", "log")
+creates = "".join(f"create a{n}\n" for n in range(32))
+command(PROGRAM, "run", "log", requests=f"{creates}create quiet\nregister p\n")
+
+producer = subprocess.Popen(
+    [*SLOW_DISK.split(), PROGRAM, "run", "log"],
+    stdin=subprocess.PIPE,
+    stdout=subprocess.DEVNULL,
+    bufsize=0,
+)
+stop = threading.Event()
+threading.Thread(target=feed, args=(producer, stop)).start()
+try:
+    for round in range(3):
+        time.sleep(1)
+        assert command(PROGRAM, "read", "log", "quiet") == ""
+        time.sleep(1)
+        assert "producer p epoch 1" in command(PROGRAM, "status", "log")
+        time.sleep(1)
+        assert command(PROGRAM, "run", "log", requests="forget dead\n") == "forgotten\n"
+
+        # The copy is made between two turns, whichever they are.
+        time.sleep(1)
+        command("flock", "log", "cp", "-r", "log", f"copy{round}")
+        assert command(PROGRAM, "check", f"copy{round}") == "ok\n"
+finally:
+    stop.set()
+    producer.wait()
+assert producer.returncode == 0
