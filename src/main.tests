@@ -3,7 +3,7 @@ import system { FakeDisk }
 import tasks
 import server/scenarios {
   check_all_or_nothing, check_concurrent, power_loss, CommandResult, HostProcess, becomes_true,
-  main_host, read_file_bytes, run_command, start_command, wait, write_file,
+  main_host, read_file_bytes, run_command, set_disk_fault, start_command, wait, write_file,
 }
 import ./frames
 import ./ids { TransactionId }
@@ -1309,5 +1309,59 @@ test "a store that an earlier version wrote can forget a producer" with scenario
       "producer shop epoch 2 last-committed 0",
     ]
     expect output("read log orders") == "1 paid\n" and output("check log") == "ok\n"
+  })
+}
+
+// These producers each commit 50 batches a second over 32 partitions, and don't wait for replies.
+type Load { producers: List<HostProcess>, batches: Int = 0 }
+
+// Each sync takes 10 ms, so a producer's turn takes 0.7 s.
+fn with_busy_producers(count: Int, scene: fn(edit Load)) {
+  with_store(1 << 20, () => {
+    for n in 0..32 { _ = run(["create a{n}"]) }
+    for n in 0..count { _ = run(["register p{n}"]) }
+    set_disk_fault(:slow(10ms))
+    var load = Load { producers: List.filled_by(count, _ => start_command("run log")) }
+    while load.batches < 200 { load.send_batch() }
+    scene(edit load)
+  })
+}
+
+fn Load.send_batch(edit self) {
+  @batches += 1
+  partition = @batches % 16
+  for n, producer in @producers {
+    id = "p{n}/1/{@batches}"
+    sends = "send {id} 1 a{partition} x\nsend {id} 2 a{partition + 16} y\n"
+    producer.type_text("{sends}commit {id} 2\n")
+  }
+
+  wait(20ms)
+}
+
+// Keeps the producers busy until `is_done`, which mustn't take over 5 s.
+fn Load.expect_soon(edit self, is_done: fn() -> Bool) {
+  deadline = Clock.monotonic() + 5s
+  while not is_done() {
+    expect Clock.monotonic() < deadline
+    @send_batch()
+  }
+}
+
+fn Load.expect_all_answered(edit self) {
+  sent = @batches
+  producers = copy @producers
+  @expect_soon(() => producers.all(producer => producer.stdout().count("committed") >= sent))
+}
+
+test "busy producers on a slow disk shut out no command, nor each other" with scenarios {
+  set_time_limit(300s)
+  with_busy_producers(each(1..=4), (edit load) => {
+    for arguments in reads + ["dump log orders", "run log"] {
+      command = start_command(arguments, piped_input: "forget bank\n".bytes)
+      load.expect_soon(() => command.exit_code() is not none)
+      expect command.exit_code() == 0 and command.stderr() == ""
+      load.expect_all_answered()
+    }
   })
 }
