@@ -29,6 +29,7 @@ None.
 14. Forgetting a producer never changes a committed message or a committed position.
 15. Once I'm told `forgotten`, nothing that the producer left undecided holds up a reader or a
     consumer, whatever crashes.
+16. A busy producer never keeps another command waiting for as long as it stays busy.
 
 ## Other rules
 - A name is 1 to 200 of a-z, 0-9, `-` and `_`, since a partition's name goes into file names.
@@ -59,6 +60,11 @@ None.
 - An `advance` needs its partition's active segment, and the seal before it, but only once nothing
   but `past-stable` could refuse it. Damage there doesn't stop `position`, or the decision on a
   transaction that only advanced there.
+- Processes that come within the same tenth of a second get their turns in any order. A `run` counts
+  as waiting since its last turn. One that's suspended while it waits holds up the others for about a
+  second, and one that's suspended in its turn holds them up until it's resumed or killed.
+- The queue for turns needs coordinator.receipt, locks on its bytes, and a shared clock. Without them,
+  processes still take turns, but in no order.
 - A segment is sealed at the end of a turn, so it can exceed its size by what that turn wrote. It's
   read into memory whole.
 - A damaged segment stops only the reads and turns that need it. Nothing repairs it. A read needs

@@ -148,6 +148,10 @@ A sealed segment ends with the spans whose abort markers it holds, and those sti
 also notes the log's length in coordinator.receipt, so that a log that's later cut or replaced is
 noticed. src/store.stet is the place to start.
 
+Turns go in the order that processes came, so a command waits for about one turn of each busy
+producer. A killed process holds nobody up. The lock is an flock on the store's folder, so
+`flock STORE cp -r STORE COPY` makes a sound copy of a store that's in use, which a plain `cp` may not.
+
 `init` gives a store a random id. A record's checksum covers that id, its file's name and its position,
 and each segment begins with a label that has the id. So another store's segment is damage, and so is
 a record that has been moved. A whole store can be copied or renamed. Every earlier version's store
@@ -217,11 +221,11 @@ files, that reading them doesn't fail, and that the command prints just the deli
 It's only tested that each line is parsed rightly and gets its own reply. So is the rest of what replies
 say, including the offset in `stored`, and the epoch and `last-committed` in `registered`.
 
-**Only tested:** the files' formats, the locking, finding damage, `status`, where `--consumer` starts,
+**Only tested:** the files' formats, the locking and who gets the next turn, finding damage, `status`, where `--consumer` starts,
 and everything about what the files hold after a crash. That includes what readers get while markers
 can't be delivered, that a position and its batch survive together, and that after `forgotten` readers
 go on and get the same committed messages. The tests use a simulated kill, power cut or disk failure at
-each file operation and during recovery, racing processes, changed, cut and swapped files and records,
+each file operation and during recovery, racing processes, a slow disk, changed, cut and swapped files and records,
 a simple model, and real processes under `kill -9`, including the worker above.
 
 **Checked at run time:** every frame that's read has its checksum checked. Loading coordinator.log

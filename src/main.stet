@@ -10,6 +10,7 @@ import ./reader
 import ./script
 import ./segments { Partition }
 import ./store
+import ./turns
 
 // Only the log may take the coordinator's changes, or set its state other than by a request.
 claim never uses Coordinator.take_changes except [Journal.record]
@@ -17,6 +18,9 @@ claim never uses Coordinator.replay except [journal.load]
 
 // Decisions are only cleared where that's proved to come after their markers.
 claim never uses Coordinator.mark_delivered except [store.Session.finish_turn]
+
+// Nobody gets the store's lock without queuing for it.
+claim never uses io.Folder.lock except [turns.wait]
 
 // A partitioned message log, whose writes to several partitions commit or abort together.
 type Command =
@@ -95,8 +99,7 @@ fn perform(command: Command) -> u8 {
     }
     :check(path) => {
       folder = open(path)
-      store.check_folder(folder)
-      inspect.check(folder, store.recover(folder))
+      inspect.check(folder, store.recover_for_checking(folder))
       io.write_stdout("ok\n")
     }
   }

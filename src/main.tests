@@ -1,9 +1,11 @@
 // These tests run the real main on a simulated machine.
+import sim
 import system { FakeDisk }
 import tasks
 import server/scenarios {
   check_all_or_nothing, check_concurrent, power_loss, CommandResult, HostProcess, becomes_true,
-  main_host, read_file_bytes, run_command, set_disk_fault, start_command, wait, write_file,
+  main_host, move_clock, read_file_bytes, run_command, set_disk_fault, start_command, wait,
+  write_file,
 }
 import ./frames
 import ./ids { TransactionId }
@@ -1315,12 +1317,13 @@ test "a store that an earlier version wrote can forget a producer" with scenario
 // These producers each commit 50 batches a second over 32 partitions, and don't wait for replies.
 type Load { producers: List<HostProcess>, batches: Int = 0 }
 
-// Each sync takes 10 ms, so a producer's turn takes 0.7 s.
+// Each sync takes 10 ms and nothing else takes any time, so a producer's turn takes 0.7 s.
 fn with_busy_producers(count: Int, scene: fn(edit Load)) {
   with_store(1 << 20, () => {
     for n in 0..32 { _ = run(["create a{n}"]) }
     for n in 0..count { _ = run(["register p{n}"]) }
     set_disk_fault(:slow(10ms))
+    sim.set_max_delay(0ms)
     var load = Load { producers: List.filled_by(count, _ => start_command("run log")) }
     while load.batches < 200 { load.send_batch() }
     scene(edit load)
@@ -1348,9 +1351,12 @@ fn Load.expect_soon(edit self, is_done: fn() -> Bool) {
   }
 }
 
+// A waiting turn already has its requests, so the latest batches may need the one after.
 fn Load.expect_all_answered(edit self) {
   sent = @batches
   producers = copy @producers
+  seen = producers.map(producer => (producer, producer.stdout()))
+  @expect_soon(() => seen.all(((producer, replies)) => producer.stdout() != replies))
   @expect_soon(() => producers.all(producer => producer.stdout().count("committed") >= sent))
 }
 
@@ -1363,5 +1369,29 @@ test "busy producers on a slow disk shut out no command, nor each other" with sc
       expect command.exit_code() == 0 and command.stderr() == ""
       load.expect_all_answered()
     }
+  })
+}
+
+test "a process that's killed while it waits or has its turn holds nobody up" with scenarios {
+  set_time_limit(120s)
+  with_busy_producers(2, (edit load) => {
+    killed = start_command("status log")
+    load.send_batch()
+    killed.signal(:kill)
+    load.producers.remove(each(0, 1)).signal(:kill)
+
+    command = start_command("read log orders")
+    load.expect_soon(() => command.exit_code() == 0)
+  })
+}
+
+test "a waiter keeps its place when the clock is set back or forward" with scenarios {
+  set_time_limit(120s)
+  with_busy_producers(3, (edit load) => {
+    command = start_command("read log orders")
+    load.send_batch()
+    move_clock(each(-1h, 1h))
+    load.expect_soon(() => command.exit_code() == 0)
+    load.expect_all_answered()
   })
 }

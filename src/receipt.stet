@@ -8,7 +8,8 @@ import io
 import ./frames
 import ./ids { Ordinal }
 
-const file_name = "coordinator.receipt"
+// src/turns.stet locks bytes of this file, so it has to be written in place.
+pub const file_name = "coordinator.receipt"
 const salt: frames.Salt = 0
 
 // The log has at least `size` bytes, or else is of a later generation.

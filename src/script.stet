@@ -14,9 +14,10 @@ const backlog_wait = 10ms
 
 // Returns the number of lines that were refused.
 pub fn run(folder: io.Folder) -> Int {
+  var writer = Writer.new()  // Its first turn then gets credit for the wait to recover.
   _ = store.recover(folder)
 
-  var input = io.stdin(), writer = Writer.new(), refused = 0
+  var input = io.stdin(), refused = 0
   while await_lines(edit input) is some(size) {
     refused += answer(folder, edit writer, input.buffered()[..size])
     input.skip(size)

@@ -22,6 +22,7 @@ import ./producers { Refusal, Verdict }
 import ./receipt
 import ./segments { Partition }
 import ./tail { Tail }
+import ./turns
 
 pub data Message { transaction: TransactionId, position: Ordinal, partition: Name, text: [u8] }
 
@@ -47,7 +48,7 @@ pub type Reply =
 
 // Makes an empty store. The folder has to be empty too, so that nothing is written over.
 pub fn create(folder: io.Folder, segment_bytes: Ordinal) {
-  _lock = folder.lock()
+  _lock = turns.wait(folder, Clock.now())
   if not folder.list_names().all(name => file_trees.is_unfinished(name)) {
     fail folder.error("", :not_empty)
   }
@@ -59,14 +60,8 @@ pub fn create(folder: io.Folder, segment_bytes: Ordinal) {
 pub fn recover(folder: io.Folder) -> Coordinator {
   claim if succeeds { result.undelivered.is_empty() }
 
-  _lock = folder.lock()
-  var session = Session.load(folder)
-  if not session.coordinator.undelivered.is_empty() {
-    session.finish_turn(folder)
-    session.fold_log(folder)
-  }
-
-  take session.coordinator
+  _lock = turns.wait(folder, Clock.now())
+  Session.load(folder).recover(folder)
 }
 
 // Like `recover`, but only fails if the log can't be loaded, and returns any other trouble. The
@@ -76,28 +71,31 @@ pub fn recover_for_reading(folder: io.Folder) -> (Coordinator, LogLine?) {
   claim if succeeds and result.1 is none { result.0.undelivered.is_empty() }
 
   (recover(folder), none) catch trouble {
-    _lock = folder.lock()
+    _lock = turns.wait(folder, Clock.now())
     (Session.load(folder, skips_unreadable: true).coordinator, "{trouble}")
   }
 }
 
-// Fails if the log has lost a partition that has markers. A folder can have a great many segments,
-// so only `check` lists it.
-pub fn check_folder(folder: io.Folder) {
-  _lock = folder.lock()
+// Like `recover`, but first fails if the log has lost a partition that has markers. A folder can
+// have a great many segments, so only `check` lists it.
+pub fn recover_for_checking(folder: io.Folder) -> Coordinator {
+  _lock = turns.wait(folder, Clock.now())
   session = Session.load(folder)
   for file in folder.list_names() {
     if segments.partition_begun_by(file) is some(name) {
       check_if_unknown(folder, session.coordinator, name)
     }
   }
+
+  session.recover(folder)
 }
 
 // One process's way to change a store. It keeps the state in memory from one turn to the next,
 // unless the turn fails or another process takes one in between.
-pub type Writer { session: Session? = none }
+// It queues for a turn as if it had been waiting ever since its last one, or since it was made.
+pub type Writer { session: Session? = none, idle_since: Moment, last_turn: Duration = 0s }
 
-pub fn Writer.new() -> Writer { Writer {} }
+pub fn Writer.new() -> Writer { Writer { idle_since: Clock.now() } }
 
 // Handles the requests in one turn, and returns a reply for each. If it fails, they have either
 // all been handled or none has.
@@ -106,7 +104,9 @@ pub fn Writer.apply(edit self, folder: io.Folder, requests: [Request]) -> List<R
     result.size == requests.size and Session.finish_turn returned _
   }
 
-  _lock = folder.lock()
+  turns.step_aside(@last_turn)
+  _lock = turns.wait(folder, @idle_since)
+  started = Clock.now()
   var session = @take_session(folder) else Session.load(folder)
   var replies = List<Reply>(), backlogs = Map<Name, Backlog>()
   for request in requests {
@@ -119,12 +119,16 @@ pub fn Writer.apply(edit self, folder: io.Folder, requests: [Request]) -> List<R
 
   session.finish_turn(folder)
   @session = session
+  @idle_since = Clock.now()
+  @last_turn = @idle_since - started
   replies
 }
 
-// Nothing is lost without this call, but see `fold_log`.
+// Nothing is lost without this call, but see `fold_log`. It only finishes a turn that has already
+// waited, so it goes to the front of the queue.
 pub fn Writer.close(edit self, folder: io.Folder) {
-  _lock = folder.lock()
+  if @session is none { return }
+  _lock = turns.wait(folder, Moment.epoch())
   if @take_session(folder) is some(session) { session.fold_log(folder) }
 }
 
@@ -157,6 +161,17 @@ fn Session.load(folder: io.Folder, skips_unreadable: Bool = false) -> Session {
   }
 
   Session { journal: log, coordinator: state }
+}
+
+fn Session.recover(take self, folder: io.Folder) -> Coordinator {
+  claim if succeeds { result.undelivered.is_empty() }
+
+  if not @coordinator.undelivered.is_empty() {
+    @finish_turn(folder)
+    @fold_log(folder)
+  }
+
+  take @coordinator
 }
 
 // A marker is only written once its decision is in the log. So if the log hasn't heard of one, it

@@ -1,7 +1,9 @@
 #!/usr/bin/env python3
 """A producer keeps the store busy on a disk whose syncs take 10 ms. Other commands still get in."""
+import fcntl
 import itertools
 import os
+import signal
 import subprocess
 import sys
 import threading
@@ -56,6 +58,20 @@ try:
         time.sleep(1)
         command("flock", "log", "cp", "-r", "log", f"copy{round}")
         assert command(PROGRAM, "check", f"copy{round}") == "ok\n"
+
+    # A waiter that's suspended or killed holds nobody up.
+    for sent in (signal.SIGSTOP, signal.SIGKILL):
+        holder = os.open("log", os.O_RDONLY)
+        fcntl.flock(holder, fcntl.LOCK_EX)
+        with subprocess.Popen([PROGRAM, "status", "log"]) as waiter:
+            time.sleep(0.5)
+            waiter.send_signal(sent)
+            time.sleep(0.1)
+            os.close(holder)
+            try:
+                assert command(PROGRAM, "read", "log", "quiet") == ""
+            finally:
+                waiter.kill()
 finally:
     stop.set()
     producer.wait()
