@@ -1395,3 +1395,42 @@ test "a waiter keeps its place when the clock is set back or forward" with scena
     load.expect_all_answered()
   })
 }
+
+// Returns the frames of the log of a writer that committed two batches and was killed.
+fn commit_two_and_kill() -> List<List<u8>> {
+  expect output("init log") == ""
+  writer = start_command("run log")
+  ask(
+    writer,
+    "create a\ncreate b\nregister p",
+    "created\ncreated\nregistered epoch 1 last-committed 0",
+  )
+  ask(writer, "send p/1/1 1 a one\ncommit p/1/1 1", "stored 0\ncommitted")
+  ask(
+    writer,
+    "send p/1/2 1 a two\nsend p/1/2 2 b two\ncommit p/1/2 2",
+    "stored 1\nstored 0\ncommitted",
+  )
+  writer.signal(:kill)
+  split_frames(log_bytes())
+}
+
+test "a repeated or swapped entry of the log doesn't lose half a batch" with scenarios {
+  scenarios.run(main, autostart: false, () => {
+    var entries = commit_two_and_kill()
+    end = entries.size
+    if each(true, false) { entries.push(entries[end - 3]) } else { entries.swap(end - 2, end - 4) }
+    write_file("log/coordinator.log", entries.join(""))
+
+    files = main_host().edit_disk(disk => copy disk.files)
+    for command in [
+      "read log a", "read log b", "dump log a", "status log", "check log", "run log",
+    ] {
+      result = run_command(command, input: "register p\nsend p/2/3 1 a over\n")
+      expect result.exit_code == 4 and result.stdout == ""
+      expect result.stderr.contains("coordinator.log")
+    }
+
+    expect main_host().edit_disk(disk => disk.files == files)
+  })
+}
