@@ -7,7 +7,7 @@ import server/scenarios {
   main_host, move_clock, read_file_bytes, run_command, set_disk_fault, start_command, wait,
   write_file,
 }
-import ./frames
+import ./helpers { split_frames }
 import ./ids { TransactionId }
 
 // Runs the requests, none of which may be refused, and returns the replies.
@@ -919,19 +919,6 @@ test "another store's segment is damage, though the same requests made it" with 
     write_file(segment_path("orders", 0), write_batch("other", ["from b"]))
     expect_nothing_but_damage()
   })
-}
-
-// Splits a segment into its frames, and then any trailer.
-fn split_frames(file: [u8]) -> List<List<u8>> {
-  var pieces = List<List<u8>>(), at = 0
-  while at <= file.size - frames.header_bytes {
-    end = at + frames.header_bytes + Int(file.load_le64(at))
-    pieces.push(file[at..end])
-    at = end
-  }
-
-  if at < file.size { pieces.push(file[at..]) }
-  pieces
 }
 
 test "two messages that have changed places are damage" with scenarios {

@@ -1,7 +1,9 @@
 // Compares the whole engine with a model that has no segments, markers or spans.
 import random
 import system { FakeDisk }
+import ./coordinator { Entry }
 import ./damage { Damaged }
+import ./helpers { split_frames }
 import ./ids { Name, Ordinal, PositionId, TransactionId }
 import ./inspect
 import ./positions { Advance }
@@ -384,6 +386,67 @@ test "a log that loses its end is damaged, or else changes no read" (
       found = read_all(place) catch Damaged { file: "coordinator.log", .. } { continue }
       expect found == model.readable(place)
     }
+  }
+}
+
+// Returns the file with each frame left out, and with each repeated at or moved to each place.
+fn misplacements(file: [u8]) -> List<List<u8>> {
+  pieces = split_frames(file)
+  var found = List<List<u8>>()
+  for from, piece in pieces {
+    others = pieces[..from] + pieces[from + 1..]
+    found.push(others.join(""))
+    for rest in [pieces[..], others[..]] {
+      for to in 0..=rest.size {
+        found.push(concat([rest[..to].join(""), piece, rest[to..].join("")]))
+      }
+    }
+  }
+
+  found
+}
+
+// Returns the state that every reply and read goes by, and what `status` and `dump` print.
+fn answers() -> (Entry, List<u8>) {
+  folder = open_folder()
+  state = store.recover(folder)
+  inspect.check(folder, state)
+  var printed = inspect.status(folder, state).into_bytes()
+  for place in Place.all {
+    inspect.dump(folder, open_partition(place), part => printed.extend(part))
+  }
+
+  (state.snapshot(), printed)
+}
+
+type FewSteps = List<Step> where it.size <= 6
+
+test "a misplaced entry of the log changes no answer, or is damage that changes no file" (
+  segments: Segments,
+  steps: FewSteps,
+  has_receipt: Bool,
+) {
+  set_time_limit(300s)
+
+  // Another process would start a new log, which leaves fewer entries to misplace.
+  _ = run_steps(segments, steps.map(step => {
+    if step.then == :same_turn { step } else { Step { ..step, then: :next_turn } }
+  }))
+
+  if not has_receipt { _ = Fs.files.swap_remove("store/coordinator.receipt") }
+
+  files = copy Fs.files
+  right = answers()
+  for log in misplacements(files["store/coordinator.log"]) {
+    var harmed = copy files
+    harmed["store/coordinator.log"] = log
+    Fs.files = copy harmed
+    found = answers() catch Damaged { file: "coordinator.log", .. } {
+      expect Fs.files == harmed
+      continue
+    }
+
+    expect found == right
   }
 }
 
