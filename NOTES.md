@@ -30,6 +30,7 @@ None.
 15. Once I'm told `forgotten`, nothing that the producer left undecided holds up a reader or a
     consumer, whatever crashes.
 16. A busy producer never keeps another command waiting for as long as it stays busy.
+17. A misplaced entry in coordinator.log never splits a batch, takes back a reply or moves a position.
 
 ## Other rules
 - A name is 1 to 200 of a-z, 0-9, `-` and `_`, since a partition's name goes into file names.
@@ -81,6 +82,9 @@ None.
   disk may be coordinator.log.
 - If coordinator.log is behind coordinator.receipt, or has lost a decision whose marker remains,
   every command that opens the store reports damage and changes nothing.
+- So does an entry that's repeated, moved or left out, even if it would have done no harm. But a log
+  that only lacks its last entry is taken for a crash, and recovered. A running writer doesn't read
+  its own log again while the size is right, so it answers as if no entries had changed places.
 - A marker that the log has never heard of is damage to coordinator.log, even if its segment really
   came from another copy or another store. That stops every read, so there rule 7 wins over rule 9.
 - The receipt isn't synced, so a power cut may set it back. If coordinator.log is also cut or replaced

@@ -154,8 +154,9 @@ producer. A killed process holds nobody up. The lock is an flock on the store's 
 
 `init` gives a store a random id. A record's checksum covers that id, its file's name and its position,
 and each segment begins with a label that has the id. So another store's segment is damage, and so is
-a record that has been moved. A whole store can be copied or renamed. Every earlier version's store
-can be used, but versions from before there was `forget` can't open one that this has written to.
+a record that has been moved. Each entry of coordinator.log says where it was written, so one that's
+repeated, moved or left out is noticed too. A whole store can be copied or renamed. Every earlier
+version's store can be used, but those versions refuse one that this has written to.
 
 On one four-core machine, 5 million messages of 100 bytes, in transactions of 10 over 8 partitions,
 took 8 s to write, and reading ran at 2 million a second. A producer that waited for each commit got
@@ -225,8 +226,8 @@ say, including the offset in `stored`, and the epoch and `last-committed` in `re
 and everything about what the files hold after a crash. That includes what readers get while markers
 can't be delivered, that a position and its batch survive together, and that after `forgotten` readers
 go on and get the same committed messages. The tests use a simulated kill, power cut or disk failure at
-each file operation and during recovery, racing processes, a slow disk, changed, cut and swapped files and records,
-a simple model, and real processes under `kill -9`, including the worker above.
+each file operation and during recovery, racing processes, a slow disk, changed, cut and
+swapped files, records and log entries, a simple model, and real processes under `kill -9`, including the worker above.
 
 **Checked at run time:** every frame that's read has its checksum checked. Loading coordinator.log
 reports damage if it's behind the receipt, or if a marker past a partition's end shows that it has
@@ -235,6 +236,8 @@ lost a decision.
 This damage isn't found:
 - In a store from before there were ids, whole records that were moved within a segment, or came from
   another such store's segment of the same name. It can still be read and written, but gets no id.
+- A misplaced entry in a coordinator.log that an earlier version wrote. This version's first write
+  replaces that log.
 - A segment from a copy of the same store, since copies share their id.
 - Lost last entries of coordinator.log that led to no marker, if the receipt was lost or set back too.
   It isn't synced, so a power cut can do that. A batch of advances alone has no marker, so like an

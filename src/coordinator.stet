@@ -21,6 +21,8 @@ pub data Entry {
   ends: Map<Name, End>,
   undelivered: List<Decision>,
   positions: Map<PositionId, Position> = Map(),
+  // The log sets this to the entry's first byte. Earlier versions didn't.
+  written_at: Size? = none,
 }
 
 pub Entry is Bytes { is_saved = true }

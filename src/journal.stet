@@ -1,4 +1,6 @@
-// The coordinator's log. Its frames are a header, a snapshot, and then the entries since.
+// The coordinator's log. Its frames are a header, a snapshot, and then the entries since. Each
+// entry says where it was written, so one that's repeated, moved or behind a gap is noticed. If its
+// checksum covered that instead, it would pass for a torn write.
 //
 // A process only appends to a copy of the log that it saved itself. Another process may have died
 // with its last entry torn, or readable but never synced, and nothing can be built on either.
@@ -26,6 +28,13 @@ Header is Bytes { is_saved = true }
 fn Header.frame(self) -> List<u8> {
   var out = List<u8>()
   frames.append(edit out, header_salt, bytes.encode(self))
+  out
+}
+
+fn Header.entry_frame(self, take entry: Entry, at: Size) -> List<u8> {
+  var out = List<u8>()
+  entry.written_at = at
+  frames.append(edit out, @salt, bytes.encode(entry))
   out
 }
 
@@ -62,7 +71,7 @@ fn save(
   }
 
   var file = header.frame()
-  frames.append(edit file, header.salt, bytes.encode(state.snapshot()))
+  file.append(header.entry_frame(state.snapshot(), file.size))
   folder.save(file_name, file)
   Journal {
     header,
@@ -82,7 +91,12 @@ pub fn load(folder: io.Folder) -> (Journal, Coordinator) {
 
   var state = Coordinator.new(header.store), at = first.end
   while frames.read_at(file, at, header.salt) is some(frame) {
-    state.replay(bytes.try_decode<Entry>(frame.payload) else fail damaged("its format is unknown"))
+    entry = bytes.try_decode<Entry>(frame.payload) else fail damaged("its format is unknown")
+    if entry.written_at is some(place) and place != at {
+      fail damaged("the entry at byte {at} belongs at byte {place}")
+    }
+
+    state.replay(entry)
     at = frame.end
   }
 
@@ -132,8 +146,7 @@ pub fn Journal.record(edit self, folder: io.Folder, edit state: Coordinator) {
     return
   }
 
-  var frame = List<u8>()
-  frames.append(edit frame, @header.salt, bytes.encode(changes))
+  frame = @header.entry_frame(changes, @size)
   file = folder.open_to_write(file_name, create: false)
   file.write_at(@size, frame)
   file.sync()

@@ -1421,3 +1421,19 @@ test "a repeated or swapped entry of the log doesn't lose half a batch" with sce
     expect main_host().edit_disk(disk => disk.files == files)
   })
 }
+
+test "a store that an earlier version wrote notices a misplaced entry from its next write on"
+    with scenarios {
+  scenarios.run(main, autostart: false, () => {
+    files = if each(true, false) { sample[..] } else { sample_with_id[..] }
+    for (name, contents) in files { write_file("log/{name}", contents) }
+    writer = start_command("run log")
+    ask(writer, "commit shop/1/2 1", "committed")
+    writer.signal(:kill)
+
+    entries = split_frames(log_bytes())
+    write_file("log/coordinator.log", concat([log_bytes(), entries[each(1..entries.size)]]))
+    result = run_command("read log orders")
+    expect result.exit_code == 4 and result.stderr.contains("coordinator.log")
+  })
+}
