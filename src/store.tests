@@ -395,3 +395,18 @@ test "a decision isn't delivered to a partition that lacks its messages" {
   log.record(folder, edit state)
   expect writer.apply(folder, [:decide(first, :commit(2))]) fails Damaged { file: "b", .. }
 }
+
+test "a log that has lost its last entry has the same seals, with or without markers" {
+  var writer = Writer.new()
+  folder = start(edit writer, 200)
+  long = Message { transaction: first, position: 3, partition: "a", text: List.filled(200, u8(0)) }
+  _ = writer.apply(
+    folder,
+    if each(true, false) { [:send(long)] } else { [:send(long), :decide(first, :commit(3))] },
+  )
+  ends = recover(folder).ends
+  expect ends["a"].segment == 1 and journal.load(folder).0.has_entries()
+
+  _ = Fs.files[log_path].pop()
+  expect recover(folder).ends == ends
+}
