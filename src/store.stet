@@ -1,10 +1,11 @@
 // A store is a folder with the coordinator's log and the partitions' segments. Processes share it
 // by taking turns under a lock. A turn handles any number of requests, and then:
 //
-// 1. appends the new messages to their partitions, and syncs them;
+// 1. appends the new messages to their partitions, seals the full segments that will get no marker,
+//    and syncs them;
 // 2. logs the decisions, the consumers' positions and the partitions' new ends. From here on, the
 //    turn has happened, and it leaves a receipt that says so;
-// 3. appends the markers, seals the segments that are full, and syncs them;
+// 3. appends the markers, seals the other full segments, and syncs them;
 // 4. logs that the markers are delivered, with the ends again.
 //
 // After a crash before 2 the turn's bytes lie past the recorded ends, and don't count. After a
@@ -373,7 +374,7 @@ fn Session.finish_turn(edit self, folder: io.Folder) {
     @tails[name].check_file(folder)
   }
 
-  @persist(folder, may_seal: false)
+  @persist(folder, owed)
   receipt.write(folder, @journal.receipt())
   for at, decision in decisions {
     invariant every done in decisions[..at] { has_all_markers(done) }
@@ -383,7 +384,7 @@ fn Session.finish_turn(edit self, folder: io.Folder) {
   }
 
   @coordinator.mark_delivered()
-  @persist(folder, may_seal: true)
+  @persist(folder, owed: Set())
 }
 
 fn Session.append_markers(edit self, decision: Decision) {
@@ -399,9 +400,10 @@ fn Session.append_markers(edit self, decision: Decision) {
   }
 }
 
-// A seal lists the open transactions, so it waits for the turn's markers. Before them, it would
-// have to list every transaction of the turn.
-fn Session.persist(edit self, folder: io.Folder, may_seal: Bool) {
+// A seal lists the open transactions, so it waits if its partition is `owed` markers. Before them,
+// it would have to list every transaction of the turn. No other seal waits, since recovery wouldn't
+// make it again.
+fn Session.persist(edit self, folder: io.Folder, owed: Set<Name>) {
   // The log never speaks of bytes that aren't on the disk yet.
   claim before Tail.flush(_, _) { Journal.record never called }
   claim before Journal.record(_, _, _) { Tail.flush never failed }
@@ -418,7 +420,7 @@ fn Session.persist(edit self, folder: io.Folder, may_seal: Bool) {
     // Each tail's end is set as soon as it moves.
     invariant knows_ends(@coordinator, @tails)
 
-    must_seal = may_seal and tail.is_full(@journal.segment_bytes())
+    must_seal = tail.is_full(@journal.segment_bytes()) and not owed.has(name)
     if not must_seal and not tail.has_waiting() { continue }
 
     if must_seal { tail.seal(folder) } else { tail.flush(folder) }
