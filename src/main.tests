@@ -1053,6 +1053,27 @@ test "a running writer doesn't commit a batch whose segment has been cut" with s
   })
 }
 
+test "a running writer doesn't commit into another store's segment" with scenarios {
+  with_store(4096, () => {
+    foreign = write_batch("other", [each("two", "0".repeat(500))])
+    writer = start_command("run log")
+    ask(writer, "send shop/1/1 1 orders one\ncommit shop/1/1 1", "stored 0\ncommitted")
+    own = orders_segment("log", 0)
+    expect foreign.size >= own.size
+
+    write_file(segment_path("orders", 0), foreign)
+    batch = ["send shop/1/2 1 orders two", "send shop/1/2 2 stock two", "commit shop/1/2 2"]
+    writer.type_text(batch.join("\n") + "\n")
+    expect writer.wait_for_exit(5s) == 4 and writer.stdout() == "stored 0\ncommitted\n"
+    expect writer.stderr().contains("orders.00000000.segment")
+    expect orders_segment("log", 0) == foreign and output("read log stock") == ""
+
+    write_file(segment_path("orders", 0), own)
+    expect output("read log orders") == "0 one\n" and output("check log") == "ok\n"
+    expect run(batch) == ["stored 1", "stored 0", "committed"]
+  })
+}
+
 test "a damaged segment only stops an advance that needs its stable offset" with scenarios {
   with_similar_segments(() => {
     _ = run(["advance bank/1/1 1 billing orders 0 5"])
