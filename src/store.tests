@@ -410,3 +410,72 @@ test "a log that has lost its last entry has the same seals, with or without mar
   _ = Fs.files[log_path].pop()
   expect recover(folder).ends == ends
 }
+
+// Leaves a transaction open in two partitions, in a store that may be from before there were ids.
+fn start_as(edit writer: Writer, path: Path, has_id: Bool, text: [u8]) -> io.Folder {
+  folder = io.Folder.open_or_create(path)
+  log = journal.create(folder, 1 << 20)
+  if not has_id { _ = log.rewrite(folder, Coordinator.new(none)) }
+  message = Message { transaction: first, position: 1, partition: "a", text }
+  _ = writer.apply(folder, [
+    :create("a"),
+    :create("b"),
+    :register("shop"),
+    :send(message),
+    send(2, "b"),
+  ])
+  folder
+}
+
+type Later = send_a | send_b | commit | abort | register | forget | ask
+
+// `sent` is how many messages the transaction holds.
+fn Later.request(self, edit sent: Count) -> Request {
+  if self is :send_a | :send_b { sent += 1 }
+  match self {
+    :send_a => send(sent, "a")
+    :send_b => send(sent, "b")
+    :commit => :decide(first, :commit(sent))
+    :abort => :decide(first, :abort)
+    :register => :register("shop")
+    :forget => :forget("shop")
+    :ask => :position(PositionId { consumer: "billing", partition: "a" })
+  }
+}
+
+test "another store's segment stops just the turns that would write to it, until it's put right" (
+  turn: List<Later>,
+  has_id: Bool,
+  other_has_id: Bool,
+  extra_text: List<u8>,
+) {
+  var writer = Writer.new(), other = Writer.new(), sent: Count = 2, requests = List<Request>()
+  folder = start_as(edit writer, "store", has_id, "ours")
+  _ = start_as(edit other, "other", other_has_id, concat(["else", extra_text]))
+  for step in turn { requests.push(step.request(edit sent)) }
+
+  // The turn is first tried without the harm.
+  path = "store/a.00000000.segment"
+  files = copy Fs.files
+  before = recover(folder).snapshot()
+  var unharmed = copy writer
+  replies = unharmed.apply(folder, requests)
+  writes_there = Fs.files[path] != files[path]
+  after = inspect.status(folder, recover(folder))
+
+  foreign = files["other/a.00000000.segment"]
+  Fs.files = copy files
+  Fs.files[path] = foreign
+  if writes_there {
+    expect writer.apply(folder, requests) fails Damaged { file: "a.00000000.segment", .. }
+    expect recover(folder).snapshot() == before
+  } else {
+    expect writer.apply(folder, requests) == replies
+  }
+
+  expect Fs.files[path] == foreign
+  Fs.files[path] = files[path]
+  if writes_there { expect writer.apply(folder, requests) == replies }
+  expect inspect.status(folder, recover(folder)) == after
+  inspect.check(folder, recover(folder))
+}
