@@ -31,6 +31,7 @@ None.
     consumer, whatever crashes.
 16. A busy producer never keeps another command waiting for as long as it stays busy.
 17. A misplaced entry in coordinator.log never splits a batch, takes back a reply or moves a position.
+    Nor does another store's segment, in a store that has an id.
 
 ## Other rules
 - A name is 1 to 200 of a-z, 0-9, `-` and `_`, since a partition's name goes into file names.
@@ -73,7 +74,9 @@ None.
 - Bytes past a partition's logged end are taken for an unfinished turn, and are never read as
   messages. But a whole segment of another store is damage even there, to `check` and to any command
   that comes to it as the partition's active segment.
-- A transaction isn't decided while one of its partitions' active segments is missing or cut short.
+- A transaction isn't decided while one of its partitions' active segments is missing, cut short
+  or another store's. A running writer checks that before each write, by the file's first frame, so it
+  notices even in a store with no id, unless the two files begin with the same record.
 - Owed markers are delivered together. While one can't be, every transaction that its turn decided
   is undecided to readers, even one that's only in sound partitions. Positions go by the logged
   decisions, so one may then be past a message that readers are still waiting at.

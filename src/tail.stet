@@ -1,6 +1,7 @@
 // Appends to a partition's active segment. Records wait in memory until `flush` or `seal`.
 import io
 import ./coordinator { End }
+import ./frames
 import ./ids { Name, Offset, Ordinal, Outcome, TransactionId }
 import ./segments { Partition, Segment }
 import ./spans { Index }
@@ -10,18 +11,17 @@ pub type Tail {
   segment: Segment,
   pub readonly index: Index,
   pub readonly end: End,  // The waiting records go here.
+  fingerprint: List<u8>,  // This only counts once the segment has bytes.
   waiting: List<u8> = [],
 }
   claim every method { @name == old @name }
 
 pub fn Tail.load(folder: io.Folder, partition: Partition) -> Tail {
   Partition { store, name, end } = partition
-  Tail {
-    name,
-    segment: Segment(store, name, end.segment),
-    index: partition.index_after(folder, end.segment),
-    end,
-  }
+  segment = Segment(store, name, end.segment)
+  index = partition.index_after(folder, end.segment)
+  fingerprint = if end.size > 0 { segment.fingerprint(folder) } else { [] }
+  Tail { name, segment, index, end, fingerprint }
 }
 
 pub fn Tail.append_message(edit self, id: TransactionId, text: [u8]) -> Offset {
@@ -51,12 +51,13 @@ pub fn Tail.is_full(self, segment_bytes: Ordinal) -> Bool {
   @size() - @segment.label.size >= segment_bytes
 }
 
-// Fails if the segment has been removed or cut since it was loaded, or if another store's is in the
-// way of a new one.
+// Fails if the segment has been removed, cut or replaced since it was loaded, or if another store's
+// is in the way of a new one.
 pub fn Tail.check_file(self, folder: io.Folder) {
   if @end.size == 0 { return @segment.check_owner(folder) }
   stat = folder.stat(@segment.file_name) else fail @segment.damaged("it's missing")
   if stat.size < @end.size { fail @segment.damaged("it has been cut short") }
+  if @segment.fingerprint(folder) != @fingerprint { fail @segment.damaged("it has been replaced") }
 }
 
 // Makes the waiting records durable. They only count once the coordinator has recorded `end`.
@@ -74,6 +75,7 @@ pub fn Tail.flush(edit self, folder: io.Folder) {
   if file.size() > @end.size { file.resize(@end.size) }  // A turn that didn't finish left these.
   file.write_at(@end.size, @waiting)
   file.sync()
+  if @end.size == 0 { @fingerprint = @waiting.first_items(frames.header_bytes) }
   @end.size = @size()
   @waiting = []
 }
