@@ -8,6 +8,7 @@ import random
 import re
 import signal
 import subprocess
+import tempfile
 from concurrent.futures import ThreadPoolExecutor
 from pathlib import Path
 
@@ -55,6 +56,27 @@ def keep_killing(producer):
             process.wait()
     raise AssertionError(f"{producer} never finished")
 
+
+def check_bytes(orders, sh, locale):
+    """Each order gets one invoice, byte for byte, in a store of its own."""
+    with tempfile.TemporaryDirectory(dir=".") as folder:
+
+        def run(*command, requests=b""):
+            return subprocess.check_output(
+                command, input=requests, cwd=folder, env={**os.environ, "LC_ALL": locale}
+            )
+
+        sends = [b"send s/1/1 %d orders %s\n" % sent for sent in enumerate(orders, 1)]
+        batch = b"".join(sends) + b"commit s/1/1 %d\n" % len(orders)
+        run("batchlog", "init", "log")
+        run("batchlog", "run", "log", requests=b"create orders\nregister s\n" + batch)
+        run(sh, "../worker.sh")
+        billed = b"".join(b"%d invoice for %s\n" % order for order in enumerate(orders))
+        assert run("batchlog", "read", "log", "invoices") == billed, (sh, locale)
+        assert run("batchlog", "read", "log", "orders", "--consumer", "billing") == b""
+
+
+check_bytes([b"caf\xe9", b"tea"], "bash", "C.UTF-8")
 
 shell(example)
 for _ in range(2):
