@@ -6,6 +6,7 @@ Each committed order has to be billed once, in order.
 import os
 import random
 import re
+import shutil
 import signal
 import subprocess
 import tempfile
@@ -70,13 +71,22 @@ def check_bytes(orders, sh, locale):
         batch = b"".join(sends) + b"commit s/1/1 %d\n" % len(orders)
         run("batchlog", "init", "log")
         run("batchlog", "run", "log", requests=b"create orders\nregister s\n" + batch)
-        run(sh, "../worker.sh")
+        os.symlink(shutil.which(sh), f"{folder}/sh")
+        run("./sh", "../worker.sh")
         billed = b"".join(b"%d invoice for %s\n" % order for order in enumerate(orders))
         assert run("batchlog", "read", "log", "invoices") == billed, (sh, locale)
         assert run("batchlog", "read", "log", "orders", "--consumer", "billing") == b""
 
 
 check_bytes([b"caf\xe9", b"tea"], "bash", "C.UTF-8")
+
+# Every byte that the worker can carry, alone, doubled, and at an order's start, middle and end.
+carried = [bytes([byte]) for byte in range(1, 256) if byte != ord("\n")]
+shapes = [b"_", b"__", b"_x", b"x_x", b"x_", b"\\_", b"\xe2\x82_", b"\xf0_"]
+odd_orders = [b""] + [shape.replace(b"_", byte) for byte in carried for shape in shapes]
+for sh in filter(shutil.which, ["dash", "bash"]):
+    for locale in ["C", "C.UTF-8"]:
+        check_bytes(odd_orders, sh, locale)
 
 shell(example)
 for _ in range(2):
