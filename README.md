@@ -93,10 +93,14 @@ shows a held one with its holder and latest TO:
 
 This worker bills each order in the first example's store exactly once, however often it's killed
 and started again. Save it as worker.sh, and run `sh worker.sh`. It stops when there's nothing left
-to read. Several can run at once, each with its own producer's name as its argument.
+to read. Several can run at once, each with its own producer's name as its argument. It copies each
+order byte for byte, except that a shell's variables can't hold a NUL byte, so it drops those: the
+order `a`, NUL, `b` is billed as `ab`. The store keeps them, so if your messages may have any, write
+the worker in another language.
 
 ```sh
 set -e
+export LC_ALL=C  # An order is bytes. In other locales, bash can read two lines as one.
 producer=${1:-bill}
 ask() { echo "$1" | batchlog run log; }
 
