@@ -1,3 +1,5 @@
+import file_details
+import io
 import ./frames
 
 // Splits a file into its frames, and then any trailer.
@@ -11,4 +13,16 @@ pub fn split_frames(file: [u8]) -> List<List<u8>> {
 
   if at < file.size { pieces.push(file[at..]) }
   pieces
+}
+
+// What may take a file's place, so that it can't be opened.
+pub type Obstacle = link | folder | pipe
+
+pub fn Obstacle.replace(self, path: Path) {
+  io.rename(path, "{path}.archived")
+  match self {
+    :link => file_details.make_symlink("{path}.archived", path)
+    :folder => io.make_folders(path)
+    :pipe => file_details.make_pipe(path, 0x1a4)
+  }
 }

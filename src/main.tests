@@ -7,7 +7,7 @@ import server/scenarios {
   main_host, move_clock, read_file_bytes, run_command, set_disk_fault, start_command, wait,
   write_file,
 }
-import ./helpers { split_frames }
+import ./helpers { Obstacle, split_frames }
 import ./ids { TransactionId }
 
 // Runs the requests, none of which may be refused, and returns the replies.
@@ -1093,6 +1093,48 @@ test "the messages before a damaged segment can still be read" with scenarios {
   with_similar_segments(() => {
     write_file(segment_path("orders", 1), "")
     expect output("read log orders --limit 1") == "0 order 1\n"
+  })
+}
+
+test "a sealed segment that can't be opened doesn't stop a read before or after it" with scenarios {
+  with_store(1, () => {
+    for n in 1..=8 {
+      _ = run(["send shop/1/{n} 1 orders m{n}", "commit shop/1/{n} 1"])
+    }
+
+    each(Obstacle.all).replace("log/orders.00000004.segment")
+    expect output("read log orders --from 7") == "7 m8\n"
+    expect output("read log orders --limit 1") == "0 m1\n"
+    for command in ["read log orders --from 4", "read log orders --from 5", "check log"] {
+      result = run_command(command)
+      expect result.exit_code == 3 and result.stdout == ""
+      expect result.stderr.contains("orders.00000004.segment")
+    }
+  })
+}
+
+test "a consumer reads on past a damaged segment that it has finished with" with scenarios {
+  with_store(1, () => {
+    _ = run(["send shop/1/1 1 orders one", "commit shop/1/1 1"])
+    _ = run(["send shop/1/2 1 orders two", "send shop/1/2 2 stock two", "commit shop/1/2 2"])
+    _ = run([
+      "send shop/1/3 1 orders three",
+      "advance shop/1/3 2 billing orders 0 2",
+      "commit shop/1/3 2",
+    ])
+    _ = run([
+      "send shop/1/4 1 orders four",
+      "advance shop/1/4 2 billing orders 2 3",
+      "commit shop/1/4 2",
+    ])
+    expect run(["register shop"]) == ["registered epoch 2 last-committed 4"]
+
+    write_file(segment_path("orders", 1), "not a segment\n")
+    expect output("read log orders --consumer billing") == "3 four\n"
+    expect output("read log orders --limit 1") == "0 one\n"
+    result = run_command("read log orders --from 1")
+    expect result.exit_code == 4 and result.stdout == ""
+    expect result.stderr.contains("orders.00000001.segment")
   })
 }
 
