@@ -194,7 +194,8 @@ fn deliver<E>(offset: Offset, text: [u8], receive: fn(Offset, [u8]) fails E) {
 // Returns the segment that has the offset, or else the active one. If the seal before that one is
 // damaged, it returns an earlier segment.
 fn find_segment(folder: io.Folder, partition: Partition, offset: Offset) -> Count {
-  claim if succeeds { result <= partition.end.segment }
+  // It looks at segments that the read may not need, so no trouble with one may stop it.
+  claim succeeds and result <= partition.end.segment
   claim every history: History {
     if succeeds and partition.holds(history) { history.offset(history.start(result)) <= offset }
   }

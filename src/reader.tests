@@ -1,9 +1,10 @@
 // Compares the whole engine with a model that has no segments, markers or spans.
+import file_details
 import random
 import system { FakeDisk }
 import ./coordinator { Entry }
 import ./damage { Damaged }
-import ./helpers { split_frames }
+import ./helpers { Obstacle, split_frames }
 import ./ids { Name, Ordinal, PositionId, TransactionId }
 import ./inspect
 import ./positions { Advance }
@@ -492,4 +493,47 @@ test "a read needs only the segments of its messages, and the seal before them" 
       }
     }
   }
+}
+
+// Returns the offsets that a read delivers from each start and with each limit, and whether it
+// fails.
+fn try_every_range(partition: Partition, end: Offset) -> List<(List<Offset>, Bool)> {
+  var results = List<(List<Offset>, Bool)>()
+  for from in 0..=end {
+    for limit in 0..=end + 1 - from {
+      var offsets = List<Offset>(), has_failed = false
+      read(
+        open_folder(),
+        partition,
+        Range { from, limit },
+        (offset, _) => offsets.push(offset),
+      ) catch _ {
+        has_failed = true
+      }
+
+      results.push((offsets, has_failed))
+    }
+  }
+
+  results
+}
+
+test "a sealed segment that can't be opened stops just the reads that a missing one does" (
+  steps: Steps,
+  obstacle: Obstacle?,
+) {
+  set_time_limit(300s)
+
+  // These come first, so that there are always segments to search among.
+  send = Step { who: :ann, action: :send(:orders), then: :next_turn }
+  model = run_steps(:one_turn, [send, send, Step { ..send, action: :commit }] + steps)
+  partition = open_partition(:orders)
+  number = each(0..partition.end.segment)
+  path: Path = "store/orders.{number.zero_pad(8)}.segment"
+
+  io.rename(path, "kept")
+  if_missing = try_every_range(partition, model.appended.size)
+  io.rename("kept", path)
+  if obstacle is some(kind) { kind.replace(path) } else { file_details.chmod(path, 0) }
+  expect try_every_range(partition, model.appended.size) == if_missing
 }
