@@ -32,6 +32,7 @@ None.
 16. A busy producer never keeps another command waiting for as long as it stays busy.
 17. A misplaced entry in coordinator.log never splits a batch, takes back a reply or moves a position.
     Nor does another store's segment, in a store that has an id.
+18. A sealed segment that can't be opened stops only the reads that would need it if it were missing.
 
 ## Other rules
 - A name is 1 to 200 of a-z, 0-9, `-` and `_`, since a partition's name goes into file names.

@@ -1,6 +1,5 @@
 // Reads a partition's committed messages, one segment at a time.
 import io
-import ./damage { Damaged }
 import ./history { History }
 import ./ids { Count, Offset, TransactionId }
 import ./segments { Partition }
@@ -191,13 +190,13 @@ fn deliver<E>(offset: Offset, text: [u8], receive: fn(Offset, [u8]) fails E) {
   receive(offset, text)
 }
 
-// Returns the segment that has the offset, or else the active one. If the seal before that one is
-// damaged, it returns an earlier segment.
+// Returns the segment that has the offset, or else the active one. If the seal before that one
+// can't be read, it returns an earlier segment.
 fn find_segment(folder: io.Folder, partition: Partition, offset: Offset) -> Count {
   // It looks at segments that the read may not need, so no trouble with one may stop it.
   claim succeeds and result <= partition.end.segment
   claim every history: History {
-    if succeeds and partition.holds(history) { history.offset(history.start(result)) <= offset }
+    if partition.holds(history) { history.offset(history.start(result)) <= offset }
   }
 
   var low: Count = 0, high = partition.end.segment
@@ -219,17 +218,18 @@ fn find_segment(folder: io.Folder, partition: Partition, offset: Offset) -> Coun
 }
 
 // Returns the first segment in `low..high` whose seal can be read, and the offset that it ends at.
-// Damage is skipped here, since a read that needs the segment will come to it again.
+// One that's damaged or can't be opened is skipped, since a read that needs it will come to it
+// again.
 fn find_seal(folder: io.Folder, partition: Partition, low: Count, high: Count) -> (Count, Offset)? {
-  claim if succeeds and result is some((number, _)) { low <= number < high }
+  claim if result is some((number, _)) { low <= number < high }
   claim every history: History {
-    if succeeds and partition.holds(history) and result is some((number, end)) {
+    if partition.holds(history) and result is some((number, end)) {
       end == history.offset(history.start(number + 1))
     }
   }
 
   for number in low..high {
-    index = partition.index_after(folder, number) catch Damaged { .. } { continue }
+    index = partition.index_after(folder, number) catch _ { continue }
     return (number, index.next_offset)
   }
 
