@@ -99,14 +99,14 @@ fn Segment.read_seal(self, file: io.File) -> (Index, Size) {
   (seal.index, start)
 }
 
-fn Segment.open(self, folder: io.Folder) -> io.File {
+pub fn Segment.open(self, folder: io.Folder) -> io.File {
   folder.open(@file_name) catch io.Error { reason: :missing, .. } { fail @damaged("it's missing") }
 }
 
 // Returns the header of the file's first frame. Its checksum tells the file from another store's,
 // since it covers the label, or the first record if there's no label.
-pub fn Segment.fingerprint(self, folder: io.Folder) -> List<u8> {
-  @open(folder).read_exact(0, frames.header_bytes) else fail @damaged("it has been cut short")
+pub fn Segment.fingerprint(self, file: io.File) -> List<u8> {
+  file.read_exact(0, frames.header_bytes) else fail @damaged("it has been cut short")
 }
 
 // Fails if the file is another store's, even if the log has recorded none of it. Such a file isn't

@@ -20,7 +20,7 @@ pub fn Tail.load(folder: io.Folder, partition: Partition) -> Tail {
   Partition { store, name, end } = partition
   segment = Segment(store, name, end.segment)
   index = partition.index_after(folder, end.segment)
-  fingerprint = if end.size > 0 { segment.fingerprint(folder) } else { [] }
+  fingerprint = if end.size > 0 { segment.fingerprint(segment.open(folder)) } else { [] }
   Tail { name, segment, index, end, fingerprint }
 }
 
@@ -54,10 +54,18 @@ pub fn Tail.is_full(self, segment_bytes: Ordinal) -> Bool {
 // Fails if the segment has been removed, cut or replaced since it was loaded, or if another store's
 // is in the way of a new one.
 pub fn Tail.check_file(self, folder: io.Folder) {
+  @check_before_opening(folder)
+  if @end.size > 0 { @check_fingerprint(@segment.open(folder)) }
+}
+
+fn Tail.check_before_opening(self, folder: io.Folder) {
   if @end.size == 0 { return @segment.check_owner(folder) }
   stat = folder.stat(@segment.file_name) else fail @segment.damaged("it's missing")
   if stat.size < @end.size { fail @segment.damaged("it has been cut short") }
-  if @segment.fingerprint(folder) != @fingerprint { fail @segment.damaged("it has been replaced") }
+}
+
+fn Tail.check_fingerprint(self, file: io.File) {
+  if @segment.fingerprint(file) != @fingerprint { fail @segment.damaged("it has been replaced") }
 }
 
 // Makes the waiting records durable. They only count once the coordinator has recorded `end`.
@@ -70,8 +78,9 @@ pub fn Tail.flush(edit self, folder: io.Folder) {
   claim before io.File.resize(_, size) { size == old @end.size }
   claim before io.File.write_at(_, at, written) { at == old @end.size and written == old @waiting }
 
-  @check_file(folder)
+  @check_before_opening(folder)
   file = folder.open_to_write(@segment.file_name, create: @end.size == 0)
+  if @end.size > 0 { @check_fingerprint(file) }
   if file.size() > @end.size { file.resize(@end.size) }  // A turn that didn't finish left these.
   file.write_at(@end.size, @waiting)
   file.sync()
