@@ -6,10 +6,11 @@ import os
 import signal
 import subprocess
 import sys
+import tempfile
 import threading
 import time
 
-PROGRAM = os.environ["PROGRAM"]
+PROGRAM = os.path.abspath(os.environ["PROGRAM"])
 SLOW_DISK = "strace -f --seccomp-bpf -o /dev/null -e trace=fsync -e inject=fsync:delay_enter=10ms"
 
 
@@ -32,6 +33,10 @@ if subprocess.run(f"{SLOW_DISK} true", shell=True).returncode != 0:
     with open(os.environ["SKIP_FILE"], "w") as reason:
         reason.write("strace is needed to slow the disk")
     sys.exit()
+
+# In memory, a sync takes just its 10 ms, however busy the other scripts keep the real disk.
+scratch = tempfile.TemporaryDirectory(dir="/dev/shm" if os.access("/dev/shm", os.W_OK) else ".")
+os.chdir(scratch.name)
 
 command(PROGRAM, "init", "log")
 creates = "".join(f"create a{n}\n" for n in range(32))
