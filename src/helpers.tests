@@ -19,9 +19,9 @@ pub fn split_frames(file: [u8]) -> List<List<u8>> {
 pub type Obstacle = link | folder | pipe
 
 pub fn Obstacle.replace(self, path: Path) {
-  io.rename(path, "{path}.archived")
+  io.rename(path, "archived")
   match self {
-    :link => file_details.make_symlink("{path}.archived", path)
+    :link => file_details.make_symlink("../archived", path)
     :folder => io.make_folders(path)
     :pipe => file_details.make_pipe(path, 0x1a4)
   }
