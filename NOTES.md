@@ -86,9 +86,9 @@ None.
   disk may be coordinator.log.
 - If coordinator.log is behind coordinator.receipt, or has lost a decision whose marker remains,
   every command that opens the store reports damage and changes nothing.
-- So does an entry that's repeated, moved or left out, even if it would have done no harm. But a log
-  that only lacks its last entry is taken for a crash, and recovered. A running writer doesn't read
-  its own log again while the size is right, so it answers as if no entries had changed places.
+- They do the same if an entry is repeated, moved or left out, even if that would have done no harm.
+  But a log that only lacks its last entry is taken for a crash, and recovered. A running writer doesn't
+  read its own log again while the size is right, so it answers as if no entries had changed places.
 - A marker that the log has never heard of is damage to coordinator.log, even if its segment really
   came from another copy or another store. That stops every read, so there rule 7 wins over rule 9.
 - The receipt isn't synced, so a power cut may set it back. If coordinator.log is also cut or replaced

@@ -159,8 +159,9 @@ producer. A killed process holds nobody up. The lock is an flock on the store's 
 `init` gives a store a random id. A record's checksum covers that id, its file's name and its position,
 and each segment begins with a label that has the id. So another store's segment is damage, and so is
 a record that has been moved. Each entry of coordinator.log says where it was written, so one that's
-repeated, moved or left out is noticed too. A whole store can be copied or renamed. Every earlier
-version's store can be used, but those versions refuse one that this has written to.
+repeated, moved or left out is damage too, except that a lost last entry is made again. A whole store
+can be copied or renamed. Every earlier version's store can be used, but those versions refuse one that
+this has written to.
 
 On one four-core machine, 5 million messages of 100 bytes, in transactions of 10 over 8 partitions,
 took 8 s to write, and reading ran at 2 million a second. A producer that waited for each commit got
@@ -177,6 +178,7 @@ files, and is only tested.
   after an undecided message.
 - Offsets rise, so nothing comes twice or out of order. It keeps to `--from` and `--limit`.
 - It leaves out no message that it may deliver, until it reaches the limit or fails.
+- Its search for the segment to start in never fails, whichever segments can't be read.
 
 Here "committed" means that the partition has the transaction's commit marker, and the partition ends
 where coordinator.log says. The first and third rules assume sound files: records don't change, none
@@ -226,12 +228,13 @@ files, that reading them doesn't fail, and that the command prints just the deli
 It's only tested that each line is parsed rightly and gets its own reply. So is the rest of what replies
 say, including the offset in `stored`, and the epoch and `last-committed` in `registered`.
 
-**Only tested:** the files' formats, the locking and who gets the next turn, finding damage, `status`, where `--consumer` starts,
-and everything about what the files hold after a crash. That includes what readers get while markers
-can't be delivered, that a position and its batch survive together, and that after `forgotten` readers
-go on and get the same committed messages. The tests use a simulated kill, power cut or disk failure at
-each file operation and during recovery, racing processes, a slow disk, changed, cut and
-swapped files, records and log entries, a simple model, and real processes under `kill -9`, including the worker above.
+**Only tested:** the files' formats, the locking and who gets the next turn, finding damage, which
+segments a read needs, `status`, where `--consumer` starts, and everything about what the files hold
+after a crash. That includes what readers get while markers can't be delivered, that a position and its
+batch survive together, and that after `forgotten` readers go on and get the same committed messages.
+The tests use a simulated kill, power cut or disk failure at each file operation and during recovery,
+racing processes, a slow disk, changed, cut and swapped files, records and log entries, a simple model,
+and real processes under `kill -9`, including the worker above.
 
 **Checked at run time:** every frame that's read has its checksum checked. Loading coordinator.log
 reports damage if it's behind the receipt, or if a marker past a partition's end shows that it has
