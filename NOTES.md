@@ -6,33 +6,28 @@ None.
 ## Rules that must always hold
 1. Nobody sees half a batch: a transaction is committed in all of its partitions or in none,
    whatever crashes, and it's never committed with a message missing.
-2. A reader never passes the first message of a transaction that is still undecided.
-3. A reader never receives an aborted message.
-4. A committed message is read exactly once, in the order that it was appended, even if it was sent
+2. A reader never receives an aborted message, and never reaches or passes the first message of a
+   transaction that is still undecided, whatever trouble another partition is in.
+3. A committed message is read exactly once, in the order that it was appended, even if it was sent
    twice.
+4. What I was told stays true: a reply is only given once it would survive a power cut, and a
+   decision never changes.
 5. A producer that has been replaced or forgotten can't write, commit or abort any more, even once
    its name is in use again.
-6. What I was told stays true: a reply is only given once it would survive a power cut, and a
-   decision never changes.
-7. Damaged files are reported. They never turn into wrong or missing messages.
-8. After a `commit` of an undecided batch is refused as `wrong-count`, its producer commits no later
+6. After a `commit` of an undecided batch is refused as `wrong-count`, its producer commits no later
    batch until that one is decided.
-9. Trouble in one partition never stops a read of another, and never lets a reader receive an
-   aborted or undecided message.
-10. In a store that has an id, a misplaced record or another store's segment never turns into a wrong
-    message.
-11. A position moves exactly when its batch commits, whatever crashes. It never moves without the
-    batch's messages, nor they without it.
-12. However workers race, a consumer's committed advances in a partition join end to end from 0, with
-    no overlap and no hole.
-13. A position never passes an undecided message, or its partition's end.
-14. Forgetting a producer never changes a committed message or a committed position.
-15. Once I'm told `forgotten`, nothing that the producer left undecided holds up a reader or a
-    consumer, whatever crashes.
-16. A busy producer never keeps another command waiting for as long as it stays busy.
-17. A misplaced entry in coordinator.log never splits a batch, takes back a reply or moves a position.
-    Nor does another store's segment, in a store that has an id.
-18. A sealed segment that can't be opened stops only the reads that would need it if it were missing.
+7. A position moves exactly when its batch commits, whatever crashes. It never moves without the
+   batch's messages, nor they without it.
+8. However workers race, a consumer's committed advances in a partition join end to end from 0, with
+   no overlap and no hole. They never pass an undecided message, or the partition's end.
+9. Forgetting a producer never changes a committed message or a committed position. Once I'm told
+   `forgotten`, nothing that it left undecided holds up a reader or a consumer, whatever crashes.
+10. Damaged files are reported. They never turn into wrong or missing messages, split a batch, take
+    back a reply or move a position. Damage includes a misplaced entry in coordinator.log and, in a
+    store that has an id, a misplaced record or another store's segment.
+11. Trouble in one partition never stops a read of another. Within a partition, a sealed segment that
+    can't be opened stops only the reads that would need it if it were missing.
+12. A busy producer never keeps another command waiting for as long as it stays busy.
 
 ## Other rules
 - A name is 1 to 200 of a-z, 0-9, `-` and `_`, since a partition's name goes into file names.
@@ -46,7 +41,7 @@ None.
   positions as long.
 - A forgotten name's epochs are never given out again. Its next producer gets the one after, and
   from then on the earlier ones are `fenced`. Starting again at 1 would let the forgotten producer
-  back in, and give two transactions one ID, against rules 3 to 5 and 14.
+  back in, and give two transactions one ID, against rules 2, 3, 5 and 9.
 - So coordinator.log keeps a small record of each forgotten name for ever.
 - `forget` goes by the name alone. Sent again after a new `register`, it forgets the new producer.
 - No segment is removed.
@@ -84,16 +79,18 @@ None.
 - A partition's file that can't be opened also holds up owed markers, since it might show that the
   log has lost entries. `read` and `dump` name the first file that got in the way, which on a full
   disk may be coordinator.log.
-- If coordinator.log is behind coordinator.receipt, or has lost a decision whose marker remains,
-  every command that opens the store reports damage and changes nothing.
-- They do the same if an entry is repeated, moved or left out, even if that would have done no harm.
-  But a log that only lacks its last entry is taken for a crash, and recovered. A running writer doesn't
-  read its own log again while the size is right, so it answers as if no entries had changed places.
-- A marker that the log has never heard of is damage to coordinator.log, even if its segment really
-  came from another copy or another store. That stops every read, so there rule 7 wins over rule 9.
+- Every command that opens the store reports damage, and changes nothing, if coordinator.log has lost
+  or misplaced entries. That's when it's behind coordinator.receipt, when a partition has a marker that
+  it has never heard of, or when an entry is repeated, moved or left out, even harmlessly. A log that
+  only lacks its last entry is taken for a crash, and recovered.
+- Such a marker counts against the log even if its segment really came from another copy or another
+  store. That stops every read, so there rule 10 wins over rule 11.
+- A running writer doesn't read its own log again while the size is right, so it answers as if no
+  entries had changed places.
 - The receipt isn't synced, so a power cut may set it back. If coordinator.log is also cut or replaced
-  before the next turn, lost entries are only found if they led to a marker. Otherwise rules 5 to 8,
-  11 and 15 aren't kept: an undecided message or advance, a registration, an empty transaction, a
+  before the next turn, lost entries are only found if they led to a marker. Otherwise rules 4 to 7,
+  9 and 10 aren't kept: an undecided message or advance, a registration, an empty transaction, a
   batch of advances alone, or a `forget` that aborted no message may be undone.
-- A receipt that's missing or unreadable is ignored. Without one, a marker in a partition that an
-  older copy of the log doesn't know is only reported by `check` and by creating that partition.
+- A receipt that's missing, or whose contents make no sense, is ignored. A marker in a partition that
+  an older copy of the log doesn't know is then only reported by `check` and by creating that
+  partition. A receipt that can't be opened gives exit 3, since it might show a cut log.
