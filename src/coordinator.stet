@@ -307,7 +307,7 @@ pub fn Coordinator.forget(edit self, name: Name) {
 }
 
 // If this returns `:applied`, the caller has to append the message.
-pub fn Coordinator.send(edit self, id: TransactionId, position: Ordinal, to: Name) -> Effect {
+pub fn Coordinator.send(edit self, id: TransactionId, ordinal: Ordinal, to: Name) -> Effect {
   claim if is_replaced(old self, id) { fails Refusal.fenced }
   claim if not (old self).is_registered(id.producer) { fails Refusal.unknown_producer }
   claim if succeeds and result == :applied {
@@ -320,7 +320,7 @@ pub fn Coordinator.send(edit self, id: TransactionId, position: Ordinal, to: Nam
   if producer.is_forgotten { fail Refusal.unknown_producer }
   if id.epoch >= producer.epoch and not @ends.has(to) { fail Refusal.unknown_partition }
 
-  effect = producer.send(id, position, to)
+  effect = producer.send(id, ordinal, to)
   _ = @changed_producers.add(id.producer)
   effect
 }

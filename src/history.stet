@@ -27,7 +27,7 @@ spec fn transaction_of(record: Record) -> TransactionId {
   }
 }
 
-// Returns the position of the segment's first record.
+// Returns where the segment starts in `records`.
 pub spec fn History.start(self, segment: Int) -> Int { @starts.get(segment) else @records.size }
 
 pub spec fn History.has_segment(self, number: Int, records: [Record]) -> Bool {

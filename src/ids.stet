@@ -13,7 +13,8 @@ pub fn is_name(word: [u8]) -> Bool {
 // The name of a producer, a consumer or a partition.
 pub type Name = Text where is_name(it), "must be 1 to 200 of a-z, 0-9, - and _"
 
-// A message's position in its partition. Markers don't have one, so there are no gaps.
+// A message's number in its partition, from 0. Markers don't have one. An aborted message keeps its
+// own, so readers see gaps.
 pub type Offset = Int where it >= 0, "can't be negative"
 
 pub type Count = Int where it >= 0
@@ -29,7 +30,7 @@ pub TransactionId is Shown {
   fn text(self) -> Text { "{@producer}/{@epoch}/{@number}" }
 }
 
-// A consumer has one position in each partition.
+// A consumer has one position in each partition, which is the offset that it reads from next.
 pub data PositionId { consumer: Name, partition: Name }
 
 pub PositionId is Bytes

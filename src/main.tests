@@ -781,7 +781,7 @@ test "a changed byte in the log or a segment is reported, and is never read as m
   })
 }
 
-test "a backlog is answered though the input stays open, and a split line is kept whole"
+test "a burst is answered though the input stays open, and a split line is kept whole"
     with scenarios {
   with_store(4096, () => {
     text = "x".repeat(40_000)

@@ -53,7 +53,7 @@ pub type Producer {
   }
 
   // A decision is final, and a transaction's id is never used for another. An open transaction
-  // forgets none of its partitions.
+  // keeps all of its partitions.
   claim every method { follows(old self, self) }
 
 pub Producer is Bytes
@@ -118,13 +118,13 @@ pub fn Producer.forget(edit self) -> Transaction? {
   abandoned
 }
 
-// Accepts the transaction's message number `position`, counting from 1 across its partitions.
-pub fn Producer.send(edit self, id: TransactionId, position: Ordinal, partition: Name) -> Effect {
+// Accepts a message. `ordinal` is its number in the transaction, from 1 and across all partitions.
+pub fn Producer.send(edit self, id: TransactionId, ordinal: Ordinal, partition: Name) -> Effect {
   claim if id.epoch < old @epoch and not old @is_forgotten { fails Refusal.fenced }
   claim (succeeds and result == :applied)
-    == (is_writable(old self, id) and position == accepted(old self, id) + 1)
+    == (is_writable(old self, id) and ordinal == accepted(old self, id) + 1)
   claim if succeeds and result == :applied {
-    accepted(self, id) == position
+    accepted(self, id) == ordinal
       and is_writable(self, id)
       and @latest is some(latest)
       and latest.partitions.has(partition)
@@ -132,9 +132,9 @@ pub fn Producer.send(edit self, id: TransactionId, position: Ordinal, partition:
     identical(self, old self)
   }
 
-  claim if succeeds and result == :repeated { position <= accepted(self, id) }
+  claim if succeeds and result == :repeated { ordinal <= accepted(self, id) }
 
-  if @count_message(id, position) == :repeated { return :repeated }
+  if @count_message(id, ordinal) == :repeated { return :repeated }
 
   edit transaction = @latest else panic("the transaction has just been started")
   if not transaction.partitions.has(partition) { _ = transaction.partitions.add(partition) }
@@ -142,22 +142,22 @@ pub fn Producer.send(edit self, id: TransactionId, position: Ordinal, partition:
 }
 
 // Like `send`, but owes no partition a marker. That's all that an advance is to its producer.
-pub fn Producer.count_message(edit self, id: TransactionId, position: Ordinal) -> Effect {
-  if @check_message(id, position) == :repeated { return :repeated }
+pub fn Producer.count_message(edit self, id: TransactionId, ordinal: Ordinal) -> Effect {
+  if @check_message(id, ordinal) == :repeated { return :repeated }
 
   if @latest?.number != id.number { @latest = Transaction { number: id.number } }
   edit transaction = @latest else panic("the transaction has just been started")
-  transaction.messages = position
+  transaction.messages = ordinal
   :applied
 }
 
 // Answers as `send` would, and changes nothing.
-pub fn Producer.check_message(self, id: TransactionId, position: Ordinal) -> Effect {
+pub fn Producer.check_message(self, id: TransactionId, ordinal: Ordinal) -> Effect {
   (messages, outcome) = @progress(id)
   if outcome == :aborted { fail Refusal.already_aborted }
-  if position <= messages { return :repeated }
+  if ordinal <= messages { return :repeated }
   if outcome == :committed { fail Refusal.already_committed }
-  if position - 1 > messages { fail Refusal.gap }
+  if ordinal - 1 > messages { fail Refusal.gap }
   :applied
 }
 

@@ -33,11 +33,11 @@ pub fn parse_request(line: [u8]) -> Request? {
 // The text is the rest of the line, byte for byte, and may be empty.
 fn parse_message(operands: [u8]) -> Message? {
   (id, some(after_id)) = operands.cut(' ') else return none
-  (position, some(after_position)) = after_id.cut(' ') else return none
-  (partition, text) = after_position.cut(' ')
+  (ordinal, some(after_ordinal)) = after_id.cut(' ') else return none
+  (partition, text) = after_ordinal.cut(' ')
   Message {
     transaction: try parse_id(id),
-    position: try parse_ordinal(position),
+    ordinal: try parse_ordinal(ordinal),
     partition: try parse_name(partition),
     text: text else [],
   }

@@ -39,10 +39,10 @@ test "each refusal of an advance is explained" {
   ]
 }
 
-test "a message's text is kept byte for byte" (text: List<u8>, position: Ordinal) {
-  line = concat(["send {id} {position} orders ", text])
+test "a message's text is kept byte for byte" (text: List<u8>, ordinal: Ordinal) {
+  line = concat(["send {id} {ordinal} orders ", text])
   expect parse_request(line)
-    == :send(Message { transaction: id, position, partition: "orders", text })
+    == :send(Message { transaction: id, ordinal, partition: "orders", text })
 }
 
 test "lines that are nearly requests aren't taken for one" {

@@ -126,13 +126,8 @@ fn Model.consumer_lines(self) -> Text {
 
 const texts = ["zero", "", "two\nlines", "three"]
 
-fn message(take id: TransactionId, position: Ordinal, place: Place) -> Request {
-  :send(Message {
-    transaction: id,
-    position,
-    partition: place.name,
-    text: texts[position % 4].bytes,
-  })
+fn message(take id: TransactionId, ordinal: Ordinal, place: Place) -> Request {
+  :send(Message { transaction: id, ordinal, partition: place.name, text: texts[ordinal % 4].bytes })
 }
 
 // Returns the client's request, and the reply that it should get.

@@ -5,12 +5,12 @@ import tasks
 import ./protocol
 import ./store { Writer }
 
-const batch_bytes = 4 << 20
+const turn_bytes = 4 << 20
 
-// A pipe holds far less than a batch. If this much has piled up in it, its producer isn't waiting
-// for replies, so it's worth a short wait for more.
-const backlog_bytes = 32 << 10
-const backlog_wait = 10ms
+// A pipe holds far less than a turn can take. If this much has piled up in it, its producer isn't
+// waiting for replies, so it's worth a short wait for the rest of the burst.
+const burst_bytes = 32 << 10
+const burst_wait = 10ms
 
 // Returns the number of lines that were refused.
 pub fn run(folder: io.Folder) -> Int {
@@ -38,8 +38,8 @@ pub fn run(folder: io.Folder) -> Int {
 fn await_lines(edit input: io.Reader) -> Size? {
   var searched = 0
   while input.fill(searched + 1) > searched {
-    if input.buffered().size >= backlog_bytes {
-      _ = tasks.limit_waits(backlog_wait, () => input.fill(batch_bytes)) catch io.Error {
+    if input.buffered().size >= burst_bytes {
+      _ = tasks.limit_waits(burst_wait, () => input.fill(turn_bytes)) catch io.Error {
         reason: :busy | :canceled,
         ..,
       } {

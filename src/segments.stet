@@ -56,7 +56,7 @@ fn file_name_of(partition: Name, number: Count) -> Text {
   "{partition}.{number.zero_pad(8)}.segment"
 }
 
-// A frame only passes in the store, the file and the position that it was written for. In a store
+// A frame only passes in the store, the file and the place that it was written for. In a store
 // with no id, it passes anywhere in a file of the same name.
 fn Segment.salt(self, at: Size) -> frames.Salt {
   if @store is none { @name_salt } else { @store_salt ^ u32.wrap(at) ^ u32.wrap(at >> 32) }
@@ -70,7 +70,7 @@ pub fn partition_begun_by(file_name: Str) -> Name? {
 
 pub fn Segment.damaged(self, problem: Str) -> Damaged { Damaged { file: @file_name, problem } }
 
-// Here and in `append_seal`, `start` is the position in the file that `out` will be written at.
+// Here and in `append_seal`, `start` is the byte of the file that `out` will be written at.
 pub fn Segment.append_record(self, edit out: List<u8>, start: Size, record: Record) {
   if start + out.size == 0 { out.extend(@label) }
   salt = @salt(start + out.size)

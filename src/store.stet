@@ -25,7 +25,8 @@ import ./segments { Partition }
 import ./tail { Tail }
 import ./turns
 
-pub data Message { transaction: TransactionId, position: Ordinal, partition: Name, text: [u8] }
+// `ordinal` is its number among the transaction's messages.
+pub data Message { transaction: TransactionId, ordinal: Ordinal, partition: Name, text: [u8] }
 
 pub type Request =
   | create(Name)
@@ -257,7 +258,7 @@ fn Session.handle(
   claim if succeeds and request is :send(message) {
     Coordinator.send(
       id: message.transaction,
-      position: message.position,
+      ordinal: message.ordinal,
       to: message.partition,
     ) returned _ and (result is :stored(_)) == (Coordinator.send returned :applied)
   }
@@ -306,7 +307,7 @@ fn Session.handle(
       :forgotten
     }
     :send(message) => {
-      effect = @coordinator.send(message.transaction, message.position, message.partition)
+      effect = @coordinator.send(message.transaction, message.ordinal, message.partition)
       if effect == :repeated { return :duplicate }
 
       @load_tail(folder, message.partition)

@@ -7,8 +7,8 @@ with Fs, Disk, FileInfo, FileControl = FakeDisk.new()
 
 const first = TransactionId { producer: "shop", epoch: 1, number: 1 }
 
-fn send(position: Ordinal, take partition: Name) -> Request {
-  :send(Message { transaction: first, position, partition, text: "hello".bytes })
+fn send(ordinal: Ordinal, take partition: Name) -> Request {
+  :send(Message { transaction: first, ordinal, partition, text: "hello".bytes })
 }
 
 // Leaves a transaction open in two partitions.
@@ -71,7 +71,7 @@ test "recovery delivers the markers of a logged decision" {
   expect stable_offsets(folder) == [1, 1] and not journal.load(folder).0.has_entries()
 }
 
-test "a writer forgets a turn that failed" {
+test "a writer keeps nothing of a turn that failed" {
   var writer = Writer.new()
   folder = start(edit writer)
   Fs.failing_syncs = 1
@@ -99,7 +99,7 @@ test "a seal doesn't list the transactions that its own turn decided as open" {
   folder = start(edit writer, 200)
   for number in 2..50 {
     id = TransactionId { ..first, number }
-    requests.push(:send(Message { transaction: id, position: 1, partition: "a", text: [] }))
+    requests.push(:send(Message { transaction: id, ordinal: 1, partition: "a", text: [] }))
     requests.push(:decide(id, :commit(1)))
   }
 
@@ -201,7 +201,7 @@ test "a running writer finds a lost decision some segments on, and writes over n
   var writer = Writer.new()
   folder = start(edit writer, 1)
   older = copy Fs.files[log_path]
-  for position in 3..6 { _ = writer.apply(folder, [send(position, "a")]) }
+  for ordinal in 3..6 { _ = writer.apply(folder, [send(ordinal, "a")]) }
   _ = writer.apply(folder, [:decide(first, if each(true, false) { :abort } else { :commit(5) })])
 
   put_back(older)
@@ -216,7 +216,7 @@ test "a forgotten name doesn't hide a lost decision of its next producer" {
   _ = writer.apply(folder, [:forget("shop")])
   older = copy Fs.files[log_path]
   next = TransactionId { ..first, epoch: 2 }
-  message = Message { transaction: next, position: 1, partition: "a", text: [] }
+  message = Message { transaction: next, ordinal: 1, partition: "a", text: [] }
   _ = writer.apply(folder, [:register("shop"), :send(message), :decide(next, :commit(1))])
 
   put_back(older)
@@ -254,7 +254,7 @@ test "an unfinished message that looks like a marker isn't taken for one" {
 
   older = copy Fs.files[log_path]
   _ = writer.apply(folder, [
-    :send(Message { transaction: first, position: 3, partition: "a", text }),
+    :send(Message { transaction: first, ordinal: 3, partition: "a", text }),
   ])
   expect Fs.files["store/a.00000000.segment"][text_start..] == text
 
@@ -268,7 +268,7 @@ test "a cut can't hide a commit by losing its partition too" {
   folder = start(edit writer)
   _ = writer.apply(folder, [:decide(first, :abort)])
   second = TransactionId { ..first, number: 2 }
-  message = Message { transaction: second, position: 1, partition: "c", text: [] }
+  message = Message { transaction: second, ordinal: 1, partition: "c", text: [] }
   _ = writer.apply(folder, [:create("c"), :send(message), :decide(second, :commit(1))])
 
   lose_receipt()
@@ -297,7 +297,7 @@ test "a log from before a partition was made can't be used to write over it" {
 }
 
 // Commits a message to the partition "a", and puts back the log from before that was made.
-fn forget_partition() -> io.Folder {
+fn lose_partition() -> io.Folder {
   folder = io.Folder.open_or_create("store")
   create(folder, 4096)
   var writer = Writer.new()
@@ -308,8 +308,8 @@ fn forget_partition() -> io.Folder {
   folder
 }
 
-test "a forgotten partition isn't written over once its producer has registered again" {
-  folder = forget_partition()
+test "a partition that the log has lost isn't written over once its producer has registered again" {
+  folder = lose_partition()
   var writer = Writer.new()
   expect writer.apply(folder, [:register("shop"), :create("a")]) fails Damaged {
     file: "coordinator.log",
@@ -362,8 +362,8 @@ test "a cut or older log is damaged, or else has all that got a reply" (steps: S
   }
 }
 
-test "no requests make a forgotten partition pass for an unfinished turn" (steps: List<Step>) {
-  folder = forget_partition()
+test "no requests make a lost partition pass for an unfinished turn" (steps: List<Step>) {
+  folder = lose_partition()
   segment = copy Fs.files["store/a.00000000.segment"]
   var writer = Writer.new()
   for step in steps {
@@ -399,7 +399,7 @@ test "a decision isn't delivered to a partition that lacks its messages" {
 test "a log that has lost its last entry has the same seals, with or without markers" {
   var writer = Writer.new()
   folder = start(edit writer, 200)
-  long = Message { transaction: first, position: 3, partition: "a", text: List.filled(200, u8(0)) }
+  long = Message { transaction: first, ordinal: 3, partition: "a", text: List.filled(200, u8(0)) }
   _ = writer.apply(
     folder,
     if each(true, false) { [:send(long)] } else { [:send(long), :decide(first, :commit(3))] },
@@ -416,7 +416,7 @@ fn start_as(edit writer: Writer, path: Path, has_id: Bool, text: [u8]) -> io.Fol
   folder = io.Folder.open_or_create(path)
   log = journal.create(folder, 1 << 20)
   if not has_id { _ = log.rewrite(folder, Coordinator.new(none)) }
-  message = Message { transaction: first, position: 1, partition: "a", text }
+  message = Message { transaction: first, ordinal: 1, partition: "a", text }
   _ = writer.apply(folder, [
     :create("a"),
     :create("b"),

@@ -44,8 +44,8 @@ def requests_in(segment):
             if segment == end:
                 yield f"commit {producer}/1/1 1"
     for number in range(segment * ABORTS + 1, (segment + 1) * ABORTS + 1):
-        for position, partition in enumerate(HOLDS, 1):
-            yield f"send p/1/{number} {position} {partition}"
+        for ordinal, partition in enumerate(HOLDS, 1):
+            yield f"send p/1/{number} {ordinal} {partition}"
         yield f"abort p/1/{number}"
 
 

@@ -43,8 +43,8 @@ def publish(name, process, acknowledged):
     assert int(last) >= max(acknowledged, default=0), "an acknowledged commit was lost"
     for number in range(int(last) + 1, BATCHES + 1):
         batch = f"{name}/{epoch}/{number}"
-        for position, partition in enumerate(PARTITIONS, 1):
-            ask(f"send {batch} {position} {partition} {name} {number}")
+        for ordinal, partition in enumerate(PARTITIONS, 1):
+            ask(f"send {batch} {ordinal} {partition} {name} {number}")
         if number in ABORTED:
             ask(f"abort {batch}")
         else:
