@@ -23,6 +23,12 @@ fn output(arguments: Str) -> Text {
   result.stdout
 }
 
+// Expects the command to print nothing but an error.
+fn expect_failure(arguments: Str, exit_code: u8, naming: Str, input: Str = "") {
+  result = run_command(arguments, input: input)
+  expect result.exit_code == exit_code and result.stdout == "" and result.stderr.contains(naming)
+}
+
 // Runs the scene with two empty partitions and two producers.
 fn with_store(segment_bytes: Int, scene: fn()) {
   scenarios.run(main, autostart: false, () => {
@@ -89,12 +95,18 @@ test "a refused or cut-off message keeps its batch from committing" with scenari
   })
 }
 
-// Runs the requests, some of which may be refused. Each has its reply beside it, up to any colon.
+// Runs the requests, some of which may be refused. Each has its reply beside it, which may leave
+// out a refusal's explanation.
 fn expect_replies(dialogue: [(Str, Str)]) {
   result = run_command("run log", input: dialogue.map(line => line.0).join("\n") + "\n")
   has_refusal = dialogue.any(line => line.1.starts_with("refused"))
   expect result.exit_code == u8(has_refusal) and result.stderr == ""
-  expect result.stdout.lines().map(reply => reply.cut(':').0) == dialogue.map(line => line.1)
+
+  replies = result.stdout.lines()
+  expect replies.size == dialogue.size
+  for at, (_, expected) in dialogue {
+    expect expected == if expected.has(':') { replies[at] } else { replies[at].cut(':').0 }
+  }
 }
 
 test "a batch whose every request was refused holds up the next, until it's decided"
@@ -442,6 +454,68 @@ test "a producer that is still running stays out once it's forgotten" with scena
     _ = run(["register shop"])
     ask(zombie, "send shop/1/2 1 orders late", "refused fenced: the producer has been replaced")
     expect output("read log orders") == ""
+  })
+}
+
+test "a forget aborts what a cut-off run left open, and a late one forgets the name's new producer"
+    with scenarios {
+  scenarios.run(main, autostart: false, () => {
+    expect output("init log --segment-bytes 1") == ""
+    input = """
+      create orders
+
+      register shop
+      register bank
+      send shop/1/1 1 orders a mistake
+      send bank/1/1 1 orders
+      commit bank/1/1 1
+      abort bank/1/1
+      send shop/1/1 2 orders cut of
+      """
+    cut_off = run_command("run log", input: input)
+    expect cut_off.exit_code == 1
+      and cut_off.stdout.lines() == [
+        "created",
+        "registered epoch 1 last-committed 0",
+        "registered epoch 1 last-committed 0",
+        "stored 0",
+        "stored 1",
+        "committed",
+        "refused already-committed: the transaction has been committed",
+        "refused malformed: the input ended in the middle of a line",
+      ]
+    expect output("read log orders --from 1") == ""
+
+    expect_replies([
+      ("forget shop", "forgotten"),
+      ("register shop", "registered epoch 2 last-committed 0"),
+      ("commit shop/1/1 1", "refused fenced: the producer has been replaced"),
+      ("send shop/2/1 1 orders two  words", "stored 2"),
+      ("commit shop/2/1 1", "committed"),
+      ("abort shop/2/2", "aborted"),
+      ("commit shop/2/2 0", "refused already-aborted: the transaction has been aborted"),
+      ("forget shop", "forgotten"),
+      ("register shop", "registered epoch 3 last-committed 0"),
+    ])
+
+    expect output("dump log orders").lines() == [
+      "segment 0",
+      "  message 0 shop/1/1 9 bytes",
+      "  message 1 bank/1/1 0 bytes",
+      "  marker bank/1/1 committed",
+      "  sealed",
+      "segment 1",
+      "  message 2 shop/2/1 10 bytes",
+      "  marker shop/1/1 aborted",
+      "  marker shop/2/1 committed",
+      "  sealed",
+      "    aborted shop/1/1 0-0",
+      "segment 2",
+    ]
+
+    expect_failure("init log", 3, naming: "log")
+    expect output("read log orders") == "1 \n2 two  words\n"
+    expect_failure("dump log refunds", 1, naming: "refunds")
   })
 }
 
@@ -848,6 +922,16 @@ test "check finds a partition that an older copy of the log doesn't know" with s
     // It doesn't need the receipt for that.
     write_file("log/coordinator.receipt", "")
     expect run_command("check log").exit_code == 4
+  })
+}
+
+test "a receipt that can't be opened stops every command, since it might show a cut log"
+    with scenarios {
+  with_store(4096, () => {
+    each(Obstacle.all).replace("log/coordinator.receipt")
+    for command in reads + ["dump log orders", "run log"] {
+      expect_failure(command, 3, naming: "coordinator.receipt", input: "register shop\n")
+    }
   })
 }
 
