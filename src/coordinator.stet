@@ -267,12 +267,7 @@ pub fn Coordinator.register(edit self, name: Name) -> Producer {
 
   edit producer = @producers[name]
   epoch = producer.epoch
-  if producer.replace() is some(abandoned) {
-    transaction = TransactionId { producer: name, epoch, number: abandoned.number }
-    @positions.settle(transaction, :aborted)
-    @undelivered.push(Decision { transaction, outcome: :aborted, partitions: abandoned.partitions })
-  }
-
+  abort_abandoned(edit @positions, edit @undelivered, name, epoch, producer.replace())
   copy producer
 }
 
@@ -299,11 +294,45 @@ pub fn Coordinator.forget(edit self, name: Name) {
   _ = @changed_producers.add(name)
   edit producer = @producers[name]
   epoch = producer.epoch
-  if producer.forget() is some(abandoned) {
-    transaction = TransactionId { producer: name, epoch, number: abandoned.number }
-    @positions.settle(transaction, :aborted)
-    @undelivered.push(Decision { transaction, outcome: :aborted, partitions: abandoned.partitions })
-  }
+  abort_abandoned(edit @positions, edit @undelivered, name, epoch, producer.forget())
+}
+
+// Aborts the transaction that a producer had open when its epoch ended, if there was one.
+fn abort_abandoned(
+  edit positions: Positions,
+  edit undelivered: List<Decision>,
+  name: Name,
+  epoch: Ordinal,
+  take abandoned: Transaction?,
+) {
+  some(open) = take abandoned else return
+  transaction = TransactionId { producer: name, epoch, number: open.number }
+  decision = Decision { transaction, outcome: :aborted, partitions: open.partitions }
+  carry_out(edit positions, edit undelivered, decision)
+}
+
+// Every decision comes through here, so a transaction's positions get the same outcome as its
+// partitions. They get it at once, while the partitions have to wait for their markers.
+fn carry_out(edit positions: Positions, edit undelivered: List<Decision>, take decision: Decision) {
+  positions.settle(decision.transaction, decision.outcome)
+  undelivered.push(decision)
+}
+
+// Returns the producer of a send or an advance, unless the request names something unknown.
+fn find_sender(
+  producers: Map<Name, Producer>,
+  ends: Map<Name, End>,
+  id: TransactionId,
+  partition: Name,
+) -> edit Producer fails Refusal {
+  edit producer = producers.get(id.producer) else fail Refusal.unknown_producer
+  if producer.is_forgotten { fail Refusal.unknown_producer }
+
+  // A replaced producer has to be told that it's `fenced`, whatever else is wrong with its request,
+  // so that it stops. `Producer` does that, and the partition is only checked for the others.
+  is_fenced = id.epoch < producer.epoch
+  if not is_fenced and not ends.has(partition) { fail Refusal.unknown_partition }
+  producer
 }
 
 // If this returns `:applied`, the caller has to append the message.
@@ -316,11 +345,7 @@ pub fn Coordinator.send(edit self, id: TransactionId, ordinal: Ordinal, to: Name
       and open.partitions.has(to)
   }
 
-  edit producer = @producers.get(id.producer) else fail Refusal.unknown_producer
-  if producer.is_forgotten { fail Refusal.unknown_producer }
-  if id.epoch >= producer.epoch and not @ends.has(to) { fail Refusal.unknown_partition }
-
-  effect = producer.send(id, ordinal, to)
+  effect = find_sender(edit @producers, @ends, id, to).send(id, ordinal, to)
   _ = @changed_producers.add(id.producer)
   effect
 }
@@ -340,12 +365,7 @@ pub fn Coordinator.position(self, id: PositionId) -> Offset {
 // Answers as `advance` would, except for `past_stable`, which takes the partition's files to tell.
 pub fn Coordinator.check_advance(self, advance: Advance) -> Effect {
   id = advance.transaction
-  producer = @producers.get(id.producer) else fail Refusal.unknown_producer
-  if producer.is_forgotten { fail Refusal.unknown_producer }
-  if id.epoch >= producer.epoch and not @ends.has(advance.position.partition) {
-    fail Refusal.unknown_partition
-  }
-
+  producer = find_sender(@producers, @ends, id, advance.position.partition)
   if producer.check_message(id, advance.ordinal) == :repeated { return :repeated }
   @positions.get(advance.position).check(advance)
   :applied
@@ -419,8 +439,8 @@ pub fn Coordinator.decide(edit self, id: TransactionId, verdict: Verdict) {
   if producer.decide(id, verdict) == :repeated { return }
 
   partitions = producer.latest?.partitions else panic("a decided transaction is the latest")
-  @positions.settle(id, verdict.outcome())
-  @undelivered.push(Decision { transaction: id, outcome: verdict.outcome(), partitions })
+  decision = Decision { transaction: id, outcome: verdict.outcome(), partitions }
+  carry_out(edit @positions, edit @undelivered, decision)
 }
 
 // Only call this once every queued decision has all of its markers.

@@ -136,7 +136,7 @@ pub fn Producer.send(edit self, id: TransactionId, ordinal: Ordinal, partition: 
 
   if @count_message(id, ordinal) == :repeated { return :repeated }
 
-  edit transaction = @latest else panic("the transaction has just been started")
+  edit transaction = get_or_start(edit @latest, id.number)
   if not transaction.partitions.has(partition) { _ = transaction.partitions.add(partition) }
   :applied
 }
@@ -145,9 +145,7 @@ pub fn Producer.send(edit self, id: TransactionId, ordinal: Ordinal, partition: 
 pub fn Producer.count_message(edit self, id: TransactionId, ordinal: Ordinal) -> Effect {
   if @check_message(id, ordinal) == :repeated { return :repeated }
 
-  if @latest?.number != id.number { @latest = Transaction { number: id.number } }
-  edit transaction = @latest else panic("the transaction has just been started")
-  transaction.messages = ordinal
+  get_or_start(edit @latest, id.number).messages = ordinal
   :applied
 }
 
@@ -198,14 +196,20 @@ pub fn Producer.decide(edit self, id: TransactionId, verdict: Verdict) -> Effect
   if outcome == :aborted and verdict is :commit(_) { fail Refusal.already_aborted }
   if outcome == :committed and verdict is :abort { fail Refusal.already_committed }
 
-  if @latest?.number != id.number { @latest = Transaction { number: id.number } }
+  edit transaction = get_or_start(edit @latest, id.number)
   if verdict is :commit(expected) and expected != messages { fail Refusal.wrong_count }
   if outcome is not none { return :repeated }
 
-  edit transaction = @latest else panic("the transaction has just been started")
   transaction.outcome = verdict.outcome()
   if verdict is :commit(_) { @last_committed = id.number }
   :applied
+}
+
+// Returns the transaction with this number, which starts now unless it's the latest one. Ask
+// `progress` first whether it may.
+fn get_or_start(edit latest: Transaction?, number: Ordinal) -> edit Transaction {
+  if latest?.number != number { latest = Transaction { number } }
+  latest else panic("the transaction has just been started")
 }
 
 // Returns the transaction's count of messages and its outcome, or fails unless it's the latest one
