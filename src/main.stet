@@ -20,7 +20,7 @@ claim never uses Coordinator.replay except [journal.load]
 claim never uses Coordinator.mark_delivered except [store.Session.finish_turn]
 
 // Nobody gets the store's lock without queuing for it.
-claim never uses io.Folder.lock except [turns.wait]
+claim never uses io.Folder.lock except [turns.wait_since]
 
 // A partitioned message log, whose writes to several partitions commit or abort together.
 type Command =

@@ -50,7 +50,7 @@ pub type Reply =
 
 // Makes an empty store. The folder has to be empty too, so that nothing is written over.
 pub fn create(folder: io.Folder, segment_bytes: Ordinal) {
-  _lock = turns.wait(folder, Clock.now())
+  _lock = turns.wait(folder)
   if not folder.list_names().all(name => file_trees.is_unfinished(name)) {
     fail folder.error("", :not_empty)
   }
@@ -62,7 +62,7 @@ pub fn create(folder: io.Folder, segment_bytes: Ordinal) {
 pub fn recover(folder: io.Folder) -> Coordinator {
   claim if succeeds { result.undelivered.is_empty() }
 
-  _lock = turns.wait(folder, Clock.now())
+  _lock = turns.wait(folder)
   Session.load(folder).recover(folder)
 }
 
@@ -73,7 +73,7 @@ pub fn recover_for_reading(folder: io.Folder) -> (Coordinator, LogLine?) {
   claim if succeeds and result.1 is none { result.0.undelivered.is_empty() }
 
   (recover(folder), none) catch trouble {
-    _lock = turns.wait(folder, Clock.now())
+    _lock = turns.wait(folder)
     (Session.load(folder, skips_unreadable: true).coordinator, "{trouble}")
   }
 }
@@ -81,7 +81,7 @@ pub fn recover_for_reading(folder: io.Folder) -> (Coordinator, LogLine?) {
 // Like `recover`, but first fails if the log has lost a partition that has markers. A folder can
 // have a great many segments, so only `check` lists it.
 pub fn recover_for_checking(folder: io.Folder) -> Coordinator {
-  _lock = turns.wait(folder, Clock.now())
+  _lock = turns.wait(folder)
   session = Session.load(folder)
   for file in folder.list_names() {
     if segments.partition_begun_by(file) is some(name) {
@@ -94,10 +94,9 @@ pub fn recover_for_checking(folder: io.Folder) -> Coordinator {
 
 // One process's way to change a store. It keeps the state in memory from one turn to the next,
 // unless the turn fails or another process takes one in between.
-// It queues for a turn as if it had been waiting ever since its last one, or since it was made.
-pub type Writer { session: Session? = none, idle_since: Moment, last_turn: Duration = 0s }
+pub type Writer { session: Session? = none, regular: turns.Regular }
 
-pub fn Writer.new() -> Writer { Writer { idle_since: Clock.now() } }
+pub fn Writer.new() -> Writer { Writer { regular: turns.Regular.new() } }
 
 // Handles the requests in one turn, and returns a reply for each. If it fails, they have either
 // all been handled or none has.
@@ -106,9 +105,7 @@ pub fn Writer.apply(edit self, folder: io.Folder, requests: [Request]) -> List<R
     result.size == requests.size and Session.finish_turn returned _
   }
 
-  turns.step_aside(@last_turn)
-  _lock = turns.wait(folder, @idle_since)
-  started = Clock.now()
+  _lock = @regular.begin_turn(folder)
   var session = @take_session(folder) else Session.load(folder)
   var replies = List<Reply>(), backlogs = Map<Name, Backlog>()
   for request in requests {
@@ -121,8 +118,7 @@ pub fn Writer.apply(edit self, folder: io.Folder, requests: [Request]) -> List<R
 
   session.finish_turn(folder)
   @session = session
-  @idle_since = Clock.now()
-  @last_turn = @idle_since - started
+  @regular.end_turn()
   replies
 }
 
@@ -130,7 +126,7 @@ pub fn Writer.apply(edit self, folder: io.Folder, requests: [Request]) -> List<R
 // waited, so it goes to the front of the queue.
 pub fn Writer.close(edit self, folder: io.Folder) {
   if @session is none { return }
-  _lock = turns.wait(folder, Moment.epoch())
+  _lock = turns.go_first(folder)
   if @take_session(folder) is some(session) { session.fold_log(folder) }
 }
 

@@ -30,8 +30,39 @@ fn Place.new(came: Moment, now: Moment) -> Place {
 
 fn start_of(row: Int) -> Int { row.floor_mod(rows) * row_bytes }
 
+// Takes the store's lock, after everyone who is waiting already.
+pub fn wait(folder: io.Folder) -> io.Lock { wait_since(folder, Clock.now()) }
+
+// Takes the store's lock before anyone who is waiting, as if it had come before them all.
+pub fn go_first(folder: io.Folder) -> io.Lock { wait_since(folder, Moment.epoch()) }
+
+// A process that takes one turn after another. It queues as if it had been waiting ever since its
+// last turn, or since this was made.
+pub type Regular { idle_since: Moment, turn_started: Moment, last_turn: Duration = 0s }
+
+pub fn Regular.new() -> Regular {
+  now = Clock.now()
+  Regular { idle_since: now, turn_started: now }
+}
+
+pub fn Regular.begin_turn(edit self, folder: io.Folder) -> io.Lock {
+  // `flock STORE` isn't in the queue, and needs a moment to wake up and take the lock. Short turns
+  // give it enough chances without one.
+  if @last_turn >= tick { _ = tasks.sleep(1ms) }
+
+  lock = wait_since(folder, @idle_since)
+  @turn_started = Clock.now()
+  lock
+}
+
+// Only notes the time. The lock is held until it's dropped.
+pub fn Regular.end_turn(edit self) {
+  @idle_since = Clock.now()
+  @last_turn = @idle_since - @turn_started
+}
+
 // Takes the store's lock, after the processes that came before `since`.
-pub fn wait(folder: io.Folder, since: Moment) -> io.Lock {
+fn wait_since(folder: io.Folder, since: Moment) -> io.Lock {
   started = Clock.monotonic()
   var came = since, held: HeldPlace? = none, has_warned = false
   loop {
@@ -51,12 +82,6 @@ pub fn wait(folder: io.Folder, since: Moment) -> io.Lock {
     pause = min(1ms + waited / 32, 50ms)
     if tasks.sleep(pause) != :woke { fail folder.error("", :canceled) }
   }
-}
-
-// Call this before taking another turn. `flock STORE` isn't in the queue, and needs a moment to
-// wake up and take the lock. Short turns give it enough chances without one.
-pub fn step_aside(last_turn: Duration) {
-  if last_turn >= tick { _ = tasks.sleep(1ms) }
 }
 
 fn try_lock(folder: io.Folder) -> io.Lock? {

@@ -14,7 +14,7 @@ fn open_store() -> io.Folder {
 fn serve(count: Int) -> List<MonotonicTime> {
   tasks.map_index(count, n => {
     _ = tasks.sleep(1s * n)
-    _lock = wait(io.Folder.open_to_edit("store"), Clock.now())
+    _lock = wait(io.Folder.open_to_edit("store"))
     _ = tasks.sleep(if n == 0 { 1s * count } else { 50ms })
     Clock.monotonic()
   })
@@ -32,7 +32,7 @@ test "a suspended waiter holds others up for about a second, and only once" {
   _ = tasks.sleep(tick)
   for limit in [1.1s, 10ms] {
     started = Clock.monotonic()
-    _ = wait(folder, Clock.now())
+    _ = wait(folder)
     expect Clock.monotonic() - started <= limit
   }
 }
