@@ -10,7 +10,7 @@ import ./spans { Span }
 pub fn status(folder: io.Folder, state: Coordinator) -> Text {
   var out = ""
   for name, end in state.ends {
-    index = Partition { store: state.store, name, end }.index_after(folder, end.segment)
+    index = Partition(state, name).index_after(folder, end.segment)
     out.add("partition {name} stable {index.stable_offset()} end {index.next_offset}\n")
     for span in index.open.values().sorted_by(span => span.first) {
       out.add("  undecided {describe(span)}\n")
@@ -76,8 +76,8 @@ pub fn check(folder: io.Folder, state: Coordinator) {
     outcomes[id] = latest.outcome
   }
 
-  for name, end in state.ends {
-    check_partition(folder, Partition { store: state.store, name, end }, edit outcomes)
+  for name, _ in state.ends {
+    check_partition(folder, Partition(state, name), edit outcomes)
   }
 }
 

@@ -58,8 +58,8 @@ fn state_for_reading(folder: io.Folder) -> Coordinator {
 }
 
 fn find_partition(state: Coordinator, name: Name) -> Partition {
-  end = state.ends.get(name) else fail UnknownPartition { name }
-  Partition { store: state.store, name, end }
+  if not state.ends.has(name) { fail UnknownPartition { name } }
+  Partition(state, name)
 }
 
 fn print_messages(folder: io.Folder, name: Name, options: ReadOptions) {

@@ -225,10 +225,7 @@ fn previous(id: TransactionId) -> TransactionId? {
 
 fn open_folder() -> io.Folder { io.Folder.open_or_create("store") }
 
-fn open_partition(place: Place) -> Partition {
-  state = store.recover(open_folder())
-  Partition { store: state.store, name: place.name, end: state.ends[place.name] }
-}
+fn open_partition(place: Place) -> Partition { Partition(store.recover(open_folder()), place.name) }
 
 fn read_all(place: Place, range: Range = Range {}) -> List<(Int, Text)> {
   folder = open_folder()

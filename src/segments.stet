@@ -159,6 +159,10 @@ pub spec fn Contents.is_segment_of(self, history: History, number: Int) -> Bool 
 // A partition, as far as the coordinator has recorded it.
 pub data Partition { store: StoreId?, name: Name, end: End }
 
+pub fn Partition.new(state: Coordinator, name: Name) -> Partition {
+  Partition { store: state.store, name, end: state.ends[name] }
+}
+
 // Whether every segment and seal that has been read so far agreed with this history. The claims
 // about reading assume this, and nothing else, of the files.
 pub spec fn Partition.holds(self, history: History) -> Bool {

@@ -148,8 +148,8 @@ spec fn knows_ends(state: Coordinator, tails: Map<Name, Tail>) -> Bool {
 // won't write may skip it.
 fn Session.load(folder: io.Folder, skips_unreadable: Bool = false) -> Session {
   (log, state) = journal.load(folder)
-  for name, end in state.ends {
-    check_leftovers(folder, state, Partition { store: state.store, name, end }) catch io.Error(e) {
+  for name, _ in state.ends {
+    check_leftovers(folder, state, Partition(state, name)) catch io.Error(e) {
       if not skips_unreadable { fail e }
     }
   }
@@ -192,8 +192,7 @@ fn Session.load_tail(edit self, folder: io.Folder, name: Name) {
   claim identical(@coordinator, old @coordinator)
 
   if @tails.has(name) { return }
-  partition = Partition { store: @coordinator.store, name, end: @coordinator.ends[name] }
-  @tails[name] = Tail.load(folder, partition)
+  @tails[name] = Tail.load(folder, Partition(@coordinator, name))
 }
 
 spec fn Session.keeps_up(self, backlogs: Map<Name, Backlog>) -> Bool {

@@ -31,8 +31,7 @@ fn stable_offsets(folder: io.Folder) -> List<Int> {
   var offsets = List<Int>()
   state = recover(folder)
   for name, end in state.ends {
-    partition = Partition { store: state.store, name, end }
-    offsets.push(partition.index_after(folder, end.segment).stable_offset())
+    offsets.push(Partition(state, name).index_after(folder, end.segment).stable_offset())
   }
 
   offsets
@@ -104,8 +103,7 @@ test "a seal doesn't list the transactions that its own turn decided as open" {
   }
 
   _ = writer.apply(folder, requests)
-  state = recover(folder)
-  partition = Partition { store: state.store, name: "a", end: state.ends["a"] }
+  partition = Partition(recover(folder), "a")
   expect partition.is_sealed(0) and partition.index_after(folder, 0).open.is_empty()
 }
 
