@@ -7,14 +7,19 @@ import ./ids { Count, Name, Offset, Ordinal, PositionId }
 import ./inspect
 import ./journal { Journal }
 import ./reader
+import ./recovery
 import ./script
 import ./segments { Partition }
 import ./store
 import ./turns
+import ./lost_entries
 
 // Only the log may take the coordinator's changes, or set its state other than by a request.
 claim never uses Coordinator.take_changes except [Journal.record]
 claim never uses Coordinator.replay except [journal.load]
+
+// Nobody goes by the log without asking whether it has lost entries.
+claim never uses journal.load except [lost_entries.load_log]
 
 // Decisions are only cleared where that's proved to come after their markers.
 claim never uses Coordinator.mark_delivered except [store.Session.finish_turn]
@@ -52,7 +57,7 @@ const exit_damaged: u8 = 4
 data UnknownPartition { name: Name }
 
 fn state_for_reading(folder: io.Folder) -> Coordinator {
-  (state, trouble) = store.recover_for_reading(folder)
+  (state, trouble) = recovery.recover_for_reading(folder)
   if trouble is some(reason) { Log.line("batchlog: {reason}, so recovery can't finish") }
   state
 }
@@ -90,7 +95,7 @@ fn perform(command: Command) -> u8 {
     :read(path, name, options) => print_messages(open(path), name, options)
     :status(path) => {
       folder = open(path)
-      io.write_stdout(inspect.status(folder, store.recover(folder)))
+      io.write_stdout(inspect.status(folder, recovery.recover(folder)))
     }
     :dump(path, name) => {
       folder = open(path)
@@ -99,7 +104,7 @@ fn perform(command: Command) -> u8 {
     }
     :check(path) => {
       folder = open(path)
-      inspect.check(folder, store.recover_for_checking(folder))
+      inspect.check(folder, recovery.recover(folder, :whole_folder))
       io.write_stdout("ok\n")
     }
   }

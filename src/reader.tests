@@ -8,6 +8,7 @@ import ./helpers { Obstacle, split_frames }
 import ./ids { Name, Ordinal, PositionId, TransactionId }
 import ./inspect
 import ./positions { Advance }
+import ./recovery { recover }
 import ./store { Message, Reply, Request, Writer }
 
 with Fs, Disk, FileInfo, FileControl = FakeDisk.new()
@@ -225,7 +226,7 @@ fn previous(id: TransactionId) -> TransactionId? {
 
 fn open_folder() -> io.Folder { io.Folder.open_or_create("store") }
 
-fn open_partition(place: Place) -> Partition { Partition(store.recover(open_folder()), place.name) }
+fn open_partition(place: Place) -> Partition { Partition(recover(open_folder()), place.name) }
 
 fn read_all(place: Place, range: Range = Range {}) -> List<(Int, Text)> {
   folder = open_folder()
@@ -264,12 +265,12 @@ fn run_steps(segments: Segments, steps: [Step]) -> Model {
     }
 
     for place in Place.all { expect read_all(place) == model.readable(place) }
-    status = inspect.status(open_folder(), store.recover(open_folder()))
+    status = inspect.status(open_folder(), recover(open_folder()))
     start = status.find_bytes("producer") else status.find_bytes("consumer") else status.size
     expect status[start..] == model.producer_lines(clients) + model.consumer_lines()
   }
 
-  inspect.check(open_folder(), store.recover(open_folder()))
+  inspect.check(open_folder(), recover(open_folder()))
   for place in Place.all { check_records(model, place) }
   model
 }
@@ -402,7 +403,7 @@ fn misplacements(file: [u8]) -> List<List<u8>> {
 // Returns the state that every reply and read goes by, and what `status` and `dump` print.
 fn answers() -> (Entry, List<u8>) {
   folder = open_folder()
-  state = store.recover(folder)
+  state = recover(folder)
   inspect.check(folder, state)
   var printed = inspect.status(folder, state).into_bytes()
   for place in Place.all {

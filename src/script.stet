@@ -3,6 +3,7 @@
 import io
 import tasks
 import ./protocol
+import ./recovery
 import ./store { Writer }
 
 const turn_bytes = 4 << 20
@@ -15,7 +16,7 @@ const burst_wait = 10ms
 // Returns the number of lines that were refused.
 pub fn run(folder: io.Folder) -> Int {
   var writer = Writer.new()  // Its first turn then gets credit for the wait to recover.
-  _ = store.recover(folder)
+  _ = recovery.recover(folder)
 
   var input = io.stdin(), refused = 0
   while await_lines(edit input) is some(size) {

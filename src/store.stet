@@ -9,15 +9,16 @@
 // 4. logs that the markers are delivered, with the ends again.
 //
 // After a crash before 2 the turn's bytes lie past the recorded ends, and don't count. After a
-// crash later on, the next process does 3 and 4. If that fails too, readers go by the ends from 2.
-// No crash leaves a marker without its decision.
+// crash later on, the next process does 3 and 4 (src/recovery.stet). If that fails too, readers go
+// by the ends from 2. No crash leaves a marker without its decision.
 import file_trees
 import io
 import ./backlog { Backlog, is_stable }
-import ./coordinator { Coordinator, Decision, End }
+import ./coordinator { Coordinator, Decision }
 import ./damage { Damaged }
 import ./ids { Count, Name, Offset, Ordinal, Outcome, PositionId, TransactionId }
 import ./journal { Journal }
+import ./lost_entries
 import ./positions { Advance }
 import ./producers { Refusal, Verdict }
 import ./receipt
@@ -58,38 +59,18 @@ pub fn create(folder: io.Folder, segment_bytes: Ordinal) {
   _ = journal.create(folder, segment_bytes)
 }
 
-// Delivers any markers that a crash left owing, and returns the state that readers should go by.
-pub fn recover(folder: io.Folder) -> Coordinator {
+// Does steps 3 and 4 of a turn that was cut short. The caller needs the store's lock.
+pub fn deliver_markers(
+  folder: io.Folder,
+  take log: Journal,
+  take state: Coordinator,
+) -> Coordinator {
   claim if succeeds { result.undelivered.is_empty() }
 
-  _lock = turns.wait(folder)
-  Session.load(folder).recover(folder)
-}
-
-// Like `recover`, but only fails if the log can't be loaded, and returns any other trouble. The
-// logged ends come before every owed marker, so its transaction is undecided in all partitions.
-pub fn recover_for_reading(folder: io.Folder) -> (Coordinator, LogLine?) {
-  // No reader is held up without being told why.
-  claim if succeeds and result.1 is none { result.0.undelivered.is_empty() }
-
-  (recover(folder), none) catch trouble {
-    _lock = turns.wait(folder)
-    (Session.load(folder, skips_unreadable: true).coordinator, "{trouble}")
-  }
-}
-
-// Like `recover`, but first fails if the log has lost a partition that has markers. A folder can
-// have a great many segments, so only `check` lists it.
-pub fn recover_for_checking(folder: io.Folder) -> Coordinator {
-  _lock = turns.wait(folder)
-  session = Session.load(folder)
-  for file in folder.list_names() {
-    if segments.partition_begun_by(file) is some(name) {
-      check_if_unknown(folder, session.coordinator, name)
-    }
-  }
-
-  session.recover(folder)
+  var session = Session { journal: log, coordinator: state }
+  session.finish_turn(folder)
+  session.fold_log(folder)
+  take session.coordinator
 }
 
 // One process's way to change a store. It keeps the state in memory from one turn to the next,
@@ -144,48 +125,9 @@ spec fn knows_ends(state: Coordinator, tails: Map<Name, Tail>) -> Bool {
   every name, tail in tails { tail.name == name and state.ends.get(name) == tail.end }
 }
 
-// A partition that can't be read might show that the log has lost entries, so only a caller that
-// won't write may skip it.
-fn Session.load(folder: io.Folder, skips_unreadable: Bool = false) -> Session {
-  (log, state) = journal.load(folder)
-  for name, _ in state.ends {
-    check_leftovers(folder, state, Partition(state, name)) catch io.Error(e) {
-      if not skips_unreadable { fail e }
-    }
-  }
-
-  if receipt.read(folder) is some(reached) and log.receipt() < reached {
-    fail journal.damaged("it has lost its latest entries")
-  }
-
+fn Session.load(folder: io.Folder) -> Session {
+  (log, state) = lost_entries.load_log(folder, :known_partitions)
   Session { journal: log, coordinator: state }
-}
-
-fn Session.recover(take self, folder: io.Folder) -> Coordinator {
-  claim if succeeds { result.undelivered.is_empty() }
-
-  if not @coordinator.undelivered.is_empty() {
-    @finish_turn(folder)
-    @fold_log(folder)
-  }
-
-  take @coordinator
-}
-
-// A marker is only written once its decision is in the log. So if the log hasn't heard of one, it
-// has lost entries, and what lies past the partition's end isn't just an unfinished turn.
-fn check_leftovers(folder: io.Folder, state: Coordinator, partition: Partition) {
-  for id in partition.unrecorded_markers(folder) {
-    if not state.is_past(id) { fail journal.damaged("it has lost the decision on {id}") }
-  }
-}
-
-// A partition is in the log before it gets a marker. So if an unknown one has any, an older copy of
-// the log has been put back.
-fn check_if_unknown(folder: io.Folder, state: Coordinator, name: Name) {
-  if state.ends.has(name) { return }
-  markers = Partition { store: state.store, name, end: End {} }.unrecorded_markers(folder)
-  if not markers.is_empty() { fail journal.damaged("it has lost the partition {name}") }
 }
 
 fn Session.load_tail(edit self, folder: io.Folder, name: Name) {
@@ -289,7 +231,7 @@ fn Session.handle(
 
   match request {
     :create(partition) => {
-      check_if_unknown(folder, @coordinator, partition)
+      lost_entries.check_name(folder, @coordinator, partition)
       @coordinator.create(partition)
       :created
     }

@@ -1,6 +1,8 @@
 import file_details
 import system { FakeDisk }
+import ./coordinator { End }
 import ./inspect
+import ./recovery { recover, recover_for_reading }
 import ./segments { Segment }
 
 with Fs, Disk, FileInfo, FileControl = FakeDisk.new()
@@ -291,7 +293,7 @@ test "a log from before a partition was made can't be used to write over it" {
 
   put_back(older)
   expect writer.apply(folder, requests) fails Damaged { file: "coordinator.log", .. }
-  expect recover_for_checking(folder) fails Damaged { file: "coordinator.log", .. }
+  expect recover(folder, :whole_folder) fails Damaged { file: "coordinator.log", .. }
 }
 
 // Commits a message to the partition "a", and puts back the log from before that was made.
@@ -367,7 +369,7 @@ test "no requests make a lost partition pass for an unfinished turn" (steps: Lis
   for step in steps {
     _ = writer.apply(folder, [step.request()]) catch Damaged { .. } { [] }
     expect Fs.files["store/a.00000000.segment"] == segment
-    expect recover_for_checking(folder) fails Damaged { file: "coordinator.log", .. }
+    expect recover(folder, :whole_folder) fails Damaged { file: "coordinator.log", .. }
   }
 }
 
@@ -381,7 +383,7 @@ test "a partition that an unfinished turn began can be made again" {
 
   put_back(older)
   Fs.files["store/Notes on a.txt"] = [1]
-  _ = recover_for_checking(folder)
+  _ = recover(folder, :whole_folder)
   expect writer.apply(folder, requests) == replies
 }
 
