@@ -3,6 +3,8 @@
 // In a store that has an id, a frame with a label comes before all of these.
 //
 // No byte before a partition's recorded end ever changes, so reading needs no lock.
+part ownership
+
 import bytes { Bytes }
 import crc
 import io
@@ -23,8 +25,8 @@ data Seal { index: Index }
 
 Seal is Bytes { is_saved = true }
 
-// Says whose segment this is. Its checksum leaves the store out, so that another store can tell it
-// from a torn write.
+// Says whose segment this is, for src/ownership.stet. Its checksum leaves the store out, so that
+// another store can tell it from a torn write.
 data Label { store: StoreId }
 
 Label is Bytes { is_saved = true }
@@ -103,36 +105,6 @@ pub fn Segment.open(self, folder: io.Folder) -> io.File {
   folder.open(@file_name) catch io.Error { reason: :missing, .. } { fail @damaged("it's missing") }
 }
 
-// Returns the header of the file's first frame. Its checksum tells the file from another store's,
-// since it covers the label, or the first record if there's no label.
-pub fn Segment.fingerprint(self, file: io.File) -> List<u8> {
-  file.read_exact(0, frames.header_bytes) else fail @damaged("it has been cut short")
-}
-
-// Fails if the file is another store's, even if the log has recorded none of it. Such a file isn't
-// needed, so it may also be missing, torn or unreadable.
-pub fn Segment.check_owner(self, folder: io.Folder) {
-  file = folder.read(@file_name) catch io.Error { .. } { return }
-  first = frames.read_at(file, 0, @name_salt) else return
-  if bytes.try_decode<Label>(first.payload)?.store != @store {
-    fail @damaged("it's another store's")
-  }
-}
-
-// Fails if the folder has another store's segment that no partition has reached yet.
-pub fn check_strays(folder: io.Folder, state: Coordinator) {
-  var reached = Set<Text>()
-  for name, end in state.ends {
-    for number in 0..=end.segment { _ = reached.add(file_name_of(name, number)) }
-  }
-
-  for file_name in folder.list_names() {
-    if file_name.ends_with(".segment") and not reached.has(file_name) {
-      Segment.named(state.store, file_name).check_owner(folder)
-    }
-  }
-}
-
 // A segment's records, still in their frames.
 pub type Contents { pub readonly segment: Segment, framed: List<u8> }
 
@@ -186,15 +158,14 @@ pub fn Partition.contents(self, folder: io.Folder, number: Count) -> Contents {
 
   // The active segment gets its file along with its first record.
   if not @is_sealed(number) and @end.size == 0 {
-    segment.check_owner(folder)
+    segment.check_unlogged(folder)
     return Contents { segment, framed: [] }
   }
 
   file = segment.open(folder)
   size = if @is_sealed(number) { segment.read_seal(file).1 } else { @end.size }
   framed = file.read_exact(0, size) else fail segment.damaged("it has been cut short")
-  if not framed.starts_with(segment.label) { fail segment.damaged("it lacks this store's label") }
-
+  segment.check_label(framed)
   Contents { segment, framed }
 }
 

@@ -1,9 +1,8 @@
 // Appends to a partition's active segment. Records wait in memory until `flush` or `seal`.
 import io
 import ./coordinator { End }
-import ./frames
 import ./ids { Name, Offset, Ordinal, Outcome, TransactionId }
-import ./segments { Partition, Segment }
+import ./segments { Fingerprint, Partition, Segment }
 import ./spans { Index }
 
 pub type Tail {
@@ -11,16 +10,17 @@ pub type Tail {
   segment: Segment,
   pub readonly index: Index,
   pub readonly end: End,  // The waiting records go here.
-  fingerprint: List<u8>,  // This only counts once the segment has bytes.
+  fingerprint: Fingerprint?,
   waiting: List<u8> = [],
 }
+  claim (@fingerprint is none) == (@end.size == 0)
   claim every method { @name == old @name }
 
 pub fn Tail.load(folder: io.Folder, partition: Partition) -> Tail {
   Partition { store, name, end } = partition
   segment = Segment(store, name, end.segment)
   index = partition.index_after(folder, end.segment)
-  fingerprint = if end.size > 0 { segment.fingerprint(segment.open(folder)) } else { [] }
+  fingerprint = segment.read_fingerprint(folder, end.size)
   Tail { name, segment, index, end, fingerprint }
 }
 
@@ -51,21 +51,9 @@ pub fn Tail.is_full(self, segment_bytes: Ordinal) -> Bool {
   @size() - @segment.label.size >= segment_bytes
 }
 
-// Fails if the segment has been removed, cut or replaced since it was loaded, or if another store's
-// is in the way of a new one.
+// Fails if `flush` would find that the file is no longer ours.
 pub fn Tail.check_file(self, folder: io.Folder) {
-  @check_before_opening(folder)
-  if @end.size > 0 { @check_fingerprint(@segment.open(folder)) }
-}
-
-fn Tail.check_before_opening(self, folder: io.Folder) {
-  if @end.size == 0 { return @segment.check_owner(folder) }
-  stat = folder.stat(@segment.file_name) else fail @segment.damaged("it's missing")
-  if stat.size < @end.size { fail @segment.damaged("it has been cut short") }
-}
-
-fn Tail.check_fingerprint(self, file: io.File) {
-  if @segment.fingerprint(file) != @fingerprint { fail @segment.damaged("it has been replaced") }
+  _ = @segment.reopen(folder, @end.size, @fingerprint, :read)
 }
 
 // Makes the waiting records durable. They only count once the coordinator has recorded `end`.
@@ -78,14 +66,13 @@ pub fn Tail.flush(edit self, folder: io.Folder) {
   claim before io.File.resize(_, size) { size == old @end.size }
   claim before io.File.write_at(_, at, written) { at == old @end.size and written == old @waiting }
 
-  @check_before_opening(folder)
-  file = folder.open_to_write(@segment.file_name, create: @end.size == 0)
-  if @end.size > 0 { @check_fingerprint(file) }
+  file = @segment.reopen(folder, @end.size, @fingerprint, :write)
+    else folder.open_to_write(@segment.file_name, create: true)
   if file.size() > @end.size { file.resize(@end.size) }  // A turn that didn't finish left these.
   file.write_at(@end.size, @waiting)
   file.sync()
-  if @end.size == 0 { @fingerprint = @waiting.first_items(frames.header_bytes) }
   @end.size = @size()
+  if @fingerprint is none { @fingerprint = segments.fingerprint_of(@waiting) }
   @waiting = []
 }
 
@@ -103,4 +90,5 @@ pub fn Tail.seal(edit self, folder: io.Folder) {
   @index.start_segment()
   @end = End { segment: @end.segment + 1 }
   @segment = Segment(@segment.store, @name, @end.segment)
+  @fingerprint = none
 }
