@@ -29,14 +29,41 @@ fn expect_failure(arguments: Str, exit_code: u8, naming: Str, input: Str = "") {
   expect result.exit_code == exit_code and result.stdout == "" and result.stderr.contains(naming)
 }
 
-// Runs the scene with two empty partitions and two producers.
+// Runs the scene on a machine that has the command, and no store yet.
+fn on_machine(scene: fn()) { scenarios.run(main, autostart: false, scene) }
+
+// Makes a store with two partitions and two producers. For each order, the shop commits a batch
+// that has the order and a message in stock.
+fn write_store(store: Str, segment_bytes: Int, orders: [Text] = []) {
+  expect output("init {store} --segment-bytes {segment_bytes}") == ""
+  _ = run(["create orders", "create stock", "register shop", "register bank"], store)
+  for at, order in orders {
+    id = "shop/1/{at + 1}"
+    requests = ["send {id} 1 orders {order}", "send {id} 2 stock stock {at + 1}", "commit {id} 2"]
+    _ = run(requests.map(request => request[..]), store)
+  }
+}
+
+fn numbered(word: Str, count: Size) -> List<Text> { List.filled_by(count, at => "{word} {at + 1}") }
+
+// Runs the scene with the store "log", whose partitions are still empty.
 fn with_store(segment_bytes: Int, scene: fn()) {
-  scenarios.run(main, autostart: false, () => {
-    expect output("init log --segment-bytes {segment_bytes}") == ""
-    _ = run(["create orders", "create stock", "register shop", "register bank"])
+  on_machine(() => {
+    write_store("log", segment_bytes)
     scene()
   })
 }
+
+fn segment_path(partition: Str, number: Int, store: Str = "log") -> Text {
+  "{store}/{partition}.{number.zero_pad(8)}.segment"
+}
+
+fn file_bytes(path: Str) -> List<u8> { read_file_bytes(path) else panic("{path} is missing") }
+
+const log_path = "log/coordinator.log"
+
+// Returns what the log says, without recovering anything.
+fn logged_state() -> Coordinator { journal.load(io.Folder.open_to_edit("log")).1 }
 
 test "readers wait for an undecided transaction, and skip an aborted one" with scenarios {
   with_store(each(1, 4096), () => {
@@ -111,7 +138,7 @@ fn expect_replies(dialogue: [(Str, Str)]) {
 
 test "a batch whose every request was refused holds up the next, until it's decided"
     with scenarios {
-  scenarios.run(main, autostart: false, () => {
+  on_machine(() => {
     expect output("init log") == ""
     expect_replies([
       ("create orders", "created"),
@@ -170,7 +197,7 @@ test "a batch whose every request was refused holds up the next, until it's deci
 }
 
 test "a position is held until its batch is decided, and moves with the commit" with scenarios {
-  scenarios.run(main, autostart: false, () => {
+  on_machine(() => {
     expect output("init log") == ""
     expect_replies([
       ("create orders", "created"),
@@ -339,7 +366,7 @@ test "an advance counts the decisions that arrived with it, and holds up no read
 }
 
 test "a forgotten producer is gone, and what it committed stays" with scenarios {
-  scenarios.run(main, autostart: false, () => {
+  on_machine(() => {
     expect output("init log") == ""
     expect_replies([
       ("create orders", "created"),
@@ -459,7 +486,7 @@ test "a producer that is still running stays out once it's forgotten" with scena
 
 test "a forget aborts what a cut-off run left open, and a late one forgets the name's new producer"
     with scenarios {
-  scenarios.run(main, autostart: false, () => {
+  on_machine(() => {
     expect output("init log --segment-bytes 1") == ""
     input = """
       create orders
@@ -527,7 +554,7 @@ test "each kind of failure has its exit code" with scenarios {
     expect run_command("init other --segment-bytes 0").exit_code == 2
     expect run_command("init log").exit_code == 3 and run_command("run nowhere").exit_code == 3
 
-    write_file("log/coordinator.log", "")
+    write_file(log_path, "")
     expect run_command("run log") == CommandResult {
       exit_code: 4,
       stderr: "batchlog: \"coordinator.log\" is damaged: its header can't be read\n",
@@ -577,19 +604,29 @@ fn with_open_transaction(segment_bytes: Int, scene: fn()) {
   })
 }
 
-table Ending | requests: Str {
-  commit     | "send shop/1/1 3 orders d\ncommit shop/1/1 3\n"
-  abort      | "abort shop/1/1\n"
-  forget     | "forget shop\n"
+// The ways for one of the shop's transactions to end.
+type Ending = commit | abort | replace | forget
+
+fn Ending.request(self, id: Str, messages: Int) -> Text {
+  match self {
+    :commit => "commit {id} {messages}\n"
+    :abort => "abort {id}\n"
+    :replace => "register shop\n"
+    :forget => "forget shop\n"
+  }
 }
 
 test "whatever fails, even during recovery, a decision reaches both partitions or neither"
     with scenarios {
   set_time_limit(300s)
-  ending = each(Ending.all)
+
+  // The check runs the requests again, and a second `register` would give another epoch.
+  ending = each(Ending.commit, :abort, :forget)
+  last_send = if ending == :commit { "send shop/1/1 3 orders d\n" } else { "" }
+  input = last_send + ending.request("shop/1/1", 3)
   with_open_transaction(each(1, 4096), () => {
     // The receipt counts the log's generations, and a second run adds some.
-    check_all_or_nothing("run log", input: ending.requests, reads: reads, ignored_files: [
+    check_all_or_nothing("run log", input: input, reads: reads, ignored_files: [
       "log/coordinator.receipt",
     ])
   })
@@ -615,16 +652,18 @@ test "whatever fails, a reply stays true, and a retry stores nothing twice" with
   })
 }
 
+// Gives these inputs to two runs at once, while anything may fail.
+fn race(first: Str, second: Str) -> List<CommandResult> {
+  simulate(() => tasks.map_index(2, racer => {
+    run_command("run log", input: if racer == 0 { first } else { second })
+  }))
+}
+
 test "whatever fails, a replacement learns where to resume, and the old producer stays out"
     with scenarios {
   set_time_limit(300s)
   with_open_transaction(each(1, 4096), () => {
-    results = simulate(() => tasks.map_index(2, racer => {
-      run_command(
-        "run log",
-        input: if racer == 0 { "commit shop/1/1 2\n" } else { "register shop\n" },
-      )
-    }))
+    results = race("commit shop/1/1 2\n", "register shop\n")
 
     power_loss()
     if results[1].stdout.contains("registered") {
@@ -706,12 +745,7 @@ test "whatever fails, a position that has been seen stays, and a replacement bil
 test "whatever fails, only one of two racing workers moves the position" with scenarios {
   set_time_limit(300s)
   with_unbilled_orders(4096, () => {
-    results = simulate(() => tasks.map_index(2, racer => {
-      run_command(
-        "run log",
-        input: billing_batch(if racer == 0 { "bank/1/1" } else { "spare/1/1" }),
-      )
-    }))
+    results = race(billing_batch("bank/1/1"), billing_batch("spare/1/1"))
 
     power_loss()
     winners = results.count(result => result.stdout.ends_with("committed\n"))
@@ -746,7 +780,7 @@ test "whatever fails, nothing is held up once I'm told `forgotten`, and no commi
 
     // The markers are there already, so nothing is left to recovery.
     power_loss()
-    expect journal.load(io.Folder.open_to_edit("log")).1.undelivered.is_empty()
+    expect logged_state().undelivered.is_empty()
     expect output("read log stock") == "0 billed a\n2 waiting\n"
     expect not output("status log").contains("bank") and output("check log") == "ok\n"
     expect run([
@@ -760,12 +794,7 @@ test "whatever fails, nothing is held up once I'm told `forgotten`, and no commi
 test "whatever fails, a commit that races with forget happens whole or not at all" with scenarios {
   set_time_limit(300s)
   with_dead_worker(4096, () => {
-    results = simulate(() => tasks.map_index(2, racer => {
-      run_command(
-        "run log",
-        input: if racer == 0 { "commit bank/1/2 2\n" } else { "forget bank\n" },
-      )
-    }))
+    results = race("commit bank/1/2 2\n", "forget bank\n")
 
     power_loss()
     if results[1].stdout != "forgotten\n" { _ = run(["forget bank"]) }
@@ -783,7 +812,7 @@ test "whatever fails, a commit that races with forget happens whole or not at al
 }
 
 test "whatever fails, init makes a whole store or none" with scenarios {
-  scenarios.run(main, autostart: false, () => {
+  on_machine(() => {
     first_try = simulate(() => run_command("init log"))
     power_loss()
     if run_command("check log").exit_code != 0 {
@@ -795,7 +824,7 @@ test "whatever fails, init makes a whole store or none" with scenarios {
 }
 
 test "of two inits at once, only one makes the store" with scenarios {
-  scenarios.run(main, autostart: false, () => {
+  on_machine(() => {
     check_concurrent("init log", "init log --segment-bytes 1", reads: ["status log"])
   })
 }
@@ -809,24 +838,26 @@ test "check doesn't take a turn in progress for a log that has lost its end" wit
   })
 }
 
-table Racer | arguments: Str    | input: Str {
-  commit    | "run log"         | "commit shop/1/1 2\n"
-  replace   | "run log"         | "register shop\n"
-  forget    | "run log"         | "forget shop\n"
-  send      | "run log"         | "send bank/1/2 1 orders d\ncommit bank/1/2 1\n"
-  read      | "read log orders" | ""
+// Chooses a command that can race with the shop's open transaction, and returns it with its input.
+fn each_racer() -> (Str, Text) {
+  match each("end", "send", "read") {
+    "end" => ("run log", each(Ending.all).request("shop/1/1", 2))
+    "send" => ("run log", "send bank/1/2 1 orders d\ncommit bank/1/2 1\n")
+    else => ("read log orders", "")
+  }
 }
 
-test "two commands at once act as if one ran after the other" (first: Racer, second: Racer)
-    with scenarios {
+test "two commands at once act as if one ran after the other" with scenarios {
   set_time_limit(300s)
+  (first, first_input) = each_racer()
+  (second, second_input) = each_racer()
   with_open_transaction(80, () => {
     check_concurrent(
-      first.arguments,
-      second.arguments,
+      first,
+      second,
       reads: reads,
-      first_input: first.input,
-      second_input: second.input,
+      first_input: first_input,
+      second_input: second_input,
     )
   })
 }
@@ -838,7 +869,7 @@ test "a changed byte in the log or a segment is reported, and is never read as m
     _ = run(["abort shop/1/1", "send bank/1/2 1 orders d", "commit bank/1/2 1"])
     for name in ["coordinator.log", "orders.00000000.segment", "orders.00000001.segment"] {
       path = "log/{name}"
-      good = read_file_bytes(path) else panic("{path} is missing")
+      good = file_bytes(path)
       for at in 0..good.size {
         var bad = copy good
         bad[at] ^= 4
@@ -870,21 +901,17 @@ test "a burst is answered though the input stays open, and a split line is kept 
   })
 }
 
-fn log_bytes() -> List<u8> {
-  read_file_bytes("log/coordinator.log") else panic("there's no log")
-}
-
 test "a log that has lost an acknowledged commit is reported by every command" with scenarios {
   with_store(each(1, 4096), () => {
     writer = start_command("run log")
     ask(writer, "send shop/1/1 1 orders a", "stored 0")
     ask(writer, "send shop/1/1 2 stock b", "stored 0")
-    before_commit = log_bytes()
+    before_commit = file_bytes(log_path)
     ask(writer, "commit shop/1/1 2", "committed")
     writer.signal(:kill)
 
-    whole = log_bytes()
-    write_file("log/coordinator.log", before_commit)
+    whole = file_bytes(log_path)
+    write_file(log_path, before_commit)
     for command in reads + ["dump log orders", "run log"] {
       expect run_command(command, input: "register shop\n") == CommandResult {
         exit_code: 4,
@@ -893,7 +920,7 @@ test "a log that has lost an acknowledged commit is reported by every command" w
     }
 
     // None of them has harmed the segments.
-    write_file("log/coordinator.log", whole)
+    write_file(log_path, whole)
     expect output("read log orders") == "0 a\n" and output("read log stock") == "0 b\n"
   })
 }
@@ -902,11 +929,11 @@ test "a log that has lost a registration doesn't let the replaced producer back 
   with_store(4096, () => {
     writer = start_command("run log")
     ask(writer, "send shop/1/1 1 orders a", "stored 0")
-    kept = log_bytes().size
+    kept = file_bytes(log_path).size
     ask(writer, "register bank", "registered epoch 2 last-committed 0")
     writer.signal(:kill)
 
-    write_file("log/coordinator.log", log_bytes()[..kept])
+    write_file(log_path, file_bytes(log_path)[..kept])
     late = run_command("run log", input: "send bank/1/1 1 stock late\ncommit bank/1/1 1\n")
     expect late.stdout == "" and late.exit_code == 4
   })
@@ -914,9 +941,9 @@ test "a log that has lost a registration doesn't let the replaced producer back 
 
 test "check finds a partition that an older copy of the log doesn't know" with scenarios {
   with_store(4096, () => {
-    older = log_bytes()
+    older = file_bytes(log_path)
     _ = run(["create refunds", "send shop/1/1 1 refunds a", "commit shop/1/1 1"])
-    write_file("log/coordinator.log", older)
+    write_file(log_path, older)
     for command in reads { expect run_command(command).exit_code == 4 }
 
     // It doesn't need the receipt for that.
@@ -935,30 +962,15 @@ test "a receipt that can't be opened stops every command, since it might show a 
   })
 }
 
-fn commit_orders(store: Str, word: Str, count: Int) {
-  for number in 1..=count {
-    requests = [
-      "send shop/1/{number} 1 orders {word} {number}",
-      "send shop/1/{number} 2 stock stock {number}",
-      "commit shop/1/{number} 2",
-    ]
-    _ = run(requests.map(request => request[..]), store)
-  }
-}
-
 // Each partition has two sealed segments and an active one. Their records are laid out alike, so
 // only the checksums can tell one file from another.
 fn with_similar_segments(scene: fn()) {
-  with_store(100, () => {
-    commit_orders("log", "order", 5)
+  on_machine(() => {
+    write_store("log", 100, numbered("order", 5))
     expect output("status log").starts_with("partition orders stable 5 end 5\n")
     expect output("dump log orders").count("sealed") == 2
     scene()
   })
-}
-
-fn segment_path(partition: Str, number: Int) -> Text {
-  "log/{partition}.{number.zero_pad(8)}.segment"
 }
 
 const similar_orders = "0 order 1\n1 order 2\n2 order 3\n3 order 4\n4 order 5\n"
@@ -975,39 +987,30 @@ test "one segment's file doesn't pass for another's" with scenarios {
     from = segment_path(each("orders", "stock"), each(0..3))
     to = segment_path("orders", each(0..3))
     if from == to { return }
-    write_file(to, read_file_bytes(from) else panic("{from} is missing"))
+    write_file(to, file_bytes(from))
     expect_damaged_orders()
   })
 }
 
-// Makes a store with one committed batch in orders, and returns its first segment.
-fn write_batch(store: Str, texts: [Str]) -> List<u8> {
-  var requests = "create orders\nregister shop\n"
-  for at, text in texts { requests.add("send shop/1/1 {at + 1} orders {text}\n") }
-  requests.add("commit shop/1/1 {texts.size}\n")
-  expect output("init {store}") == "" and run_command("run {store}", input: requests).exit_code == 0
-  read_file_bytes("{store}/orders.00000000.segment") else panic("{store} has no segment")
-}
-
 fn expect_nothing_but_damage() {
   for command in ["read log orders", "check log"] {
-    result = run_command(command)
-    expect result.exit_code == 4 and result.stdout == ""
-    expect result.stderr.contains("orders.00000000.segment")
+    expect_failure(command, 4, naming: "orders.00000000.segment")
   }
 }
 
 test "another store's segment is damage, though the same requests made it" with scenarios {
-  scenarios.run(main, autostart: false, () => {
-    _ = write_batch("log", ["from a"])
-    write_file(segment_path("orders", 0), write_batch("other", ["from b"]))
+  on_machine(() => {
+    write_store("log", 4096, ["from a"])
+    write_store("other", 4096, ["from b"])
+    write_file(segment_path("orders", 0), file_bytes(segment_path("orders", 0, "other")))
     expect_nothing_but_damage()
   })
 }
 
 test "two messages that have changed places are damage" with scenarios {
-  scenarios.run(main, autostart: false, () => {
-    var pieces = split_frames(write_batch("log", ["one", "two"]))
+  with_store(4096, () => {
+    _ = run(["send shop/1/1 1 orders one", "send shop/1/1 2 orders two", "commit shop/1/1 2"])
+    var pieces = split_frames(file_bytes(segment_path("orders", 0)))
     first = pieces.find_where(piece => piece.contains("one")) else panic("a message is missing")
     pieces.swap(first, first + 1)
     write_file(segment_path("orders", 0), pieces.join(""))
@@ -1015,26 +1018,14 @@ test "two messages that have changed places are damage" with scenarios {
   })
 }
 
-// Makes a second store like the one from `with_similar_segments`, with any number of batches.
-fn write_other_store(batches: Int) {
-  expect output("init other --segment-bytes 100") == ""
-  _ = run(["create orders", "create stock", "register shop", "register bank"], "other")
-  commit_orders("other", "wrong", batches)
-}
-
-fn orders_segment(store: Str, number: Int) -> List<u8> {
-  path = "{store}/orders.{number.zero_pad(8)}.segment"
-  read_file_bytes(path) else panic("{path} is missing")
-}
-
 test "whole frames that are added, dropped or replaced anywhere are damage" with scenarios {
   set_time_limit(300s)
   with_similar_segments(() => {
-    write_other_store(5)
+    write_store("other", 100, numbered("wrong", 5))
     number = each(0..3)
-    good = orders_segment("log", number)
+    good = file_bytes(segment_path("orders", number))
     own = split_frames(good)
-    donor = split_frames(orders_segment(each("log", "other"), each(0..3)))
+    donor = split_frames(file_bytes(segment_path("orders", each(0..3), each("log", "other"))))
 
     // Each run of the segment's frames gives way to each run of the donor's. Either may be empty.
     for (start, end) in runs(own.size) {
@@ -1067,17 +1058,17 @@ test "any segment of a shorter or longer store is damage, and only to its partit
     with scenarios {
   with_similar_segments(() => {
     batches = each(1..=7)
-    write_other_store(batches)
+    write_store("other", 100, numbered("wrong", batches))
     number = each(0..min(batches.ceil_div(2), 3))
-    write_file(segment_path("orders", number), orders_segment("other", number))
+    write_file(segment_path("orders", number), file_bytes(segment_path("orders", number, "other")))
     expect_damaged_orders()
   })
 }
 
 test "another store's segment is damage even where nothing has been logged" with scenarios {
   with_store(100, () => {
-    write_other_store(5)
-    for (name, contents) in sample { write_file("earlier/{name}", contents) }
+    write_store("other", 100, numbered("wrong", 5))
+    write_old_store("earlier", has_id: false)
     if each(true, false) { _ = run(["create refunds"]) }
     _ = run(["create refunds", "send bank/1/1 1 refunds wrong"], "other")
 
@@ -1097,15 +1088,15 @@ test "another store's segment is damage even where nothing has been logged" with
 
 test "another store's log doesn't hide the messages, or get them written over" with scenarios {
   with_similar_segments(() => {
-    write_other_store(0)
-    good = orders_segment("log", 0)
-    write_file("log/coordinator.log", io.read("other/coordinator.log"))
+    write_store("other", 100)
+    good = file_bytes(segment_path("orders", 0))
+    write_file(log_path, io.read("other/coordinator.log"))
     write_file("log/coordinator.receipt", "")
     for command in reads + ["run log"] {
       expect run_command(command, input: "send shop/1/1 1 orders over\n").exit_code == 4
     }
 
-    expect orders_segment("log", 0) == good
+    expect file_bytes(segment_path("orders", 0)) == good
   })
 }
 
@@ -1113,7 +1104,7 @@ test "a segment that is missing or cut anywhere is reported" with scenarios {
   set_time_limit(120s)
   with_similar_segments(() => {
     path = segment_path("orders", each(0..3))
-    good = read_file_bytes(path) else panic("{path} is missing")
+    good = file_bytes(path)
     for kept in 0..good.size {
       write_file(path, good[..kept])
       expect_damaged_orders()
@@ -1139,10 +1130,11 @@ test "a running writer doesn't commit a batch whose segment has been cut" with s
 
 test "a running writer doesn't commit into another store's segment" with scenarios {
   with_store(4096, () => {
-    foreign = write_batch("other", [each("two", "0".repeat(500))])
+    write_store("other", 4096, [each("two", "0".repeat(500))])
+    foreign = file_bytes(segment_path("orders", 0, "other"))
     writer = start_command("run log")
     ask(writer, "send shop/1/1 1 orders one\ncommit shop/1/1 1", "stored 0\ncommitted")
-    own = orders_segment("log", 0)
+    own = file_bytes(segment_path("orders", 0))
     expect foreign.size >= own.size
 
     write_file(segment_path("orders", 0), foreign)
@@ -1150,7 +1142,7 @@ test "a running writer doesn't commit into another store's segment" with scenari
     writer.type_text(batch.join("\n") + "\n")
     expect writer.wait_for_exit(5s) == 4 and writer.stdout() == "stored 0\ncommitted\n"
     expect writer.stderr().contains("orders.00000000.segment")
-    expect orders_segment("log", 0) == foreign and output("read log stock") == ""
+    expect file_bytes(segment_path("orders", 0)) == foreign and output("read log stock") == ""
 
     write_file(segment_path("orders", 0), own)
     expect output("read log orders") == "0 one\n" and output("check log") == "ok\n"
@@ -1190,9 +1182,7 @@ test "a sealed segment that can't be opened doesn't stop a read before or after 
     expect output("read log orders --from 7") == "7 m8\n"
     expect output("read log orders --limit 1") == "0 m1\n"
     for command in ["read log orders --from 4", "read log orders --from 5", "check log"] {
-      result = run_command(command)
-      expect result.exit_code == 3 and result.stdout == ""
-      expect result.stderr.contains("orders.00000004.segment")
+      expect_failure(command, 3, naming: "orders.00000004.segment")
     }
   })
 }
@@ -1216,9 +1206,7 @@ test "a consumer reads on past a damaged segment that it has finished with" with
     write_file(segment_path("orders", 1), "not a segment\n")
     expect output("read log orders --consumer billing") == "3 four\n"
     expect output("read log orders --limit 1") == "0 one\n"
-    result = run_command("read log orders --from 1")
-    expect result.exit_code == 4 and result.stdout == ""
-    expect result.stderr.contains("orders.00000001.segment")
+    expect_failure("read log orders --from 1", 4, naming: "orders.00000001.segment")
   })
 }
 
@@ -1249,7 +1237,7 @@ test "readers go on while a marker can't be delivered, and then the decision sta
     with scenarios {
   with_three_partitions(4096, () => {
     file = "stock.00000000.segment"
-    good = read_file_bytes("log/{file}") else panic("{file} is missing")
+    good = file_bytes("log/{file}")
     main_host().edit_disk(disk => { disk.max_file_size = good.size })
     expect run_command("run log", input: "commit shop/1/2 2\n").exit_code == 3
 
@@ -1307,33 +1295,30 @@ test "while a marker can't be delivered, a consumer reads from the logged positi
   })
 }
 
-table Decider | request: Str          | orders: Str {
-  commit      | "commit shop/1/2 2\n" | "0 old\n1 new\n2 later\n"
-  abort       | "abort shop/1/2\n"    | "0 old\n2 later\n"
-  replace     | "register shop\n"     | "0 old\n2 later\n"
-  forget      | "forget shop\n"       | "0 old\n2 later\n"
-}
-
 // The bank's message waits behind the shop's batch, which is then decided by a turn that fails at
 // one of its changes to the disk. The scene gets the log's state, and has to leave no trouble.
-fn with_failed_turn(decider: Decider, scene: fn(Coordinator)) {
+fn with_failed_turn(ending: Ending, scene: fn(Coordinator)) {
   with_three_partitions(each(1, 4096), () => {
     _ = run(["send bank/1/1 1 orders later", "commit bank/1/1 1"])
     sound_changes = each(0..30)
     main_host().edit_disk(disk => { disk.failing_changes = [sound_changes] })
-    if run_command("run log", input: decider.request).exit_code == 0 { return }
+    if run_command("run log", input: ending.request("shop/1/2", 2)).exit_code == 0 { return }
     expect sound_changes < 29
 
-    state = journal.load(io.Folder.open_to_edit("log")).1
+    state = logged_state()
     scene(state)
-    expect output("read log orders") == settled_orders(state, decider)
+    expect output("read log orders") == settled_orders(state, ending)
     expect output("check log") == "ok\n"
   })
 }
 
-fn settled_orders(state: Coordinator, decider: Decider) -> Str {
+fn orders_after(ending: Ending) -> Str {
+  if ending == :commit { "0 old\n1 new\n2 later\n" } else { "0 old\n2 later\n" }
+}
+
+fn settled_orders(state: Coordinator, ending: Ending) -> Str {
   is_decided = state.is_past(TransactionId { producer: "shop", epoch: 1, number: 2 })
-  if is_decided { decider.orders } else { "0 old\n" }
+  if is_decided { orders_after(ending) } else { "0 old\n" }
 }
 
 type Harm = removed | cut | overwritten | denied
@@ -1351,18 +1336,15 @@ fn Harm.apply(self, edit disk: FakeDisk, path: Str) {
 
 test "wherever a turn stops, no harm to one partition stops a read of another" with scenarios {
   set_time_limit(300s)
-  decider = each(Decider.all)
-  with_failed_turn(decider, state => {
+  ending = each(Ending.all)
+  with_failed_turn(ending, state => {
     files = main_host().edit_disk(disk => copy disk.files)
     for harm in Harm.all {
       main_host().edit_disk(disk => {
         for number in 0..3 { harm.apply(edit disk, segment_path("stock", number)) }
       })
 
-      for (partition, sound) in [
-        ("audit", "0 seen\n"),
-        ("orders", settled_orders(state, decider)),
-      ] {
+      for (partition, sound) in [("audit", "0 seen\n"), ("orders", settled_orders(state, ending))] {
         result = run_command("read log {partition}")
         expect result.exit_code == 0 and run_command("dump log {partition}").exit_code == 0
         if state.undelivered.is_empty() {
@@ -1382,8 +1364,8 @@ test "wherever a turn stops, no harm to one partition stops a read of another" w
 
 test "a read works whichever of its recovery's changes fails" with scenarios {
   set_time_limit(300s)
-  decider = each(Decider.all)
-  with_failed_turn(decider, state => {
+  ending = each(Ending.all)
+  with_failed_turn(ending, state => {
     if state.undelivered.is_empty() { return }
     files = main_host().edit_disk(disk => copy disk.files)
     for sound_changes in 0..100 {
@@ -1393,9 +1375,9 @@ test "a read works whichever of its recovery's changes fails" with scenarios {
       })
 
       result = run_command("read log orders")
-      is_owed = not journal.load(io.Folder.open_to_edit("log")).1.undelivered.is_empty()
+      is_owed = not logged_state().undelivered.is_empty()
       expect result.exit_code == 0
-      expect result.stdout == if is_owed { "0 old\n" } else { decider.orders }
+      expect result.stdout == if is_owed { "0 old\n" } else { orders_after(ending) }
       if is_owed { expect result.stderr.starts_with("batchlog: \"log") }
       if main_host().edit_disk(disk => disk.failing_changes.pop()) is not none { return }
     }
@@ -1417,10 +1399,20 @@ test "a store that is copied whole can be read and added to" with scenarios {
 const sample = embed "sample/"
 const sample_with_id = embed "sample_with_id/"
 
+fn write_old_store(store: Str, has_id: Bool) {
+  files = if has_id { sample_with_id[..] } else { sample[..] }
+  for (name, contents) in files { write_file("{store}/{name}", contents) }
+}
+
+fn with_old_store(scene: fn()) {
+  on_machine(() => {
+    write_old_store("log", has_id: each(false, true))
+    scene()
+  })
+}
+
 test "a store that an earlier version wrote can be read and added to" with scenarios {
-  scenarios.run(main, autostart: false, () => {
-    files = if each(true, false) { sample[..] } else { sample_with_id[..] }
-    for (name, contents) in files { write_file("log/{name}", contents) }
+  with_old_store(() => {
     expect output("read log orders") == "1 paid\n" and output("read log stock") == "0 held\n"
     expect output("dump log orders").contains("  sealed\n    aborted shop/1/1 0-0\n")
     expect run(["commit shop/1/2 1", "register bank"])
@@ -1433,9 +1425,7 @@ test "a store that an earlier version wrote can be read and added to" with scena
 }
 
 test "a store that an earlier version wrote can forget a producer" with scenarios {
-  scenarios.run(main, autostart: false, () => {
-    files = if each(true, false) { sample[..] } else { sample_with_id[..] }
-    for (name, contents) in files { write_file("log/{name}", contents) }
+  with_old_store(() => {
     expect run(["forget shop", "register shop"])
       == ["forgotten", "registered epoch 2 last-committed 0"]
     expect output("status log").lines() == [
@@ -1546,23 +1536,26 @@ fn commit_two_and_kill() -> List<List<u8>> {
     "stored 1\nstored 0\ncommitted",
   )
   writer.signal(:kill)
-  split_frames(log_bytes())
+  split_frames(file_bytes(log_path))
 }
 
 test "a repeated or swapped entry of the log doesn't lose half a batch" with scenarios {
-  scenarios.run(main, autostart: false, () => {
+  on_machine(() => {
     var entries = commit_two_and_kill()
     end = entries.size
     if each(true, false) { entries.push(entries[end - 3]) } else { entries.swap(end - 2, end - 4) }
-    write_file("log/coordinator.log", entries.join(""))
+    write_file(log_path, entries.join(""))
 
     files = main_host().edit_disk(disk => copy disk.files)
     for command in [
       "read log a", "read log b", "dump log a", "status log", "check log", "run log",
     ] {
-      result = run_command(command, input: "register p\nsend p/2/3 1 a over\n")
-      expect result.exit_code == 4 and result.stdout == ""
-      expect result.stderr.contains("coordinator.log")
+      expect_failure(
+        command,
+        4,
+        naming: "coordinator.log",
+        input: "register p\nsend p/2/3 1 a over\n",
+      )
     }
 
     expect main_host().edit_disk(disk => disk.files == files)
@@ -1571,16 +1564,13 @@ test "a repeated or swapped entry of the log doesn't lose half a batch" with sce
 
 test "a store that an earlier version wrote notices a misplaced entry from its next write on"
     with scenarios {
-  scenarios.run(main, autostart: false, () => {
-    files = if each(true, false) { sample[..] } else { sample_with_id[..] }
-    for (name, contents) in files { write_file("log/{name}", contents) }
+  with_old_store(() => {
     writer = start_command("run log")
     ask(writer, "commit shop/1/2 1", "committed")
     writer.signal(:kill)
 
-    entries = split_frames(log_bytes())
-    write_file("log/coordinator.log", concat([log_bytes(), entries[each(1..entries.size)]]))
-    result = run_command("read log orders")
-    expect result.exit_code == 4 and result.stderr.contains("coordinator.log")
+    entries = split_frames(file_bytes(log_path))
+    write_file(log_path, concat([file_bytes(log_path), entries[each(1..entries.size)]]))
+    expect_failure("read log orders", 4, naming: "coordinator.log")
   })
 }
