@@ -1,69 +1,23 @@
 // These tests run the real main on a simulated machine.
 import sim
 import system { FakeDisk }
-import tasks
 import server/scenarios {
-  check_all_or_nothing, check_concurrent, power_loss, CommandResult, HostProcess, becomes_true,
-  main_host, move_clock, read_file_bytes, run_command, set_disk_fault, start_command, wait,
-  write_file,
+  CommandResult, HostProcess, check_all_or_nothing, check_concurrent, main_host, move_clock,
+  power_loss, read_file_bytes, run_command, set_disk_fault, start_command, wait, write_file,
+}
+import ./end_to_end/harness {
+  ask, expect_failure, expect_replies, file_bytes, log_path, logged_state, output, race, reads, run,
+  segment_path,
+}
+import ./end_to_end/stores {
+  Ending, numbered, similar_orders, with_open_transaction, with_similar_segments, with_store,
+  write_old_store, write_store,
 }
 import ./helpers { Obstacle, split_frames }
 import ./ids { TransactionId }
 
-// Runs the requests, none of which may be refused, and returns the replies.
-fn run(requests: [Str], store: Str = "log") -> List<Text> {
-  result = run_command("run {store}", input: requests.join("\n") + "\n")
-  expect result.exit_code == 0 and result.stderr == ""
-  result.stdout.lines().map(line => Text(line))
-}
-
-fn output(arguments: Str) -> Text {
-  result = run_command(arguments)
-  expect result.exit_code == 0 and result.stderr == ""
-  result.stdout
-}
-
-// Expects the command to print nothing but an error.
-fn expect_failure(arguments: Str, exit_code: u8, naming: Str, input: Str = "") {
-  result = run_command(arguments, input: input)
-  expect result.exit_code == exit_code and result.stdout == "" and result.stderr.contains(naming)
-}
-
 // Runs the scene on a machine that has the command, and no store yet.
-fn on_machine(scene: fn()) { scenarios.run(main, autostart: false, scene) }
-
-// Makes a store with two partitions and two producers. For each order, the shop commits a batch
-// that has the order and a message in stock.
-fn write_store(store: Str, segment_bytes: Int, orders: [Text] = []) {
-  expect output("init {store} --segment-bytes {segment_bytes}") == ""
-  _ = run(["create orders", "create stock", "register shop", "register bank"], store)
-  for at, order in orders {
-    id = "shop/1/{at + 1}"
-    requests = ["send {id} 1 orders {order}", "send {id} 2 stock stock {at + 1}", "commit {id} 2"]
-    _ = run(requests.map(request => request[..]), store)
-  }
-}
-
-fn numbered(word: Str, count: Size) -> List<Text> { List.filled_by(count, at => "{word} {at + 1}") }
-
-// Runs the scene with the store "log", whose partitions are still empty.
-fn with_store(segment_bytes: Int, scene: fn()) {
-  on_machine(() => {
-    write_store("log", segment_bytes)
-    scene()
-  })
-}
-
-fn segment_path(partition: Str, number: Int, store: Str = "log") -> Text {
-  "{store}/{partition}.{number.zero_pad(8)}.segment"
-}
-
-fn file_bytes(path: Str) -> List<u8> { read_file_bytes(path) else panic("{path} is missing") }
-
-const log_path = "log/coordinator.log"
-
-// Returns what the log says, without recovering anything.
-fn logged_state() -> Coordinator { journal.load(io.Folder.open_to_edit("log")).1 }
+pub fn on_machine(scene: fn()) { scenarios.run(main, autostart: false, scene) }
 
 test "readers wait for an undecided transaction, and skip an aborted one" with scenarios {
   with_store(each(1, 4096), () => {
@@ -82,12 +36,6 @@ test "readers wait for an undecided transaction, and skip an aborted one" with s
     expect output("read log orders --limit 2") == "0 order 1 placed\n1 order 0 paid\n"
     expect output("read log stock") == "0 hold a pen\n"
   })
-}
-
-fn ask(process: HostProcess, request: Str, reply: Str) {
-  before = process.stdout()
-  process.type_text("{request}\n")
-  expect becomes_true(5s, () => process.stdout() == "{before}{reply}\n")
 }
 
 test "a producer that is still running is shut out by its replacement" with scenarios {
@@ -120,20 +68,6 @@ test "a refused or cut-off message keeps its batch from committing" with scenari
 
     expect run(["send shop/1/1 2 stock half", "commit shop/1/1 2"]) == ["stored 0", "committed"]
   })
-}
-
-// Runs the requests, some of which may be refused. Each has its reply beside it, which may leave
-// out a refusal's explanation.
-fn expect_replies(dialogue: [(Str, Str)]) {
-  result = run_command("run log", input: dialogue.map(line => line.0).join("\n") + "\n")
-  has_refusal = dialogue.any(line => line.1.starts_with("refused"))
-  expect result.exit_code == u8(has_refusal) and result.stderr == ""
-
-  replies = result.stdout.lines()
-  expect replies.size == dialogue.size
-  for at, (_, expected) in dialogue {
-    expect expected == if expected.has(':') { replies[at] } else { replies[at].cut(':').0 }
-  }
 }
 
 test "a batch whose every request was refused holds up the next, until it's decided"
@@ -589,33 +523,6 @@ test "status, dump and check show what the store holds" with scenarios {
   })
 }
 
-const reads: List<Text> = ["read log orders", "read log stock", "status log", "check log"]
-
-// The shop's transaction is open in both partitions, and holds up one of the bank's.
-fn with_open_transaction(segment_bytes: Int, scene: fn()) {
-  with_store(segment_bytes, () => {
-    _ = run([
-      "send shop/1/1 1 orders a",
-      "send shop/1/1 2 stock b",
-      "send bank/1/1 1 orders c",
-      "commit bank/1/1 1",
-    ])
-    scene()
-  })
-}
-
-// The ways for one of the shop's transactions to end.
-type Ending = commit | abort | replace | forget
-
-fn Ending.request(self, id: Str, messages: Int) -> Text {
-  match self {
-    :commit => "commit {id} {messages}\n"
-    :abort => "abort {id}\n"
-    :replace => "register shop\n"
-    :forget => "forget shop\n"
-  }
-}
-
 test "whatever fails, even during recovery, a decision reaches both partitions or neither"
     with scenarios {
   set_time_limit(300s)
@@ -650,13 +557,6 @@ test "whatever fails, a reply stays true, and a retry stores nothing twice" with
     expect output("read log orders") == "0 a\n1 c\n2 d\n"
     expect output("read log stock") == "0 b\n1 e\n" and output("check log") == "ok\n"
   })
-}
-
-// Gives these inputs to two runs at once, while anything may fail.
-fn race(first: Str, second: Str) -> List<CommandResult> {
-  simulate(() => tasks.map_index(2, racer => {
-    run_command("run log", input: if racer == 0 { first } else { second })
-  }))
 }
 
 test "whatever fails, a replacement learns where to resume, and the old producer stays out"
@@ -961,19 +861,6 @@ test "a receipt that can't be opened stops every command, since it might show a 
     }
   })
 }
-
-// Each partition has two sealed segments and an active one. Their records are laid out alike, so
-// only the checksums can tell one file from another.
-fn with_similar_segments(scene: fn()) {
-  on_machine(() => {
-    write_store("log", 100, numbered("order", 5))
-    expect output("status log").starts_with("partition orders stable 5 end 5\n")
-    expect output("dump log orders").count("sealed") == 2
-    scene()
-  })
-}
-
-const similar_orders = "0 order 1\n1 order 2\n2 order 3\n3 order 4\n4 order 5\n"
 
 fn expect_damaged_orders() {
   result = run_command("read log orders")
@@ -1393,15 +1280,6 @@ test "a store that is copied whole can be read and added to" with scenarios {
     expect output("read copy orders") == "{similar_orders}5 more\n"
     expect output("check copy") == "ok\n" and output("read log orders") == similar_orders
   })
-}
-
-// The built program wrote these stores, and was killed. They have every kind of frame.
-const sample = embed "sample/"
-const sample_with_id = embed "sample_with_id/"
-
-fn write_old_store(store: Str, has_id: Bool) {
-  files = if has_id { sample_with_id[..] } else { sample[..] }
-  for (name, contents) in files { write_file("{store}/{name}", contents) }
 }
 
 fn with_old_store(scene: fn()) {
