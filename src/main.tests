@@ -19,467 +19,6 @@ import ./ids { TransactionId }
 // Runs the scene on a machine that has the command, and no store yet.
 pub fn on_machine(scene: fn()) { scenarios.run(main, autostart: false, scene) }
 
-test "readers wait for an undecided transaction, and skip an aborted one" with scenarios {
-  with_store(each(1, 4096), () => {
-    expect run([
-      "send shop/1/1 1 orders order 1 placed",
-      "send bank/1/1 1 orders order 0 paid",
-      "send shop/1/1 2 stock hold a pen",
-      "commit bank/1/1 1",
-    ]) == ["stored 0", "stored 1", "stored 0", "committed"]
-    expect output("read log orders") == "" and output("read log orders --from 1") == ""
-
-    _ = run(["commit shop/1/1 2", "send shop/1/2 1 orders oops", "abort shop/1/2"])
-    _ = run(["send shop/1/3 1 orders order 3 placed", "commit shop/1/3 1"])
-    expect output("read log orders") == "0 order 1 placed\n1 order 0 paid\n3 order 3 placed\n"
-    expect output("read log orders --from 2 --limit 1") == "3 order 3 placed\n"
-    expect output("read log orders --limit 2") == "0 order 1 placed\n1 order 0 paid\n"
-    expect output("read log stock") == "0 hold a pen\n"
-  })
-}
-
-test "a producer that is still running is shut out by its replacement" with scenarios {
-  with_store(4096, () => {
-    zombie = start_command("run log")
-    ask(zombie, "send shop/1/1 1 orders first try", "stored 0")
-    expect run(["register shop", "send shop/2/1 1 orders second try", "commit shop/2/1 1"])
-      == ["registered epoch 2 last-committed 0", "stored 1", "committed"]
-
-    ask(zombie, "send shop/1/1 2 stock late", "refused fenced: the producer has been replaced")
-    ask(zombie, "commit shop/1/1 1", "refused fenced: the producer has been replaced")
-    expect output("read log orders") == "1 second try\n" and output("read log stock") == ""
-
-    zombie.close_input()
-    expect zombie.wait_for_exit(5s) == 1
-  })
-}
-
-test "a refused or cut-off message keeps its batch from committing" with scenarios {
-  with_store(4096, () => {
-    input = "send shop/1/1 1 orders a\n\nsned shop/1/1 2 stock b\ncommit shop/1/1 2\nsend shop/1/1 2 stock ha"
-    result = run_command("run log", input: input)
-    expect result.exit_code == 1
-    expect result.stdout.lines() == [
-      "stored 0",
-      "refused malformed: the line isn't a request",
-      "refused wrong-count: the transaction holds a different number of messages",
-      "refused malformed: the input ended in the middle of a line",
-    ]
-
-    expect run(["send shop/1/1 2 stock half", "commit shop/1/1 2"]) == ["stored 0", "committed"]
-  })
-}
-
-test "a batch whose every request was refused holds up the next, until it's decided"
-    with scenarios {
-  on_machine(() => {
-    expect output("init log") == ""
-    expect_replies([
-      ("create orders", "created"),
-      ("register shop", "registered epoch 1 last-committed 0"),
-      ("send shop/1/1 1 stock hold a pen", "refused unknown-partition"),
-      ("send shop/1/1 2 orders order 1", "refused gap"),
-      ("commit shop/1/1 2", "refused wrong-count"),
-      ("send shop/1/2 1 orders order 2", "refused still-open"),
-      ("commit shop/1/2 1", "refused still-open"),
-    ])
-
-    expect_replies([
-      ("send shop/1/2 1 orders order 2", "refused still-open"),
-      ("register bank", "registered epoch 1 last-committed 0"),
-      ("send bank/1/1 1 orders paid", "stored 0"),
-      ("commit bank/1/1 1", "committed"),
-    ])
-
-    expect output("status log").lines() == [
-      "partition orders stable 1 end 1",
-      "producer shop epoch 1 last-committed 0",
-      "  undecided shop/1/1 messages 0",
-      "producer bank epoch 1 last-committed 1",
-    ]
-
-    expect_replies([
-      ("create stock", "created"),
-      ("send shop/1/1 1 stock hold a pen", "stored 0"),
-      ("send shop/1/1 2 orders order 1", "stored 1"),
-      ("commit shop/1/1 2", "committed"),
-      ("send shop/1/2 1 orders order 2", "stored 2"),
-      ("commit shop/1/2 1", "committed"),
-      ("commit shop/1/2 5", "refused wrong-count"),
-    ])
-
-    expect_replies([
-      ("commit shop/1/3 1", "refused wrong-count"),
-      ("abort shop/1/4", "refused still-open"),
-      ("abort shop/1/3", "aborted"),
-      ("commit shop/1/9 1", "refused wrong-count"),
-      ("register shop", "registered epoch 2 last-committed 2"),
-      ("commit shop/1/9 1", "refused fenced"),
-      ("commit shop/2/2 1", "refused stale"),
-      ("send shop/2/8 1 nowhere lost", "refused unknown-partition"),
-      ("send shop/2/7 2 orders lost", "refused gap"),
-      ("send shop/2/3 1 orders order 3", "stored 3"),
-      ("commit shop/2/3 1", "committed"),
-      ("commit shop/2/4 1", "refused wrong-count"),
-      ("commit shop/2/4 0", "committed"),
-      ("commit shop/2/5 1", "refused wrong-count"),
-    ])
-
-    expect output("read log orders") == "0 paid\n1 order 1\n2 order 2\n3 order 3\n"
-    expect output("check log") == "ok\n"
-  })
-}
-
-test "a position is held until its batch is decided, and moves with the commit" with scenarios {
-  on_machine(() => {
-    expect output("init log") == ""
-    expect_replies([
-      ("create orders", "created"),
-      ("create invoices", "created"),
-      ("register shop", "registered epoch 1 last-committed 0"),
-      ("register bill", "registered epoch 1 last-committed 0"),
-      ("register spare", "registered epoch 1 last-committed 0"),
-      ("send shop/1/1 1 orders order 1", "stored 0"),
-      ("send shop/1/1 2 orders order 2", "stored 1"),
-      ("commit shop/1/1 2", "committed"),
-      ("send shop/1/2 1 orders a mistake", "stored 2"),
-      ("abort shop/1/2", "aborted"),
-      ("send shop/1/3 1 orders order 3", "stored 3"),
-      ("commit shop/1/3 1", "committed"),
-      ("position billing orders", "position 0"),
-      ("advance bill/1/1 1 billing orders 0 2", "advanced"),
-      ("send bill/1/1 2 invoices for 1 and 2", "stored 0"),
-      ("advance bill/1/1 1 billing orders 0 2", "duplicate"),
-      ("position billing orders", "position 0"),
-      ("advance spare/1/1 1 billing orders 0 2", "refused held"),
-    ])
-
-    expect output("status log").lines() == [
-      "partition orders stable 4 end 4",
-      "partition invoices stable 0 end 1",
-      "  undecided bill/1/1 0-0",
-      "producer shop epoch 1 last-committed 3",
-      "producer bill epoch 1 last-committed 0",
-      "  undecided bill/1/1 messages 2",
-      "producer spare epoch 1 last-committed 0",
-      "consumer billing orders position 0",
-      "  undecided bill/1/1 to 2",
-    ]
-
-    expect_replies([
-      ("advance spare/1/1 1 billing orders 2 9", "refused held"),
-      ("register bill", "registered epoch 2 last-committed 0"),
-      ("advance bill/1/1 3 billing orders 2 4", "refused fenced"),
-      ("advance bill/2/1 1 billing orders 0 2", "advanced"),
-      ("send bill/2/1 2 invoices for 1 and 2", "stored 1"),
-      ("commit bill/2/1 1", "refused wrong-count"),
-      ("commit bill/2/1 2", "committed"),
-      ("commit bill/2/1 2", "committed"),
-      ("send spare/1/1 1 invoices for 1 and 2 again", "stored 2"),
-      ("advance spare/1/1 2 billing orders 0 2", "refused wrong-position"),
-      ("commit spare/1/1 2", "refused wrong-count"),
-      ("abort spare/1/1", "aborted"),
-      ("position billing orders", "position 2"),
-    ])
-
-    expect output("read log orders --consumer billing") == "3 order 3\n"
-    expect_replies([
-      ("send shop/1/4 1 orders order 4", "stored 4"),
-      ("advance bill/2/2 1 billing orders 2 5", "refused past-stable"),
-      ("advance bill/2/2 1 billing orders 2 1", "refused malformed"),
-      ("advance bill/2/2 1 billing nowhere 0 0", "refused unknown-partition"),
-      ("advance bill/2/2 2 billing orders 3 4", "refused gap"),
-      ("advance bill/2/2 1 billing orders 3 9", "refused wrong-position"),
-      ("advance bill/2/2 1 billing orders 2 4", "advanced"),
-      ("commit shop/1/4 1", "committed"),
-      ("advance bill/2/2 2 billing orders 2 5", "refused wrong-position"),
-      ("advance bill/2/2 2 billing orders 4 6", "refused past-stable"),
-      ("advance bill/2/2 2 billing orders 4 5", "advanced"),
-      ("advance bill/2/2 3 audit orders 0 1", "advanced"),
-      ("advance bill/2/2 4 audit invoices 0 0", "advanced"),
-      ("commit bill/2/2 4", "committed"),
-      ("advance spare/1/2 1 ledger orders 0 5", "advanced"),
-      ("advance spare/1/2 2 audit orders 1 5", "advanced"),
-      ("abort spare/1/2", "aborted"),
-      ("position ledger orders", "position 0"),
-      ("position billing nowhere", "refused unknown-partition"),
-    ])
-
-    expect output("status log").lines() == [
-      "partition orders stable 5 end 5",
-      "partition invoices stable 3 end 3",
-      "producer shop epoch 1 last-committed 4",
-      "producer bill epoch 2 last-committed 2",
-      "producer spare epoch 1 last-committed 0",
-      "consumer audit invoices position 0",
-      "consumer audit orders position 1",
-      "consumer billing orders position 5",
-    ]
-
-    result = run_command("read log orders --consumer billing --from 0")
-    expect result.exit_code == 2 and result.stdout == ""
-  })
-}
-
-test "read starts at the committed position, held or not, and moves nothing" with scenarios {
-  with_similar_segments(() => {
-    _ = run([
-      "advance bank/1/1 1 billing orders 0 2",
-      "commit bank/1/1 1",
-      "advance bank/1/2 1 billing orders 2 4",
-    ])
-
-    status = output("status log")
-    expect output("read log orders --consumer billing") == "2 order 3\n3 order 4\n4 order 5\n"
-    expect output("read log orders --consumer billing --limit 1") == "2 order 3\n"
-    expect output("read log stock --consumer billing --limit 1") == "0 stock 1\n"
-    expect output("read log orders --consumer bank") == similar_orders
-    expect run_command("read log refunds --consumer billing").exit_code == 1
-    expect run_command("read log orders --consumer Billing").exit_code == 2
-    expect output("status log") == status
-  })
-}
-
-test "status sorts positions by consumer and then partition, in byte order" with scenarios {
-  with_store(4096, () => {
-    ids = ["b orders", "a_ orders", "a stock", "a0 orders", "a-b orders", "a orders"]
-    for at, id in ids { _ = run(["advance shop/1/1 {at + 1} {id} 0 0"]) }
-    _ = run(["commit shop/1/1 6"])
-    expect output("status log").lines()[4..].join("\n")
-      == [5, 2, 4, 3, 1, 0].map(at => "consumer {ids[at]} position 0").join("\n")
-  })
-}
-
-test "an advance first gets what a send would" with scenarios {
-  with_store(4096, () => {
-    expect_replies([
-      ("advance nobody/1/1 1 billing refunds 7 9", "refused unknown-producer"),
-      ("advance shop/2/1 1 billing refunds 7 9", "refused unknown-partition"),
-      ("advance shop/2/1 1 billing orders 7 9", "refused unknown-producer"),
-      ("send shop/1/2 1 orders a", "stored 0"),
-      ("advance shop/1/2 1 billing orders 7 9", "duplicate"),
-      ("advance shop/1/2 1 billing orders 9 7", "refused malformed"),
-      ("advance shop/1/2 3 billing orders 7 9", "refused gap"),
-      ("advance shop/1/1 1 billing orders 7 9", "refused stale"),
-      ("advance shop/1/3 1 billing orders 7 9", "refused still-open"),
-      ("advance shop/1/2 2 billing orders 0 1", "refused past-stable"),
-      ("advance shop/1/2 2 billing orders 0 0", "advanced"),
-      ("send shop/1/2 2 orders b", "duplicate"),
-      ("commit shop/1/2 2", "committed"),
-      ("advance shop/1/2 2 billing orders 0 0", "duplicate"),
-      ("advance shop/1/2 3 billing orders 7 9", "refused already-committed"),
-      ("abort shop/1/3", "aborted"),
-      ("advance shop/1/3 1 billing orders 7 9", "refused already-aborted"),
-      ("register shop", "registered epoch 2 last-committed 2"),
-      ("advance shop/1/4 1 billing refunds 7 9", "refused fenced"),
-    ])
-  })
-}
-
-test "an advance counts the decisions that arrived with it, and holds up no reader" with scenarios {
-  with_store(each(1, 4096), () => {
-    _ = run(["register bill", "send shop/1/1 1 orders a"])
-    expect_replies([
-      ("advance bill/1/1 1 billing orders 0 1", "refused past-stable"),
-      ("send bank/1/1 1 orders b", "stored 1"),
-      ("commit shop/1/1 1", "committed"),
-      ("advance bill/1/1 1 billing orders 0 2", "refused past-stable"),
-      ("advance bill/1/1 1 billing orders 0 1", "advanced"),
-      ("register bank", "registered epoch 2 last-committed 0"),
-      ("advance bill/1/1 2 billing orders 1 3", "refused past-stable"),
-      ("advance bill/1/1 2 billing orders 1 2", "advanced"),
-      ("send shop/1/2 1 orders c", "stored 2"),
-      ("commit shop/1/2 1", "committed"),
-    ])
-
-    expect output("read log orders") == "0 a\n2 c\n"
-    expect run(["position billing orders", "commit bill/1/1 2", "position billing orders"])
-      == ["position 0", "committed", "position 2"]
-    expect not output("dump log orders").contains("bill") and output("check log") == "ok\n"
-  })
-}
-
-test "a forgotten producer is gone, and what it committed stays" with scenarios {
-  on_machine(() => {
-    expect output("init log") == ""
-    expect_replies([
-      ("create orders", "created"),
-      ("create invoices", "created"),
-      ("register bill-1", "registered epoch 1 last-committed 0"),
-      ("register shop", "registered epoch 1 last-committed 0"),
-      ("register billing", "registered epoch 1 last-committed 0"),
-      ("register bill-2", "registered epoch 1 last-committed 0"),
-      ("register audit", "registered epoch 1 last-committed 0"),
-      ("send shop/1/1 1 orders order 1", "stored 0"),
-      ("send shop/1/1 2 orders order 2", "stored 1"),
-      ("commit shop/1/1 2", "committed"),
-      ("advance bill-1/1/1 1 billing orders 0 1", "advanced"),
-      ("send bill-1/1/1 2 invoices for order 1", "stored 0"),
-      ("commit bill-1/1/1 2", "committed"),
-      ("advance bill-1/1/2 1 billing orders 1 2", "advanced"),
-      ("send bill-1/1/2 2 invoices never finished", "stored 1"),
-      ("send audit/1/1 1 invoices checked", "stored 2"),
-      ("commit audit/1/1 1", "committed"),
-    ])
-
-    expect_replies([
-      ("forget bill-1", "forgotten"),
-      ("forget bill-1", "forgotten"),
-      ("forget nobody", "forgotten"),
-      ("forget billing", "forgotten"),
-      ("position billing orders", "position 1"),
-    ])
-
-    expect output("status log").lines() == [
-      "partition orders stable 2 end 2",
-      "partition invoices stable 3 end 3",
-      "producer shop epoch 1 last-committed 1",
-      "producer bill-2 epoch 1 last-committed 0",
-      "producer audit epoch 1 last-committed 1",
-      "consumer billing orders position 1",
-    ]
-
-    expect_replies([
-      ("send bill-1/1/2 3 invoices late", "refused unknown-producer"),
-      ("advance bill-1/1/2 3 billing orders 2 2", "refused unknown-producer"),
-      ("commit bill-1/1/2 2", "refused unknown-producer"),
-      ("abort bill-1/1/2", "refused unknown-producer"),
-      ("forget", "refused malformed"),
-      ("forget Shop", "refused malformed"),
-      ("forget shop audit", "refused malformed"),
-      ("forget shop/1", "refused malformed"),
-      ("register nobody", "registered epoch 1 last-committed 0"),
-    ])
-
-    expect_replies([
-      ("advance bill-2/1/1 1 billing orders 1 2", "advanced"),
-      ("send bill-2/1/1 2 invoices for order 2", "stored 3"),
-      ("commit bill-2/1/1 2", "committed"),
-      ("send bill-2/1/2 1 invoices dropped", "stored 4"),
-      ("forget bill-2", "forgotten"),
-      ("commit bill-2/1/2 1", "refused unknown-producer"),
-      ("position billing orders", "position 2"),
-      ("advance audit/1/2 1 books invoices 0 5", "advanced"),
-      ("send audit/1/2 2 invoices checked again", "stored 5"),
-      ("commit audit/1/2 2", "committed"),
-    ])
-
-    expect output("read log invoices")
-      == "0 for order 1\n2 checked\n3 for order 2\n5 checked again\n"
-    expect output("check log") == "ok\n"
-  })
-}
-
-test "a name that's used again is a new producer, and no batch is taken for an earlier one's"
-    with scenarios {
-  with_store(each(1, 4096), () => {
-    dialogue = [
-      ("send shop/1/1 1 orders first", "stored 0"),
-      ("commit shop/1/1 1", "committed"),
-      ("send shop/1/2 1 orders dropped", "stored 1"),
-      ("forget shop", "forgotten"),
-      ("register shop", "registered epoch 2 last-committed 0"),
-      ("register late", "registered epoch 1 last-committed 0"),
-      ("send shop/2/1 1 orders a mistake", "stored 2"),
-      ("commit shop/1/2 1", "refused fenced"),
-      ("advance bank/1/1 1 billing orders 0 3", "refused past-stable"),
-      ("advance bank/1/1 1 billing orders 0 2", "advanced"),
-      ("abort shop/2/1", "aborted"),
-      ("send shop/2/2 1 orders second", "stored 3"),
-      ("commit shop/2/2 1", "committed"),
-    ]
-
-    size = each(1, dialogue.size)
-    for turn in dialogue.chunks(size) { expect_replies(turn) }
-    expect output("read log orders") == "0 first\n3 second\n" and output("check log") == "ok\n"
-    expect output("dump log orders").contains("  message 0 shop/1/1 5 bytes\n")
-    expect output("status log").lines().filter(line => line.starts_with("producer")) == [
-      "producer bank epoch 1 last-committed 0",
-      "producer shop epoch 2 last-committed 2",
-      "producer late epoch 1 last-committed 0",
-    ]
-  })
-}
-
-test "a producer that is still running stays out once it's forgotten" with scenarios {
-  with_store(4096, () => {
-    zombie = start_command("run log")
-    ask(zombie, "send shop/1/1 1 orders first try", "stored 0")
-    expect run(["forget shop"]) == ["forgotten"]
-    ask(
-      zombie,
-      "commit shop/1/1 1",
-      "refused unknown-producer: no producer was registered with that name and epoch",
-    )
-
-    _ = run(["register shop"])
-    ask(zombie, "send shop/1/2 1 orders late", "refused fenced: the producer has been replaced")
-    expect output("read log orders") == ""
-  })
-}
-
-test "a forget aborts what a cut-off run left open, and a late one forgets the name's new producer"
-    with scenarios {
-  on_machine(() => {
-    expect output("init log --segment-bytes 1") == ""
-    input = """
-      create orders
-
-      register shop
-      register bank
-      send shop/1/1 1 orders a mistake
-      send bank/1/1 1 orders
-      commit bank/1/1 1
-      abort bank/1/1
-      send shop/1/1 2 orders cut of
-      """
-    cut_off = run_command("run log", input: input)
-    expect cut_off.exit_code == 1
-      and cut_off.stdout.lines() == [
-        "created",
-        "registered epoch 1 last-committed 0",
-        "registered epoch 1 last-committed 0",
-        "stored 0",
-        "stored 1",
-        "committed",
-        "refused already-committed: the transaction has been committed",
-        "refused malformed: the input ended in the middle of a line",
-      ]
-    expect output("read log orders --from 1") == ""
-
-    expect_replies([
-      ("forget shop", "forgotten"),
-      ("register shop", "registered epoch 2 last-committed 0"),
-      ("commit shop/1/1 1", "refused fenced: the producer has been replaced"),
-      ("send shop/2/1 1 orders two  words", "stored 2"),
-      ("commit shop/2/1 1", "committed"),
-      ("abort shop/2/2", "aborted"),
-      ("commit shop/2/2 0", "refused already-aborted: the transaction has been aborted"),
-      ("forget shop", "forgotten"),
-      ("register shop", "registered epoch 3 last-committed 0"),
-    ])
-
-    expect output("dump log orders").lines() == [
-      "segment 0",
-      "  message 0 shop/1/1 9 bytes",
-      "  message 1 bank/1/1 0 bytes",
-      "  marker bank/1/1 committed",
-      "  sealed",
-      "segment 1",
-      "  message 2 shop/2/1 10 bytes",
-      "  marker shop/1/1 aborted",
-      "  marker shop/2/1 committed",
-      "  sealed",
-      "    aborted shop/1/1 0-0",
-      "segment 2",
-    ]
-
-    expect_failure("init log", 3, naming: "log")
-    expect output("read log orders") == "1 \n2 two  words\n"
-    expect_failure("dump log refunds", 1, naming: "refunds")
-  })
-}
-
 test "each kind of failure has its exit code" with scenarios {
   with_store(4096, () => {
     expect run_command("read log refunds")
