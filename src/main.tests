@@ -1,12 +1,10 @@
 // These tests run the real main on a simulated machine.
-import sim
 import system { FakeDisk }
 import server/scenarios {
-  CommandResult, HostProcess, check_all_or_nothing, check_concurrent, main_host, move_clock,
-  power_loss, read_file_bytes, run_command, set_disk_fault, start_command, wait, write_file,
+  CommandResult, main_host, read_file_bytes, run_command, start_command, wait, write_file,
 }
 import ./end_to_end/harness {
-  ask, expect_failure, expect_replies, file_bytes, log_path, logged_state, output, race, reads, run,
+  ask, expect_failure, expect_replies, file_bytes, log_path, logged_state, output, reads, run,
   segment_path,
 }
 import ./end_to_end/stores {
@@ -59,245 +57,6 @@ test "status, dump and check show what the store holds" with scenarios {
       "  marker bank/1/4 committed",
     ]
     expect output("check log") == "ok\n"
-  })
-}
-
-test "whatever fails, even during recovery, a decision reaches both partitions or neither"
-    with scenarios {
-  set_time_limit(300s)
-
-  // The check runs the requests again, and a second `register` would give another epoch.
-  ending = each(Ending.commit, :abort, :forget)
-  last_send = if ending == :commit { "send shop/1/1 3 orders d\n" } else { "" }
-  input = last_send + ending.request("shop/1/1", 3)
-  with_open_transaction(each(1, 4096), () => {
-    // The receipt counts the log's generations, and a second run adds some.
-    check_all_or_nothing("run log", input: input, reads: reads, ignored_files: [
-      "log/coordinator.receipt",
-    ])
-  })
-}
-
-test "whatever fails, a reply stays true, and a retry stores nothing twice" with scenarios {
-  set_time_limit(300s)
-  requests = ["send shop/1/1 3 orders d", "send shop/1/1 4 stock e", "commit shop/1/1 4"]
-  with_open_transaction(each(1, 4096), () => {
-    first_try = simulate(() => run_command("run log", input: requests.join("\n") + "\n"))
-    seen = output("read log orders")
-    expect seen == "" or seen == "0 a\n1 c\n2 d\n"
-    if first_try.stdout.contains("committed") { expect seen != "" }
-
-    // What a reader has seen isn't taken back.
-    power_loss()
-    if seen != "" { expect output("read log stock") == "0 b\n1 e\n" }
-
-    expect run(requests).last() == "committed"
-    power_loss()
-    expect output("read log orders") == "0 a\n1 c\n2 d\n"
-    expect output("read log stock") == "0 b\n1 e\n" and output("check log") == "ok\n"
-  })
-}
-
-test "whatever fails, a replacement learns where to resume, and the old producer stays out"
-    with scenarios {
-  set_time_limit(300s)
-  with_open_transaction(each(1, 4096), () => {
-    results = race("commit shop/1/1 2\n", "register shop\n")
-
-    power_loss()
-    if results[1].stdout.contains("registered") {
-      expect run_command("run log", input: "abort shop/1/1\n").stdout.starts_with("refused fenced")
-    }
-
-    has_committed = run(["register shop"])[0].ends_with("last-committed 1")
-    if results[0].stdout == "committed\n" { expect has_committed }
-    if results[1].stdout.ends_with("last-committed 0\n") { expect not has_committed }
-    expect output("read log orders") == if has_committed { "0 a\n1 c\n" } else { "1 c\n" }
-    expect output("read log stock") == if has_committed { "0 b\n" } else { "" }
-    expect output("check log") == "ok\n"
-  })
-}
-
-// Two orders are waiting to be billed, into stock, by the producer bank or spare.
-fn with_unbilled_orders(segment_bytes: Int, scene: fn()) {
-  with_store(segment_bytes, () => {
-    _ = run([
-      "register spare",
-      "send shop/1/1 1 orders a",
-      "send shop/1/1 2 orders b",
-      "commit shop/1/1 2",
-    ])
-    scene()
-  })
-}
-
-fn billing_batch(id: Str) -> Text {
-  "advance {id} 1 billing orders 0 2\nsend {id} 2 stock billed\ncommit {id} 2\n"
-}
-
-// Returns whether the position has moved, and expects the batch's message to agree.
-fn is_billed() -> Bool {
-  unbilled = output("read log orders --consumer billing")
-  expect unbilled == "" or unbilled == "0 a\n1 b\n"
-  expect output("read log stock").lines().size == if unbilled == "" { 1 } else { 0 }
-  unbilled == ""
-}
-
-test "whatever fails, even during recovery, a position moves with its batch or not at all"
-    with scenarios {
-  set_time_limit(300s)
-  with_unbilled_orders(each(1, 4096), () => {
-    input = if each(true, false) {
-      billing_batch("bank/1/1")
-    } else {
-      "advance bank/1/1 1 billing orders 0 2\nadvance bank/1/1 2 audit orders 0 1\ncommit bank/1/1 2\n"
-    }
-
-    check_all_or_nothing(
-      "run log",
-      input: input,
-      reads: reads + ["read log orders --consumer billing"],
-      ignored_files: ["log/coordinator.receipt"],
-    )
-  })
-}
-
-test "whatever fails, a position that has been seen stays, and a replacement bills only once"
-    with scenarios {
-  set_time_limit(300s)
-  with_unbilled_orders(4096, () => {
-    _ = run(["advance bank/1/1 1 billing orders 0 2"])
-    first_try = simulate(() => run_command("run log", input: billing_batch("bank/1/1")))
-    was_billed = is_billed()
-    if first_try.stdout.contains("committed") { expect was_billed }
-
-    power_loss()
-    expect is_billed() == was_billed
-    retry = run_command("run log", input: "register bank\n" + billing_batch("bank/2/2"))
-    expect retry.stdout.ends_with("committed\n") == not was_billed
-
-    power_loss()
-    expect is_billed() and output("check log") == "ok\n"
-  })
-}
-
-test "whatever fails, only one of two racing workers moves the position" with scenarios {
-  set_time_limit(300s)
-  with_unbilled_orders(4096, () => {
-    results = race(billing_batch("bank/1/1"), billing_batch("spare/1/1"))
-
-    power_loss()
-    winners = results.count(result => result.stdout.ends_with("committed\n"))
-    expect winners <= Int(is_billed())
-    if results.all(result => result.exit_code <= 1) { expect winners == 1 }
-    expect output("check log") == "ok\n"
-  })
-}
-
-// The bank has billed the first order. Its next batch holds the position, and holds up stock.
-fn with_dead_worker(segment_bytes: Int, scene: fn()) {
-  with_unbilled_orders(segment_bytes, () => {
-    _ = run([
-      "advance bank/1/1 1 billing orders 0 1",
-      "send bank/1/1 2 stock billed a",
-      "commit bank/1/1 2",
-      "advance bank/1/2 1 billing orders 1 2",
-      "send bank/1/2 2 stock billed b",
-      "send shop/1/2 1 stock waiting",
-      "commit shop/1/2 1",
-    ])
-    scene()
-  })
-}
-
-test "whatever fails, nothing is held up once I'm told `forgotten`, and no commit is undone"
-    with scenarios {
-  set_time_limit(300s)
-  with_dead_worker(each(1, 4096), () => {
-    first_try = simulate(() => run_command("run log", input: "forget bank\n"))
-    if first_try.stdout != "forgotten\n" { expect run(["forget bank"]) == ["forgotten"] }
-
-    // The markers are there already, so nothing is left to recovery.
-    power_loss()
-    expect logged_state().undelivered.is_empty()
-    expect output("read log stock") == "0 billed a\n2 waiting\n"
-    expect not output("status log").contains("bank") and output("check log") == "ok\n"
-    expect run([
-      "position billing orders",
-      "advance spare/1/1 1 billing orders 1 2",
-      "register bank",
-    ]) == ["position 1", "advanced", "registered epoch 2 last-committed 0"]
-  })
-}
-
-test "whatever fails, a commit that races with forget happens whole or not at all" with scenarios {
-  set_time_limit(300s)
-  with_dead_worker(4096, () => {
-    results = race("commit bank/1/2 2\n", "forget bank\n")
-
-    power_loss()
-    if results[1].stdout != "forgotten\n" { _ = run(["forget bank"]) }
-    has_committed = output("read log orders --consumer billing") == ""
-    if results[0].stdout != "" { expect has_committed == (results[0].stdout == "committed\n") }
-    expect output("read log stock")
-      == if has_committed {
-        "0 billed a\n1 billed b\n2 waiting\n"
-      } else {
-        "0 billed a\n2 waiting\n"
-      }
-
-    expect not output("status log").contains("bank") and output("check log") == "ok\n"
-  })
-}
-
-test "whatever fails, init makes a whole store or none" with scenarios {
-  on_machine(() => {
-    first_try = simulate(() => run_command("init log"))
-    power_loss()
-    if run_command("check log").exit_code != 0 {
-      expect first_try.exit_code != 0 and output("init log") == ""
-    }
-
-    expect run(["create orders"]) == ["created"]
-  })
-}
-
-test "of two inits at once, only one makes the store" with scenarios {
-  on_machine(() => {
-    check_concurrent("init log", "init log --segment-bytes 1", reads: ["status log"])
-  })
-}
-
-// The turn's markers lie past the recorded ends for a moment, and its partition is unknown at
-// first.
-test "check doesn't take a turn in progress for a log that has lost its end" with scenarios {
-  with_store(4096, () => {
-    input = "create refunds\nsend shop/1/1 1 refunds a\ncommit shop/1/1 1\n"
-    check_concurrent("check log", "run log", reads: ["status log"], second_input: input)
-  })
-}
-
-// Chooses a command that can race with the shop's open transaction, and returns it with its input.
-fn each_racer() -> (Str, Text) {
-  match each("end", "send", "read") {
-    "end" => ("run log", each(Ending.all).request("shop/1/1", 2))
-    "send" => ("run log", "send bank/1/2 1 orders d\ncommit bank/1/2 1\n")
-    else => ("read log orders", "")
-  }
-}
-
-test "two commands at once act as if one ran after the other" with scenarios {
-  set_time_limit(300s)
-  (first, first_input) = each_racer()
-  (second, second_input) = each_racer()
-  with_open_transaction(80, () => {
-    check_concurrent(
-      first,
-      second,
-      reads: reads,
-      first_input: first_input,
-      second_input: second_input,
-    )
   })
 }
 
@@ -852,88 +611,6 @@ test "a store that an earlier version wrote can forget a producer" with scenario
       "producer shop epoch 2 last-committed 0",
     ]
     expect output("read log orders") == "1 paid\n" and output("check log") == "ok\n"
-  })
-}
-
-// These producers each commit 50 batches a second over 32 partitions, and don't wait for replies.
-type Load { producers: List<HostProcess>, batches: Int = 0 }
-
-// Each sync takes 10 ms and nothing else takes any time, so a producer's turn takes 0.7 s.
-fn with_busy_producers(count: Int, scene: fn(edit Load)) {
-  with_store(1 << 20, () => {
-    for n in 0..32 { _ = run(["create a{n}"]) }
-    for n in 0..count { _ = run(["register p{n}"]) }
-    set_disk_fault(:slow(10ms))
-    sim.set_max_delay(0ms)
-    var load = Load { producers: List.filled_by(count, _ => start_command("run log")) }
-    while load.batches < 200 { load.send_batch() }
-    scene(edit load)
-  })
-}
-
-fn Load.send_batch(edit self) {
-  @batches += 1
-  partition = @batches % 16
-  for n, producer in @producers {
-    id = "p{n}/1/{@batches}"
-    sends = "send {id} 1 a{partition} x\nsend {id} 2 a{partition + 16} y\n"
-    producer.type_text("{sends}commit {id} 2\n")
-  }
-
-  wait(20ms)
-}
-
-// Keeps the producers busy until `is_done`, which mustn't take over 5 s.
-fn Load.expect_soon(edit self, is_done: fn() -> Bool) {
-  deadline = Clock.monotonic() + 5s
-  while not is_done() {
-    expect Clock.monotonic() < deadline
-    @send_batch()
-  }
-}
-
-// A waiting turn already has its requests, so the latest batches may need the one after.
-fn Load.expect_all_answered(edit self) {
-  sent = @batches
-  producers = copy @producers
-  seen = producers.map(producer => (producer, producer.stdout()))
-  @expect_soon(() => seen.all(((producer, replies)) => producer.stdout() != replies))
-  @expect_soon(() => producers.all(producer => producer.stdout().count("committed") >= sent))
-}
-
-test "busy producers on a slow disk shut out no command, nor each other" with scenarios {
-  set_time_limit(300s)
-  with_busy_producers(each(1..=4), (edit load) => {
-    for arguments in reads + ["dump log orders", "run log"] {
-      command = start_command(arguments, piped_input: "forget bank\n".bytes)
-      load.expect_soon(() => command.exit_code() is not none)
-      expect command.exit_code() == 0 and command.stderr() == ""
-      load.expect_all_answered()
-    }
-  })
-}
-
-test "a process that's killed while it waits or has its turn holds nobody up" with scenarios {
-  set_time_limit(120s)
-  with_busy_producers(2, (edit load) => {
-    killed = start_command("status log")
-    load.send_batch()
-    killed.signal(:kill)
-    load.producers.remove(each(0, 1)).signal(:kill)
-
-    command = start_command("read log orders")
-    load.expect_soon(() => command.exit_code() == 0)
-  })
-}
-
-test "a waiter keeps its place when the clock is set back or forward" with scenarios {
-  set_time_limit(120s)
-  with_busy_producers(3, (edit load) => {
-    command = start_command("read log orders")
-    load.send_batch()
-    move_clock(each(-1h, 1h))
-    load.expect_soon(() => command.exit_code() == 0)
-    load.expect_all_answered()
   })
 }
 

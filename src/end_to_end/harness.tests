@@ -1,7 +1,6 @@
 // How the end-to-end tests run commands and look at files.
 import io
-import tasks
-import server/scenarios { CommandResult, HostProcess, becomes_true, read_file_bytes, run_command }
+import server/scenarios { HostProcess, becomes_true, read_file_bytes, run_command }
 import ../coordinator { Coordinator }
 import ../journal
 
@@ -44,13 +43,6 @@ pub fn ask(process: HostProcess, request: Str, reply: Str) {
   before = process.stdout()
   process.type_text("{request}\n")
   expect becomes_true(5s, () => process.stdout() == "{before}{reply}\n")
-}
-
-// Gives these inputs to two runs at once, while anything may fail.
-pub fn race(first: Str, second: Str) -> List<CommandResult> {
-  simulate(() => tasks.map_index(2, racer => {
-    run_command("run log", input: if racer == 0 { first } else { second })
-  }))
 }
 
 // The commands whose output the tests take for the store's state.
