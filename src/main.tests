@@ -1,15 +1,11 @@
 // These tests run the real main on a simulated machine.
 import system { FakeDisk }
-import server/scenarios {
-  CommandResult, main_host, read_file_bytes, run_command, start_command, wait, write_file,
-}
+import server/scenarios { CommandResult, main_host, run_command, start_command, wait, write_file }
 import ./end_to_end/harness {
-  ask, expect_failure, expect_replies, file_bytes, log_path, logged_state, output, reads, run,
-  segment_path,
+  ask, expect_failure, file_bytes, log_path, logged_state, output, reads, run, segment_path,
 }
 import ./end_to_end/stores {
-  Ending, numbered, similar_orders, with_open_transaction, with_similar_segments, with_store,
-  write_old_store, write_store,
+  Ending, with_similar_segments, with_store, write_old_store, write_store,
 }
 import ./helpers { Obstacle, split_frames }
 import ./ids { TransactionId }
@@ -57,30 +53,6 @@ test "status, dump and check show what the store holds" with scenarios {
       "  marker bank/1/4 committed",
     ]
     expect output("check log") == "ok\n"
-  })
-}
-
-test "a changed byte in the log or a segment is reported, and is never read as messages"
-    with scenarios {
-  set_time_limit(300s)
-  with_open_transaction(80, () => {
-    _ = run(["abort shop/1/1", "send bank/1/2 1 orders d", "commit bank/1/2 1"])
-    for name in ["coordinator.log", "orders.00000000.segment", "orders.00000001.segment"] {
-      path = "log/{name}"
-      good = file_bytes(path)
-      for at in 0..good.size {
-        var bad = copy good
-        bad[at] ^= 4
-        write_file(path, bad)
-        result = run_command("read log orders")
-        expect result.exit_code == 4 and "1 c\n2 d\n".starts_with(result.stdout)
-        expect run_command("check log").exit_code == 4
-      }
-
-      write_file(path, good)
-    }
-
-    expect output("read log orders") == "1 c\n2 d\n"
   })
 }
 
@@ -160,117 +132,6 @@ test "a receipt that can't be opened stops every command, since it might show a 
   })
 }
 
-fn expect_damaged_orders() {
-  result = run_command("read log orders")
-  expect result.exit_code == 4 and run_command("check log").exit_code == 4
-  expect similar_orders.starts_with(result.stdout)
-  expect output("read log stock").lines().size == 5
-}
-
-test "one segment's file doesn't pass for another's" with scenarios {
-  with_similar_segments(() => {
-    from = segment_path(each("orders", "stock"), each(0..3))
-    to = segment_path("orders", each(0..3))
-    if from == to { return }
-    write_file(to, file_bytes(from))
-    expect_damaged_orders()
-  })
-}
-
-fn expect_nothing_but_damage() {
-  for command in ["read log orders", "check log"] {
-    expect_failure(command, 4, naming: "orders.00000000.segment")
-  }
-}
-
-test "another store's segment is damage, though the same requests made it" with scenarios {
-  on_machine(() => {
-    write_store("log", 4096, ["from a"])
-    write_store("other", 4096, ["from b"])
-    write_file(segment_path("orders", 0), file_bytes(segment_path("orders", 0, "other")))
-    expect_nothing_but_damage()
-  })
-}
-
-test "two messages that have changed places are damage" with scenarios {
-  with_store(4096, () => {
-    _ = run(["send shop/1/1 1 orders one", "send shop/1/1 2 orders two", "commit shop/1/1 2"])
-    var pieces = split_frames(file_bytes(segment_path("orders", 0)))
-    first = pieces.find_where(piece => piece.contains("one")) else panic("a message is missing")
-    pieces.swap(first, first + 1)
-    write_file(segment_path("orders", 0), pieces.join(""))
-    expect_nothing_but_damage()
-  })
-}
-
-test "whole frames that are added, dropped or replaced anywhere are damage" with scenarios {
-  set_time_limit(300s)
-  with_similar_segments(() => {
-    write_store("other", 100, numbered("wrong", 5))
-    number = each(0..3)
-    good = file_bytes(segment_path("orders", number))
-    own = split_frames(good)
-    donor = split_frames(file_bytes(segment_path("orders", each(0..3), each("log", "other"))))
-
-    // Each run of the segment's frames gives way to each run of the donor's. Either may be empty.
-    for (start, end) in runs(own.size) {
-      for (first, last) in runs(donor.size) {
-        changed = concat([own[..start].join(""), donor[first..last].join(""), own[end..].join("")])
-
-        // Whatever follows an active segment's logged end doesn't count.
-        is_sound = if number == 2 { changed.starts_with(good) } else { changed == good }
-        write_file(segment_path("orders", number), changed)
-        result = run_command("read log orders")
-        expect similar_orders.starts_with(result.stdout)
-        expect result.exit_code == if is_sound { 0 } else { 4 }
-        expect run_command("check log").exit_code == result.exit_code
-      }
-    }
-  })
-}
-
-// Returns each range of up to two items.
-fn runs(size: Int) -> List<(Int, Int)> {
-  var found = List<(Int, Int)>()
-  for start in 0..=size {
-    for end in start..=min(start + 2, size) { found.push((start, end)) }
-  }
-
-  found
-}
-
-test "any segment of a shorter or longer store is damage, and only to its partition"
-    with scenarios {
-  with_similar_segments(() => {
-    batches = each(1..=7)
-    write_store("other", 100, numbered("wrong", batches))
-    number = each(0..min(batches.ceil_div(2), 3))
-    write_file(segment_path("orders", number), file_bytes(segment_path("orders", number, "other")))
-    expect_damaged_orders()
-  })
-}
-
-test "another store's segment is damage even where nothing has been logged" with scenarios {
-  with_store(100, () => {
-    write_store("other", 100, numbered("wrong", 5))
-    write_old_store("earlier", has_id: false)
-    if each(true, false) { _ = run(["create refunds"]) }
-    _ = run(["create refunds", "send bank/1/1 1 refunds wrong"], "other")
-
-    (store, file) = each(
-      ("other", "orders.00000000.segment"),
-      ("other", "orders.00000002.segment"),
-      ("other", "refunds.00000000.segment"),
-      ("earlier", "orders.00000000.segment"),
-      ("earlier", "orders.00000001.segment"),
-    )
-    write_file("log/{file}", io.read("./{store}/{file}"))
-    result = run_command("check log")
-    expect result.exit_code == 4 and result.stderr.contains(file)
-    expect output("read log stock") == ""
-  })
-}
-
 test "another store's log doesn't hide the messages, or get them written over" with scenarios {
   with_similar_segments(() => {
     write_store("other", 100)
@@ -282,116 +143,6 @@ test "another store's log doesn't hide the messages, or get them written over" w
     }
 
     expect file_bytes(segment_path("orders", 0)) == good
-  })
-}
-
-test "a segment that is missing or cut anywhere is reported" with scenarios {
-  set_time_limit(120s)
-  with_similar_segments(() => {
-    path = segment_path("orders", each(0..3))
-    good = file_bytes(path)
-    for kept in 0..good.size {
-      write_file(path, good[..kept])
-      expect_damaged_orders()
-    }
-
-    main_host().edit_disk(disk => { _ = disk.files.swap_remove(path) })
-    expect read_file_bytes(path) is none
-    expect_damaged_orders()
-  })
-}
-
-test "a running writer doesn't commit a batch whose segment has been cut" with scenarios {
-  with_store(4096, () => {
-    writer = start_command("run log")
-    ask(writer, "send shop/1/1 1 orders a", "stored 0")
-    ask(writer, "send shop/1/1 2 stock b", "stored 0")
-    write_file(segment_path("stock", 0), "")
-    writer.type_text("commit shop/1/1 2\n")
-    expect writer.wait_for_exit(5s) == 4
-    expect output("read log orders") == ""
-  })
-}
-
-test "a running writer doesn't commit into another store's segment" with scenarios {
-  with_store(4096, () => {
-    write_store("other", 4096, [each("two", "0".repeat(500))])
-    foreign = file_bytes(segment_path("orders", 0, "other"))
-    writer = start_command("run log")
-    ask(writer, "send shop/1/1 1 orders one\ncommit shop/1/1 1", "stored 0\ncommitted")
-    own = file_bytes(segment_path("orders", 0))
-    expect foreign.size >= own.size
-
-    write_file(segment_path("orders", 0), foreign)
-    batch = ["send shop/1/2 1 orders two", "send shop/1/2 2 stock two", "commit shop/1/2 2"]
-    writer.type_text(batch.join("\n") + "\n")
-    expect writer.wait_for_exit(5s) == 4 and writer.stdout() == "stored 0\ncommitted\n"
-    expect writer.stderr().contains("orders.00000000.segment")
-    expect file_bytes(segment_path("orders", 0)) == foreign and output("read log stock") == ""
-
-    write_file(segment_path("orders", 0), own)
-    expect output("read log orders") == "0 one\n" and output("check log") == "ok\n"
-    expect run(batch) == ["stored 1", "stored 0", "committed"]
-  })
-}
-
-test "a damaged segment only stops an advance that needs its stable offset" with scenarios {
-  with_similar_segments(() => {
-    _ = run(["advance bank/1/1 1 billing orders 0 5"])
-    write_file(segment_path("orders", 2), "")
-    expect run_command("run log", input: "advance bank/1/1 2 audit orders 0 5\n").exit_code == 4
-    expect_replies([
-      ("advance bank/1/1 1 billing orders 0 5", "duplicate"),
-      ("advance shop/1/6 1 billing orders 0 5", "refused held"),
-      ("advance shop/1/6 1 audit orders 1 5", "refused wrong-position"),
-      ("commit bank/1/1 1", "committed"),
-      ("position billing orders", "position 5"),
-    ])
-  })
-}
-
-test "the messages before a damaged segment can still be read" with scenarios {
-  with_similar_segments(() => {
-    write_file(segment_path("orders", 1), "")
-    expect output("read log orders --limit 1") == "0 order 1\n"
-  })
-}
-
-test "a sealed segment that can't be opened doesn't stop a read before or after it" with scenarios {
-  with_store(1, () => {
-    for n in 1..=8 {
-      _ = run(["send shop/1/{n} 1 orders m{n}", "commit shop/1/{n} 1"])
-    }
-
-    each(Obstacle.all).replace("log/orders.00000004.segment")
-    expect output("read log orders --from 7") == "7 m8\n"
-    expect output("read log orders --limit 1") == "0 m1\n"
-    for command in ["read log orders --from 4", "read log orders --from 5", "check log"] {
-      expect_failure(command, 3, naming: "orders.00000004.segment")
-    }
-  })
-}
-
-test "a consumer reads on past a damaged segment that it has finished with" with scenarios {
-  with_store(1, () => {
-    _ = run(["send shop/1/1 1 orders one", "commit shop/1/1 1"])
-    _ = run(["send shop/1/2 1 orders two", "send shop/1/2 2 stock two", "commit shop/1/2 2"])
-    _ = run([
-      "send shop/1/3 1 orders three",
-      "advance shop/1/3 2 billing orders 0 2",
-      "commit shop/1/3 2",
-    ])
-    _ = run([
-      "send shop/1/4 1 orders four",
-      "advance shop/1/4 2 billing orders 2 3",
-      "commit shop/1/4 2",
-    ])
-    expect run(["register shop"]) == ["registered epoch 2 last-committed 4"]
-
-    write_file(segment_path("orders", 1), "not a segment\n")
-    expect output("read log orders --consumer billing") == "3 four\n"
-    expect output("read log orders --limit 1") == "0 one\n"
-    expect_failure("read log orders --from 1", 4, naming: "orders.00000001.segment")
   })
 }
 
@@ -568,15 +319,6 @@ test "a read works whichever of its recovery's changes fails" with scenarios {
     }
 
     panic("recovery made more changes than were tried")
-  })
-}
-
-test "a store that is copied whole can be read and added to" with scenarios {
-  with_similar_segments(() => {
-    for name in io.list_names("log") { write_file("copy/{name}", io.read("log/{name}")) }
-    _ = run(["send shop/1/6 1 orders more", "commit shop/1/6 1"], "copy")
-    expect output("read copy orders") == "{similar_orders}5 more\n"
-    expect output("check copy") == "ok\n" and output("read log orders") == similar_orders
   })
 }
 

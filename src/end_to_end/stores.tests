@@ -1,5 +1,5 @@
 // The stores that the end-to-end tests of more than one subject start from.
-import server/scenarios { write_file }
+import server/scenarios { run_command, write_file }
 import ../main { on_machine }
 import ./harness { output, run }
 
@@ -64,6 +64,14 @@ pub fn with_similar_segments(scene: fn()) {
 }
 
 pub const similar_orders = "0 order 1\n1 order 2\n2 order 3\n3 order 4\n4 order 5\n"
+
+// Expects that store's orders to be reported as damaged, and its stock to be unharmed.
+pub fn expect_damaged_orders() {
+  result = run_command("read log orders")
+  expect result.exit_code == 4 and run_command("check log").exit_code == 4
+  expect similar_orders.starts_with(result.stdout)
+  expect output("read log stock").lines().size == 5
+}
 
 // The built program wrote these stores, and was killed. They have every kind of frame.
 const sample = embed "sample/"
