@@ -9,24 +9,54 @@ with Fs, Disk, FileInfo, FileControl = FakeDisk.new()
 
 const first = TransactionId { producer: "shop", epoch: 1, number: 1 }
 
-fn send(ordinal: Ordinal, take partition: Name) -> Request {
-  :send(Message { transaction: first, ordinal, partition, text: "hello".bytes })
+fn send(ordinal: Ordinal, take partition: Name, text: [u8] = "hello".bytes) -> Request {
+  :send(Message { transaction: first, ordinal, partition, text })
 }
 
-// Leaves a transaction open in two partitions.
-fn start(edit writer: Writer, segment_bytes: Ordinal = 4096) -> io.Folder {
-  folder = io.Folder.open_or_create("store")
+// Makes a store, and leaves a transaction open in two partitions. Its message in "a" has the text.
+fn start(
+  edit writer: Writer,
+  segment_bytes: Ordinal = 4096,
+  path: Path = "store",
+  has_id: Bool = true,
+  text: [u8] = "hello".bytes,
+) -> io.Folder {
+  folder = io.Folder.open_or_create(path)
   create(folder, segment_bytes)
+  if not has_id {
+    _ = journal.load(folder).0.rewrite(folder, Coordinator.new(none))
+  }
+
   requests: List<Request> = [
     :create("a"),
     :create("b"),
     :register("shop"),
-    send(1, "a"),
+    send(1, "a", text),
     send(2, "b"),
   ]
   expect writer.apply(folder, requests)
     == [:created, :created, :registered(1, 0), :stored(0), :stored(0)]
   folder
+}
+
+type Step = create_a | register | forget | send_a | send_b | advance | ask | commit | abort
+
+// A send or an advance gets `number` as its ordinal, and a commit as its count.
+fn Step.request(self, number: Ordinal = 1) -> Request {
+  match self {
+    :create_a => :create("a")
+    :register => :register("shop")
+    :forget => :forget("shop")
+    :send_a => send(number, "a")
+    :send_b => send(number, "b")
+    :advance => {
+      position = PositionId { consumer: "billing", partition: "b" }
+      :advance(Advance { transaction: first, ordinal: number, position, from: 0, to: 0 })
+    }
+    :ask => :position(PositionId { consumer: "billing", partition: "a" })
+    :commit => :decide(first, :commit(number))
+    :abort => :decide(first, :abort)
+  }
 }
 
 fn stable_offsets(folder: io.Folder) -> List<Int> {
@@ -253,9 +283,7 @@ test "an unfinished message that looks like a marker isn't taken for one" {
   text.extend("end")
 
   older = copy Fs.files[log_path]
-  _ = writer.apply(folder, [
-    :send(Message { transaction: first, ordinal: 3, partition: "a", text }),
-  ])
+  _ = writer.apply(folder, [send(3, "a", text)])
   expect Fs.files["store/a.00000000.segment"][text_start..] == text
 
   put_back(older)
@@ -314,24 +342,6 @@ test "a partition that the log has lost isn't written over once its producer has
   expect writer.apply(folder, [:register("shop"), :create("a")]) fails Damaged {
     file: "coordinator.log",
     ..,
-  }
-}
-
-type Step = create_a | register | forget | send_a | send_b | advance | commit | abort
-
-fn Step.request(self) -> Request {
-  match self {
-    :create_a => :create("a")
-    :register => :register("shop")
-    :forget => :forget("shop")
-    :send_a => send(1, "a")
-    :send_b => send(1, "b")
-    :advance => {
-      position = PositionId { consumer: "billing", partition: "b" }
-      :advance(Advance { transaction: first, ordinal: 1, position, from: 0, to: 0 })
-    }
-    :commit => :decide(first, :commit(1))
-    :abort => :decide(first, :abort)
   }
 }
 
@@ -399,10 +409,11 @@ test "a decision isn't delivered to a partition that lacks its messages" {
 test "a log that has lost its last entry has the same seals, with or without markers" {
   var writer = Writer.new()
   folder = start(edit writer, 200)
-  long = Message { transaction: first, ordinal: 3, partition: "a", text: List.filled(200, u8(0)) }
+  text = List.filled(200, u8(0))
+  long = send(3, "a", text)
   _ = writer.apply(
     folder,
-    if each(true, false) { [:send(long)] } else { [:send(long), :decide(first, :commit(3))] },
+    if each(true, false) { [long] } else { [long, :decide(first, :commit(3))] },
   )
   ends = recover(folder).ends
   expect ends["a"].segment == 1 and journal.load(folder).0.has_entries()
@@ -411,48 +422,19 @@ test "a log that has lost its last entry has the same seals, with or without mar
   expect recover(folder).ends == ends
 }
 
-// Leaves a transaction open in two partitions, in a store that may be from before there were ids.
-fn start_as(edit writer: Writer, path: Path, has_id: Bool, text: [u8]) -> io.Folder {
-  folder = io.Folder.open_or_create(path)
-  log = journal.create(folder, 1 << 20)
-  if not has_id { _ = log.rewrite(folder, Coordinator.new(none)) }
-  message = Message { transaction: first, ordinal: 1, partition: "a", text }
-  _ = writer.apply(folder, [
-    :create("a"),
-    :create("b"),
-    :register("shop"),
-    :send(message),
-    send(2, "b"),
-  ])
-  folder
-}
-
-type Later = send_a | send_b | commit | abort | register | forget | ask
-
-// `sent` is how many messages the transaction holds.
-fn Later.request(self, edit sent: Count) -> Request {
-  if self is :send_a | :send_b { sent += 1 }
-  match self {
-    :send_a => send(sent, "a")
-    :send_b => send(sent, "b")
-    :commit => :decide(first, :commit(sent))
-    :abort => :decide(first, :abort)
-    :register => :register("shop")
-    :forget => :forget("shop")
-    :ask => :position(PositionId { consumer: "billing", partition: "a" })
-  }
-}
-
 test "another store's segment stops just the turns that would write to it, until it's put right" (
-  turn: List<Later>,
+  turn: List<Step>,
   has_id: Bool,
   other_has_id: Bool,
   extra_text: List<u8>,
 ) {
-  var writer = Writer.new(), other = Writer.new(), sent: Count = 2, requests = List<Request>()
-  folder = start_as(edit writer, "store", has_id, "ours")
-  _ = start_as(edit other, "other", other_has_id, concat(["else", extra_text]))
-  for step in turn { requests.push(step.request(edit sent)) }
+  var writer = Writer.new(), other = Writer.new(), sent: Ordinal = 2, requests = List<Request>()
+  folder = start(edit writer, 1 << 20, "store", has_id, "ours")
+  _ = start(edit other, 1 << 20, "other", other_has_id, concat(["else", extra_text]))
+  for step in turn {
+    if step is :send_a | :send_b | :advance { sent += 1 }
+    requests.push(step.request(sent))
+  }
 
   // The turn is first tried without the harm.
   path = "store/a.00000000.segment"
