@@ -4,13 +4,12 @@
 Each replacement resumes after the last commit that the store reports. Meanwhile a consumer follows
 every partition. It has to get each committed message once, in order, and nothing else.
 """
-import os
 import random
-import subprocess
 import threading
 from concurrent.futures import ThreadPoolExecutor
 
-PROGRAM = os.environ["PROGRAM"]
+from commands import batchlog, start_writer
+
 PARTITIONS = ["orders", "stock", "payments"]
 PRODUCERS = ["ann", "bob", "cat"]
 BATCHES = 60
@@ -19,12 +18,6 @@ ABORTED = range(5, BATCHES, 5)
 
 class Killed(Exception):
     pass
-
-
-def command(*arguments, requests=""):
-    return subprocess.run(
-        [PROGRAM, *arguments], input=requests, text=True, stdout=subprocess.PIPE, check=True
-    ).stdout
 
 
 def publish(name, process, acknowledged):
@@ -55,9 +48,7 @@ def publish(name, process, acknowledged):
 def produce(name):
     acknowledged = []
     for kills in range(500):
-        with subprocess.Popen(
-            [PROGRAM, "run", "log"], stdin=subprocess.PIPE, stdout=subprocess.PIPE, bufsize=0
-        ) as process:
+        with start_writer(bufsize=0) as process:
             # Each one may live a little longer than the last, so that a slow disk finishes too.
             killer = threading.Timer(random.uniform(0, 0.02 + 0.003 * kills**1.5), process.kill)
             killer.start()
@@ -74,11 +65,11 @@ def produce(name):
 def follow(received):
     for partition, lines in received.items():
         start = int(lines[-1].split()[0]) + 1 if lines else 0
-        lines += command("read", "log", partition, "--from", str(start)).splitlines()
+        lines += batchlog("read", "log", partition, "--from", str(start)).splitlines()
 
 
-command("init", "log", "--segment-bytes", "500")
-command("run", "log", requests="".join(f"create {partition}\n" for partition in PARTITIONS))
+batchlog("init", "log", "--segment-bytes", "500")
+batchlog("run", "log", requests="".join(f"create {partition}\n" for partition in PARTITIONS))
 
 received = {partition: [] for partition in PARTITIONS}
 with ThreadPoolExecutor(len(PRODUCERS)) as pool:
@@ -90,8 +81,8 @@ follow(received)
 
 committed = [number for number in range(1, BATCHES + 1) if number not in ABORTED]
 for partition, lines in received.items():
-    assert lines == command("read", "log", partition).splitlines()
+    assert lines == batchlog("read", "log", partition).splitlines()
     for name in PRODUCERS:
         numbers = [int(number) for _, sender, number in map(str.split, lines) if sender == name]
         assert numbers == committed, (partition, name, numbers)
-assert command("check", "log") == "ok\n"
+assert batchlog("check", "log") == "ok\n"

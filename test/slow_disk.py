@@ -10,14 +10,10 @@ import tempfile
 import threading
 import time
 
-PROGRAM = os.path.abspath(os.environ["PROGRAM"])
+from commands import PROGRAM, batchlog, run, start_writer
+
+LONGEST_WAIT = 5  # seconds
 SLOW_DISK = "strace -f --seccomp-bpf -o /dev/null -e trace=fsync -e inject=fsync:delay_enter=10ms"
-
-
-def command(*arguments, requests=""):
-    return subprocess.run(
-        arguments, input=requests, text=True, stdout=subprocess.PIPE, check=True, timeout=5
-    ).stdout
 
 
 def feed(producer, stop):
@@ -38,31 +34,27 @@ if subprocess.run(f"{SLOW_DISK} true", shell=True).returncode != 0:
 scratch = tempfile.TemporaryDirectory(dir="/dev/shm" if os.access("/dev/shm", os.W_OK) else ".")
 os.chdir(scratch.name)
 
-command(PROGRAM, "init", "log")
+batchlog("init", "log", timeout=LONGEST_WAIT)
 creates = "".join(f"create a{n}\n" for n in range(32))
-command(PROGRAM, "run", "log", requests=f"{creates}create quiet\nregister p\n")
+batchlog("run", "log", requests=f"{creates}create quiet\nregister p\n", timeout=LONGEST_WAIT)
 
-producer = subprocess.Popen(
-    [*SLOW_DISK.split(), PROGRAM, "run", "log"],
-    stdin=subprocess.PIPE,
-    stdout=subprocess.DEVNULL,
-    bufsize=0,
-)
+producer = start_writer(under=SLOW_DISK.split(), stdout=subprocess.DEVNULL, bufsize=0)
 stop = threading.Event()
 threading.Thread(target=feed, args=(producer, stop)).start()
 try:
     for round in range(3):
         time.sleep(1)
-        assert command(PROGRAM, "read", "log", "quiet") == ""
+        assert batchlog("read", "log", "quiet", timeout=LONGEST_WAIT) == ""
         time.sleep(1)
-        assert "producer p epoch 1" in command(PROGRAM, "status", "log")
+        assert "producer p epoch 1" in batchlog("status", "log", timeout=LONGEST_WAIT)
         time.sleep(1)
-        assert command(PROGRAM, "run", "log", requests="forget dead\n") == "forgotten\n"
+        reply = batchlog("run", "log", requests="forget dead\n", timeout=LONGEST_WAIT)
+        assert reply == "forgotten\n"
 
         # The copy is made between two turns, whichever they are.
         time.sleep(1)
-        command("flock", "log", "cp", "-r", "log", f"copy{round}")
-        assert command(PROGRAM, "check", f"copy{round}") == "ok\n"
+        run("flock", "log", "cp", "-r", "log", f"copy{round}", timeout=LONGEST_WAIT)
+        assert batchlog("check", f"copy{round}", timeout=LONGEST_WAIT) == "ok\n"
 
     # A waiter that's suspended or killed holds nobody up.
     for sent in (signal.SIGSTOP, signal.SIGKILL):
@@ -74,7 +66,7 @@ try:
             time.sleep(0.1)
             os.close(holder)
             try:
-                assert command(PROGRAM, "read", "log", "quiet") == ""
+                assert batchlog("read", "log", "quiet", timeout=LONGEST_WAIT) == ""
             finally:
                 waiter.kill()
 finally:

@@ -1,26 +1,23 @@
 #!/usr/bin/env python3
 """Reading behind a long transaction takes about as long as reading the same messages without one."""
-import os
 import resource
-import subprocess
 
-PROGRAM = os.environ["PROGRAM"]
+from commands import batchlog, start_writer
+
 SEGMENTS = 3000
 ABORTS = 100  # in each segment
 
 # Each partition's long transactions, by the segments that they start and are committed in.
-HOLDS = {
+LONG_TRANSACTIONS = {
     "free": [],
-    "held": [(0, SEGMENTS - 1)],
+    "single": [(0, SEGMENTS - 1)],
     "overlapped": [(0, SEGMENTS * 3 // 4), (SEGMENTS // 4, SEGMENTS - 1)],
 }
 
 
 def write_store():
-    subprocess.run([PROGRAM, "init", "log", "--segment-bytes", "1"], check=True)
-    with subprocess.Popen(
-        [PROGRAM, "run", "log"], stdin=subprocess.PIPE, stdout=subprocess.PIPE, text=True
-    ) as writer:
+    batchlog("init", "log", "--segment-bytes", "1")
+    with start_writer(text=True) as writer:
 
         def take_turn(requests):
             writer.stdin.write("\n".join(requests) + "\n")
@@ -28,15 +25,15 @@ def write_store():
             for _ in requests:
                 writer.stdout.readline()
 
-        take_turn(["register p"] + [f"create {partition}" for partition in HOLDS])
+        take_turn(["register p"] + [f"create {partition}" for partition in LONG_TRANSACTIONS])
         for segment in range(SEGMENTS):
             take_turn(list(requests_in(segment)))
     assert writer.returncode == 0
 
 
 def requests_in(segment):
-    for partition, holds in HOLDS.items():
-        for start, end in holds:
+    for partition, spans in LONG_TRANSACTIONS.items():
+        for start, end in spans:
             producer = f"{partition}{start}"
             if segment == start:
                 yield f"register {producer}"
@@ -44,7 +41,7 @@ def requests_in(segment):
             if segment == end:
                 yield f"commit {producer}/1/1 1"
     for number in range(segment * ABORTS + 1, (segment + 1) * ABORTS + 1):
-        for ordinal, partition in enumerate(HOLDS, 1):
+        for ordinal, partition in enumerate(LONG_TRANSACTIONS, 1):
             yield f"send p/1/{number} {ordinal} {partition}"
         yield f"abort p/1/{number}"
 
@@ -55,7 +52,7 @@ def cpu_seconds(*arguments):
         return usage.ru_utime + usage.ru_stime
 
     before = used()
-    subprocess.run([PROGRAM, *arguments], stdout=subprocess.DEVNULL, check=True)
+    batchlog(*arguments)
     return used() - before
 
 
@@ -63,7 +60,7 @@ write_store()
 free = cpu_seconds("read", "log", "free")
 slow = [
     f"{partition} from {start}: {seconds:.2f} s against {free:.2f} s"
-    for partition in HOLDS
+    for partition in LONG_TRANSACTIONS
     for start in (0, 10 * ABORTS)
     if (seconds := cpu_seconds("read", "log", partition, "--from", str(start))) > 10 * free
 ]
