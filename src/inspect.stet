@@ -9,13 +9,13 @@ import ./spans { Span }
 // done, and how far each consumer has got.
 pub fn status(folder: io.Folder, state: Coordinator) -> Text {
   var out = ""
-  for name, end in state.ends {
-    index = Partition(state, name).index_after(folder, end.segment)
-    out.add("partition {name} stable {index.stable_offset()} end {index.next_offset}\n")
+  segments.each_partition(state, partition => {
+    index = partition.index_after(folder, partition.end.segment)
+    out.add("partition {partition.name} stable {index.stable_offset()} end {index.next_offset}\n")
     for span in index.open.values().sorted_by(span => span.first) {
       out.add("  undecided {describe(span)}\n")
     }
-  }
+  })
 
   for listed in state.list_producers() {
     Listed { name, producer } = listed
@@ -76,9 +76,7 @@ pub fn check(folder: io.Folder, state: Coordinator) {
     outcomes[id] = latest.outcome
   }
 
-  for name, _ in state.ends {
-    check_partition(folder, Partition(state, name), edit outcomes)
-  }
+  segments.each_partition(state, partition => check_partition(folder, partition, edit outcomes))
 }
 
 // In `outcomes`, none stands for a transaction that is undecided.

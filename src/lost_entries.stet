@@ -26,11 +26,11 @@ pub type Search =
 // Loads the log, and fails if it has lost entries. The caller needs the store's lock.
 pub fn load_log(folder: io.Folder, search: Search) -> (Journal, Coordinator) {
   (log, state) = journal.load(folder)
-  for name, _ in state.ends {
-    check_decisions(folder, state, name) catch io.Error(e) {
+  segments.each_partition(state, partition => {
+    check_decisions(folder, state, partition) catch io.Error(e) {
       if search != :readable_partitions { fail e }
     }
-  }
+  })
 
   if receipt.read(folder) is some(reached) and log.receipt() < reached {
     fail journal.damaged("it has lost its latest entries")
@@ -46,8 +46,8 @@ pub fn load_log(folder: io.Folder, search: Search) -> (Journal, Coordinator) {
 }
 
 // Fails if what lies past the partition's end is more than an unfinished turn.
-fn check_decisions(folder: io.Folder, state: Coordinator, name: Name) {
-  for id in Partition(state, name).unrecorded_markers(folder) {
+fn check_decisions(folder: io.Folder, state: Coordinator, partition: Partition) {
+  for id in partition.unrecorded_markers(folder) {
     if not state.is_past(id) { fail journal.damaged("it has lost the decision on {id}") }
   }
 }

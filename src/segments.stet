@@ -135,6 +135,10 @@ pub fn Partition.new(state: Coordinator, name: Name) -> Partition {
   Partition { store: state.store, name, end: state.ends[name] }
 }
 
+pub fn each_partition<E>(state: Coordinator, visit: fn(Partition) fails E) {
+  for name, end in state.ends { visit(Partition { store: state.store, name, end }) }
+}
+
 // Whether every segment and seal that has been read so far agreed with this history. The claims
 // about reading assume this, and nothing else, of the files.
 pub spec fn Partition.holds(self, history: History) -> Bool {
