@@ -2,7 +2,7 @@
 """Tries README.md's example and its worker, just as they're shown there:
 
 1. The worker bills orders of any bytes but NUL, byte for byte, under each shell and locale.
-2. The example runs, and the worker bills its order once, however often it's run.
+2. The example prints what's shown, and the worker bills its order once, however often it's run.
 3. Two workers race and keep getting killed, and still bill each committed order once, in order.
 """
 import os
@@ -21,7 +21,8 @@ ORDERS = 10_000
 MISTAKES = range(7, ORDERS, 7)
 
 README = (Path(__file__).resolve().parent.parent / "README.md").read_text()
-EXAMPLE, WORKER = re.findall(r"```sh\n(.*?)```", README, re.DOTALL)
+*EXAMPLE_STEPS, WORKER = re.findall(r"```sh\n(.*?)```", README, re.DOTALL)
+EXAMPLE_OUTPUTS = re.findall(r"```text\n(.*?)```", README, re.DOTALL)
 
 
 def install():
@@ -65,7 +66,7 @@ def invoices():
 
 
 def check_example():
-    run("sh", "-ec", EXAMPLE)
+    assert [run("sh", "-ec", step) for step in EXAMPLE_STEPS] == EXAMPLE_OUTPUTS
     for _ in range(2):
         run("sh", "worker.sh")
         assert invoices() == ["invoice for order 1 placed"]
